@@ -1,0 +1,39 @@
+fn content_of(kind: Kind, line: Str) -> Content {
+  parse_rows("file.csv", kind, "stope,tonnes,date\n{line}\n")[0].content
+}
+
+test "a file's name says what it is" {
+  expect Kind.of_file("W10 Tonnage.csv") == :tonnage_sheet
+  expect Kind.of_file(each("PICKUPS.CSV", "pickup-tonnage.csv")) == :pickup_log
+  expect Kind.of_file("fuel.csv") is none
+}
+
+test "columns may come in any order, among others" {
+  haul = Haul { kind: :pickup_log, stope: "N12", date: Date.of(2026, 3, 4), weight: 41_500 }
+  expect parse_rows("p.csv", :pickup_log, "Pickup date,Truck,Tonnes,Stope\n2026-03-04,7,41.5, N12")
+    == [Row { file: "p.csv", number: 2, content: :haul(haul) }]
+}
+
+test "only a tonnage sheet may do without dates" {
+  text = "stope,tonnage\nA,0\n"
+  expect parse_rows("f", :tonnage_sheet, text)[0].content is :haul(Haul { date: none, .. })
+  expect parse_rows("f", :pickup_log, text) fails :missing_column("date")
+  expect content_of(:tonnage_sheet, "A,1,") is :haul(Haul { date: none, .. })
+  expect content_of(:pickup_log, "A,1,") == :unreadable(:bad_date(""))
+}
+
+test "a date is never guessed at" {
+  date = each("03/04/2026", "2026-02-30", "2026-3-4", "Tuesday")
+  expect content_of(each(Kind.all), "A,1,{date}") == :unreadable(:bad_date(date))
+}
+
+test "tonnes are exact to the kilogram, and never negative" {
+  expect content_of(:tonnage_sheet, "A,0.001,") is :haul(Haul { weight: 1, .. })
+  expect content_of(:tonnage_sheet, "A,2.50000,") is :haul(Haul { weight: 2500, .. })
+  tonnes = each("", "-1", "0.0005", "12 t", "1,250", "NaN", "9223372036854775.808")
+  expect content_of(:tonnage_sheet, "A,\"{tonnes}\",") == :unreadable(:bad_tonnes(tonnes))
+}
+
+test "a row with too many or too few cells is unreadable" {
+  expect content_of(:tonnage_sheet, each("A,1,250,", "A,1")) == :unreadable(:wrong_cell_count)
+}
