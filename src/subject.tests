@@ -1,0 +1,34 @@
+fn summary(text: Str) -> Text? {
+  parse(text).map(found => "{found.contractor_key()}|{found.week}")
+}
+
+test "a week ends on its Sunday, even across the new year" {
+  expect Week.parse("2026-W10")?.last_day == Date.of(2026, 3, 8)
+  expect Week.parse("2026-W01")?.last_day == Date.of(2026, 1, 4)
+  expect Week.parse("2026-W53")?.last_day == Date.of(2027, 1, 3)
+  expect Week.parse("2027-W01")?.last_day == Date.of(2027, 1, 10)
+}
+
+test "a week that doesn't exist is refused" {
+  expect Week.parse(each("2027-W53", "2026-W00", "2026-W99", "2026-W1", "2026-W100", "2026-03"))
+    is none
+  expect Week.parse(each("0000-W00", "9999-W53", "+026-W10", "2026-Wé")) is none
+}
+
+test "a resent subject names the same contractor and week" {
+  text = each(
+    "Survey return: Acme Haulage, 2026-W10",
+    "Fwd: RE: SURVEY RETURN:ACME\tHAULAGE ,2026-w10 (resent)",
+    "Survey return: Acme  Haulage, 2026-W10, second try",
+  )
+  expect summary(text) == "acme haulage|2026-W10"
+}
+
+test "a contractor's name may have commas" {
+  expect parse("Survey return: Dunn, Roe & Co, 2026-W10")?.contractor == "Dunn, Roe & Co"
+}
+
+test "a subject needs the marker, a contractor and a week" {
+  text = each("", "Acme, 2026-W10", "Survey return: , 2026-W10", "Survey return: Acme, week 10")
+  expect parse(text) is none
+}
