@@ -1,0 +1,75 @@
+// Reads a survey return out of one message. A return is read whole or not at all, because a part
+// of one would use up its week, and the good copy would then be rejected as resent.
+import extra/mbox
+import extra/mime
+import ./attachment { Kind, Row }
+import ./spreadsheet
+import ./subject { Subject }
+
+pub data Return { subject: Subject, rows: List<Row>, skipped: List<SkippedFile> = [] }
+
+pub data SkippedFile { name: Text, reason: SkipReason }
+pub type SkipReason = unrelated | attached_twice
+
+// Why a message isn't read as a return.
+pub type Refusal =
+  | deleted
+  | bad_subject
+  | damaged(mime.RecoverableError)
+  | no_files
+  | bad_file(name: Text, FileProblem)
+
+pub type FileProblem =
+  | unknown_kind
+  | not_csv
+  | undecodable(mime.DecodeError)
+  | bad_layout(spreadsheet.Error)
+
+pub fn subject_line(message: mbox.Message) -> Text {
+  mime.Headers.parse(message.bytes).get_text("subject") else ""
+}
+
+pub fn read_return(take message: mbox.Message) -> Return {
+  // Many mail programs leave a deleted message in the file until they compact it.
+  if message.take_flags().standard.has(:deleted) { fail Refusal.deleted }
+  named = subject.parse(subject_line(message)) else fail Refusal.bad_subject
+  (root, problems) = mime.parse(message.bytes, mime.Limits {})
+  if problems.first() is some(problem) { fail Refusal.damaged(problem) }
+
+  var files = List<File>(), skipped = List<SkippedFile>()
+  for part in root.attachments() {
+    if part.headers.content_type().starts_with("image/") { continue }
+    name = part.headers.file_name() else "(unnamed)"
+    found = read_file(part, name) catch problem { fail Refusal.bad_file(name, problem) }
+    match found {
+      none => skipped.push(SkippedFile { name, reason: :unrelated })
+      some(file) if files.has(file) => skipped.push(SkippedFile { name, reason: :attached_twice })
+      some(file) => files.push(file)
+    }
+  }
+
+  if files.is_empty() { fail Refusal.no_files }
+  Return { subject: named, rows: files.flat_map(file => file.rows), skipped }
+}
+
+data File { name: Text, rows: List<Row> }
+
+// Returns none for a file that has nothing to do with the return, such as an invoice.
+fn read_file(part: mime.Part, name: Str) -> File? {
+  is_csv = name.lower_ascii().ends_with(".csv") or part.headers.content_type() == "text/csv"
+  kind = Kind.of_file(name) else {
+    if is_csv { fail FileProblem.unknown_kind }
+    return none
+  }
+
+  if not is_csv { fail FileProblem.not_csv }
+
+  // Damage in transit could change a figure, so it's refused. But spreadsheets seldom say which
+  // charset they saved, and a wrong guess at that can only garble a name.
+  _ = part.decoded_body_strict() catch error { fail FileProblem.undecodable(error) }
+  rows = attachment.parse_rows(name, kind, part.text_lossy()) catch error {
+    fail FileProblem.bad_layout(error)
+  }
+
+  File { name, rows }
+}

@@ -1,0 +1,75 @@
+import ./samples { file, message }
+
+const title = "Survey return: Acme, 2026-W10"
+const sheet = file("tonnage.csv", "stope,tonnes\nA,10\n")
+const log = file("pickups.csv", "stope,date,tonnes\nB,2026-03-04,2\nC,2026-03-05,3\n")
+
+fn read_text(text: Str) -> Return { read_return(mbox.Message { bytes: copy text.bytes }) }
+fn read_parts(parts: [Text]) -> Return { read_text(message(title, parts)) }
+
+fn stopes(found: Return) -> List<Text> {
+  found.rows.filter_map(row => if row.content is :haul(haul) { haul.stope } else { none })
+}
+
+test "a return has the rows of all its files" {
+  found = read_text(message(title, [sheet, log]).replace("\n", each("\n", "\r\n")))
+  expect found.subject.contractor == "Acme" and "{found.subject.week}" == "2026-W10"
+  expect stopes(found) == ["A", "B", "C"] and found.skipped == []
+}
+
+test "encoded subjects and files are decoded" {
+  quoted = """
+    Content-Type: text/csv; charset=iso-8859-1; name="tonnage"
+    Content-Transfer-Encoding: quoted-printable
+
+    stope,tonnes
+    C=F4te,1=
+    0
+    """
+  found = read_text(message("=?utf-8?Q?Survey_return:_B=C3=A9ton,?=\n 2026-W10", [quoted]))
+  expect found.subject.contractor == "Béton" and stopes(found) == ["Côte"]
+}
+
+test "a file that names no charset may be UTF-8 or Windows-1252" {
+  name: List<u8> = if each(true, false) { copy "Côte".bytes } else { ['C', 0xf4, 't', 'e'] }
+  contents = concat(["stope,tonnes\n", name, ",1\n"])
+  expect stopes(read_parts([file("tonnage.csv", contents)])) == ["Côte"]
+}
+
+test "pictures are ignored, and other files are noted" {
+  found = read_parts([file("pickup.png", "x", "image/png"), sheet, file("invoice.pdf", "x")])
+  expect stopes(found) == ["A"]
+  expect found.skipped == [SkippedFile { name: "invoice.pdf", reason: :unrelated }]
+}
+
+test "a file that's attached twice is read once" {
+  found = read_parts([sheet, sheet, file("tonnage.csv", "stope,tonnes\nB,10\n")])
+  expect stopes(found) == ["A", "B"]
+  expect found.skipped == [SkippedFile { name: "tonnage.csv", reason: :attached_twice }]
+}
+
+test "one unreadable file refuses the whole return" {
+  expect read_parts([sheet, file("pickups.xlsx", "PK")]) fails :bad_file("pickups.xlsx", :not_csv)
+  expect read_parts([sheet, file("loads.csv", "stope,tonnes")]) fails :bad_file(_, :unknown_kind)
+  expect read_parts([sheet, file("pickups.csv", "stope,tonnes")]) fails :bad_file(
+    _,
+    :bad_layout(:missing_column("date")),
+  )
+  expect read_parts([sheet, log.replace("c3Rv", "c3R*")]) fails :bad_file(_, :undecodable(_))
+}
+
+test "a message that was cut short is refused" {
+  expect read_text(message(title, [sheet]).trim_suffix("--cut--\n")) fails :damaged(
+    :missing_final_boundary
+  )
+}
+
+test "other mail isn't a return" {
+  expect read_text(message("Lunch", [sheet])) fails :bad_subject
+  expect read_text(message("Re: {title}", [])) fails :no_files
+}
+
+test "a deleted message isn't a return" {
+  flag = each("X-Status: D", "X-Mozilla-Status: 0009")
+  expect read_text("{flag}\n{message(title, [sheet])}") fails :deleted
+}

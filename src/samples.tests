@@ -1,0 +1,20 @@
+// Builds mail for the tests.
+import codec
+
+// A MIME part, encoded as most mail programs would.
+pub fn file(name: Str, contents: [u8], content_type: Str = "application/octet-stream") -> Text {
+  """
+    Content-Type: {content_type}
+    Content-Disposition: attachment; filename="{name}"
+    Content-Transfer-Encoding: base64
+
+    {codec.base64(contents)}
+    """
+}
+
+pub fn message(subject: Str, parts: [Text]) -> Text {
+  var text = "Subject: {subject}\nContent-Type: multipart/mixed; boundary=cut\n\n"
+  text += "--cut\nContent-Type: text/plain\n\nThis week's figures are attached.\n"
+  for part in parts { text += "--cut\n{part}\n" }
+  text + "--cut--\n"
+}
