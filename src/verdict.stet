@@ -1,0 +1,52 @@
+// Decides whether one row counts, and toward which stope.
+import time { Date }
+import ./attachment { Content, Flaw, Haul }
+import ./register { Register, Stope, is_called }
+import ./subject { Week }
+
+pub type Verdict = accepted(stope: Text, Haul) | rejected(Rejection)
+
+pub type Rejection =
+  | unreadable(Flaw)
+  | unknown_stope(Haul)
+  | before_firing(stope: Text, fired: Date?, Haul)
+
+// The stope was fired by the row's date or, if it has none, by the end of the return's week.
+pub spec fn was_fired_for(stope: Stope, haul: Haul, week: Week) -> Bool {
+  fired = stope.fired else return false
+  if haul.date is some(date) { not (date < fired) } else { not (week.last_day < fired) }
+}
+
+pub spec fn may_count(stopes: [Stope], name: Str, haul: Haul, week: Week) -> Bool {
+  any stope in stopes {
+    stope.name == name and is_called(stope, haul.stope) and was_fired_for(stope, haul, week)
+  }
+}
+
+pub fn judge(stopes: Register, week: Week, content: Content) -> Verdict {
+  claim if result is :accepted(name, haul) {
+    content == :haul(haul) and may_count(stopes.stopes, name, haul, week)
+  }
+
+  // A good row is never turned away.
+  claim if content is :haul(haul) {
+    every stope in stopes.stopes {
+      if is_called(stope, haul.stope) and was_fired_for(stope, haul, week) {
+        result == :accepted(stope.name, haul)
+      }
+    }
+  }
+
+  match content {
+    :unreadable(flaw) => :rejected(:unreadable(flaw))
+    :haul(haul) => {
+      stope = stopes.find(haul.stope) else return :rejected(:unknown_stope(haul))
+      latest_day = haul.date else week.last_day
+      if stope.fired is some(fired) and fired <= latest_day {
+        :accepted(stope.name, haul)
+      } else {
+        :rejected(:before_firing(stope.name, stope.fired, haul))
+      }
+    }
+  }
+}

@@ -1,0 +1,35 @@
+const stope_register = """
+  stope,aliases,fired
+  Midweek,M,2026-03-04
+  Sunday,,2026-03-08
+  Next week,,2026-03-09
+  Planned,,
+  """
+
+// Judges a row in the return for March 2 to 8, 2026.
+fn verdict_on(stope: Str, date: Str) -> Verdict {
+  week = Week.parse("2026-W10") else panic("that's a week")
+  haul = Haul { kind: :tonnage_sheet, stope, date: Date.parse(date), weight: 1 }
+  judge(register.parse(stope_register), week, :haul(haul))
+}
+
+test "a pickup counts from the day of firing" {
+  expect verdict_on(each("midweek", "M"), each("2026-03-04", "2027-01-01", "9999-12-31"))
+    is :accepted("Midweek", _)
+}
+
+test "a pickup before the day of firing is rejected" {
+  expect verdict_on(each("midweek", "M"), each("2026-03-03", "2025-12-31", "0000-01-01"))
+    is :rejected(:before_firing("Midweek", _, _))
+}
+
+test "an undated row counts unless its whole week was before the firing" {
+  expect verdict_on("Sunday", "") is :accepted("Sunday", _)
+  expect verdict_on("Next week", "") is :rejected(:before_firing(_, _, _))
+}
+
+test "nothing counts for a stope that hasn't been fired" {
+  expect verdict_on("Planned", each("", "9999-12-31")) is :rejected(:before_firing(_, none, _))
+}
+
+expect verdict_on(each("Total", ""), "2026-03-05") is :rejected(:unknown_stope(_))
