@@ -1,0 +1,87 @@
+// The returns that have been counted, and what became of each of their rows.
+import ./attachment { Content, Haul, Row }
+import ./register { Register }
+import ./subject { Subject, Week }
+import ./verdict { Rejection, judge, may_count }
+
+// `stope` is the name in the register, and `contractor` is a `Subject.contractor_key`.
+pub data AcceptedRow { stope: Text, contractor: Text, week: Week, haul: Haul }
+
+// `message` is a position in the mailbox, counted from 1.
+pub data RejectedRow { message: Int, file: Text, number: Int, reason: Rejection }
+pub data CountedReturn { message: Int, subject: Subject, contents: List<Content> }
+
+// `original` is the message that was counted instead.
+pub data Resent { original: Int, has_same_rows: Bool }
+
+pub type Ledger {
+  pub readonly register: Register,
+  pub readonly counted: Map<(Text, Week), CountedReturn> = Map(),
+  pub readonly accepted: List<AcceptedRow> = [],
+  pub readonly rejected: List<RejectedRow> = [],
+}
+  // Every accepted row names its stope, and isn't from before the firing.
+  claim every row in @accepted { may_count(@register.stopes, row.stope, row.haul, row.week) }
+
+pub fn Ledger.new(take stopes: Register) -> Ledger { Ledger { register: stopes } }
+
+pub fn key_of(named: Subject) -> (Text, Week) { (named.contractor_key(), named.week) }
+
+// Counts a return, unless it's a resent one.
+pub fn Ledger.add(edit self, message: Int, named: Subject, rows: [Row]) -> Resent? {
+  // A return is resent exactly if its contractor and week were counted, and then it adds nothing.
+  claim (result is not none) == (old @counted).has(key_of(named))
+  claim if result is not none { identical(self, old self) }
+  claim every key: (Text, Week) {
+    @counted.has(key) == ((old @counted).has(key) or key == key_of(named))
+  }
+
+  // Otherwise its good rows are accepted, once each, and all the others are rejected.
+  claim if result is none {
+    @accepted == old @accepted + rows.filter_map(row => if_accepted(@register, named, row))
+      and @accepted.size + @rejected.size == old @accepted.size + old @rejected.size + rows.size
+  }
+
+  claim identical(@register, old @register)
+
+  key = key_of(named)
+  contents = rows.map(row => row.content)
+  if @counted.get(key) is some(first) {
+    return Resent { original: first.message, has_same_rows: first.contents == contents }
+  }
+
+  (accepted, rejected) = judge_rows(@register, message, named, rows)
+  @counted[key] = CountedReturn { message, subject: named, contents }
+  @accepted.append(accepted)
+  @rejected.append(rejected)
+  none
+}
+
+spec fn if_accepted(stopes: Register, named: Subject, row: Row) -> AcceptedRow? {
+  :accepted(stope, haul) = judge(stopes, named.week, row.content) else return none
+  AcceptedRow { stope, contractor: named.contractor_key(), week: named.week, haul }
+}
+
+fn judge_rows(
+  stopes: Register,
+  message: Int,
+  named: Subject,
+  rows: [Row],
+) -> (List<AcceptedRow>, List<RejectedRow>) {
+  claim result.0 == rows.filter_map(row => if_accepted(stopes, named, row))
+  claim result.0.size + result.1.size == rows.size
+  claim every row in result.0 { may_count(stopes.stopes, row.stope, row.haul, row.week) }
+
+  contractor = named.contractor_key()
+  var accepted = List<AcceptedRow>(), rejected = List<RejectedRow>()
+  for row in rows {
+    match judge(stopes, named.week, row.content) {
+      :accepted(stope, haul) =>
+        accepted.push(AcceptedRow { stope, contractor, week: named.week, haul })
+      :rejected(reason) =>
+        rejected.push(RejectedRow { message, file: row.file, number: row.number, reason })
+    }
+  }
+
+  (accepted, rejected)
+}
