@@ -18,3 +18,7 @@ pub fn message(subject: Str, parts: [Text]) -> Text {
   for part in parts { text += "--cut\n{part}\n" }
   text + "--cut--\n"
 }
+
+pub fn mailbox(messages: [Text]) -> Text {
+  messages.map(text => "From office@example.com Mon Mar  9 08:00:00 2026\n{text}\n").join("")
+}

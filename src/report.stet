@@ -1,0 +1,63 @@
+// Writes the report that the planning engineer reads.
+import unicode
+import ./intake { Intake }
+import ./ledger { Ledger }
+import ./totals { Total, Totals }
+
+pub fn render(mailbox: Intake) -> Text {
+  totals = Totals.of(mailbox.ledger.accepted)
+  names = contractor_names(mailbox.ledger)
+  [summary(mailbox), stope_table(totals, names), contractor_table(totals, names)].join("\n")
+}
+
+fn summary(mailbox: Intake) -> Text {
+  ledger = mailbox.ledger
+  """
+    Messages: {ledger.counted.size} counted, {mailbox.resent.size} resent, {mailbox.refused.size} refused
+    Rows: {ledger.accepted.size} accepted, {ledger.rejected.size} rejected
+
+    """
+}
+
+// Maps each contractor's key to its name as its first counted return spelled it.
+fn contractor_names(ledger: Ledger) -> Map<Text, Text> {
+  var names = Map<Text, Text>()
+  for (key, _), counted in ledger.counted {
+    _ = names.get_or_insert(key, counted.subject.contractor)
+  }
+
+  names
+}
+
+fn stope_table(totals: Totals, names: Map<Text, Text>) -> Text {
+  var rows: List<List<Text>> = [["Stope", "Contractor", "Sheets", "Pickups", "Total"]]
+  pairs = totals.by_stope_and_contractor.keys().sorted()
+  for group in pairs.chunks_by(((stope, _)) => stope[..]) {
+    stope = group[0].0
+    for pair in group {
+      rows.push([stope, names[pair.1]] + figures(totals.by_stope_and_contractor[pair]))
+    }
+
+    rows.push([stope, "(all)"] + figures(totals.by_stope[stope]))
+  }
+
+  rows.push(["(all)", "(all)"] + figures(totals.overall))
+  "Tonnes by stope\n" + unicode.format_table(rows, [:left, :left, :right, :right, :right])
+}
+
+fn contractor_table(totals: Totals, names: Map<Text, Text>) -> Text {
+  var rows: List<List<Text>> = [["Contractor", "Sheets", "Pickups", "Total"]]
+  for key in totals.by_contractor.keys().sorted() {
+    rows.push([names[key]] + figures(totals.by_contractor[key]))
+  }
+
+  "Tonnes by contractor\n" + unicode.format_table(rows, [:left, :right, :right, :right])
+}
+
+fn figures(total: Total) -> List<Text> {
+  [tonnes(total.sheets), tonnes(total.pickups), tonnes(total.sheets + total.pickups)]
+}
+
+fn tonnes(kilograms: i128) -> Text { "{kilograms / 1000}.{Int(kilograms % 1000).zero_pad(3)}" }
+
+expect tonnes(0) == "0.000" and tonnes(41_050) == "41.050"
