@@ -8,7 +8,7 @@ import ./subject { Subject }
 // Each `message` is a position in the mailbox, counted from 1.
 pub data ResentReturn { message: Int, subject: Subject, resent: Resent }
 pub data RefusedMessage { message: Int, subject_line: Text, reason: Refusal }
-pub data UnreadFile { message: Int, file: SkippedFile }
+pub data UnreadFile { message: Int, subject: Subject, file: SkippedFile }
 
 pub type Intake {
   pub readonly messages: Int = 0,
@@ -39,7 +39,9 @@ pub fn Intake.add(edit self, take email: mbox.Message) {
   if @ledger.add(message, found.subject, found.rows) is some(resent) {
     @resent.push(ResentReturn { message, subject: found.subject, resent })
   } else {
-    for file in found.skipped { @unread_files.push(UnreadFile { message, file }) }
+    for file in found.skipped {
+      @unread_files.push(UnreadFile { message, subject: found.subject, file })
+    }
   }
 }
 

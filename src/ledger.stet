@@ -8,7 +8,7 @@ import ./verdict { Rejection, judge, may_count }
 pub data AcceptedRow { stope: Text, contractor: Text, week: Week, haul: Haul }
 
 // `message` is a position in the mailbox, counted from 1.
-pub data RejectedRow { message: Int, file: Text, number: Int, reason: Rejection }
+pub data RejectedRow { message: Int, subject: Subject, file: Text, number: Int, reason: Rejection }
 pub data CountedReturn { message: Int, subject: Subject, contents: List<Content> }
 
 // `original` is the message that was counted instead.
@@ -78,8 +78,13 @@ fn judge_rows(
     match judge(stopes, named.week, row.content) {
       :accepted(stope, haul) =>
         accepted.push(AcceptedRow { stope, contractor, week: named.week, haul })
-      :rejected(reason) =>
-        rejected.push(RejectedRow { message, file: row.file, number: row.number, reason })
+      :rejected(reason) => rejected.push(RejectedRow {
+        message,
+        subject: named,
+        file: row.file,
+        number: row.number,
+        reason,
+      })
     }
   }
 

@@ -84,3 +84,76 @@ test "a reader that goes away ends the tool with 141" with scenarios {
     expect process.wait_for_exit(1m) == 141
   })
 }
+
+// Returns what the report has after its tables, and checks the overall total.
+fn omissions_for(messages: [Text], total: Str) -> Text {
+  var sections = List<Text>()
+  with_mail(messages, () => {
+    run = run_command("inbox stopes")
+    expect run.exit_code == 1 and run.stderr == ""
+    sections = run.stdout.split_text("\n\n").map(section => copy section)
+  })
+
+  expect sections[1].ends_with(" {total}")
+  sections[3..].join("\n\n")
+}
+
+test "rejected rows are listed with where they came from" with scenarios {
+  flawed = message("Survey return: Boyd, 2026-W09", [
+    file("tonnage.csv", "stope,tonnes\nEast 9,1\nN12,2\nSouth 3,4\nSouth 3,1,250\nSouth 3,-8\n"),
+    file(
+      "pickups.csv",
+      "stope,date,tonnes\nN12,2026-03-03,16\nWest 7,2026-03-01,32\nN12,4/3/26,64",
+    ),
+  ])
+  expect omissions_for([flawed], "4.000") == """
+    Rows that name no known stope
+      message 1 (Boyd, 2026-W09), tonnage.csv row 2: 1.000 t from "East 9"
+
+    Rows from before the stope was fired
+      message 1 (Boyd, 2026-W09), tonnage.csv row 3: 2.000 t from North 12 that week, fired 2026-03-04
+      message 1 (Boyd, 2026-W09), pickups.csv row 2: 16.000 t from North 12 on 2026-03-03, fired 2026-03-04
+      message 1 (Boyd, 2026-W09), pickups.csv row 3: 32.000 t from West 7 on 2026-03-01, not fired yet
+
+    Rows that couldn't be read
+      message 1 (Boyd, 2026-W09), tonnage.csv row 5: it doesn't have one cell for each heading
+      message 1 (Boyd, 2026-W09), tonnage.csv row 6: "-8" isn't a tonnage such as 1250.125
+      message 1 (Boyd, 2026-W09), pickups.csv row 4: "4/3/26" isn't a date such as 2026-03-02
+
+    """
+}
+
+test "messages and files that add nothing are listed" with scenarios {
+  sheet = file("tonnage.csv", "stope,tonnes\nN12,9\n")
+  messages = [
+    boyd,
+    boyd.replace("Subject: ", "Subject: Fwd: "),
+    message("Survey return: BOYD, 2026-W10", [sheet]),
+    message("Lunch", []),
+    message("Survey return: Boyd, 2026-W11", [sheet, file("pickups.xlsx", "PK")]),
+    message("Survey return: Boyd, 2026-W11", [sheet, sheet, file("invoice.pdf", "%PDF")]),
+  ]
+  expect omissions_for(messages, "16.000") == """
+    Resent returns
+      message 2 (Boyd, 2026-W10): already counted from message 1, with the same rows
+      message 3 (BOYD, 2026-W10): already counted from message 1, but the rows differ
+
+    Refused messages
+      message 4 "Lunch": the subject isn't like "Survey return: Acme Haulage, 2026-W10"
+      message 5 "Survey return: Boyd, 2026-W11": pickups.xlsx: it isn't a CSV file
+
+    Attachments that weren't read
+      message 6 (Boyd, 2026-W11), tonnage.csv: it was attached again, and counted once
+      message 6 (Boyd, 2026-W11), invoice.pdf: it isn't a tonnage sheet or a pickup log
+
+    """
+}
+
+test "a contractor can't put control characters in the report" with scenarios {
+  sheet = file("tonnage.csv", "stope,tonnes\n\"x\u{1b}[2J\nforged\",1\nN12,1\n")
+  with_mail([message("Survey return: =?utf-8?Q?A=1B[2J?=, 2026-W10", [sheet])], () => {
+    printed = run_command("inbox stopes").stdout
+    expect printed.contains("forged") and not printed.contains("\nforged")
+    expect not printed.contains("\u{1b}")
+  })
+}

@@ -1,13 +1,25 @@
 // Writes the report that the planning engineer reads.
+part omissions
+
+import printf
 import unicode
-import ./intake { Intake }
+import ./mail { FileProblem, Refusal }
+import ./subject { Subject }
+import ./verdict { Rejection }
+import ./intake { Intake, ResentReturn, UnreadFile }
 import ./ledger { Ledger }
 import ./totals { Total, Totals }
 
 pub fn render(mailbox: Intake) -> Text {
   totals = Totals.of(mailbox.ledger.accepted)
   names = contractor_names(mailbox.ledger)
-  [summary(mailbox), stope_table(totals, names), contractor_table(totals, names)].join("\n")
+  var sections: List<Text> = [
+    summary(mailbox),
+    stope_table(totals, names),
+    contractor_table(totals, names),
+  ]
+  sections.append(omissions(mailbox))
+  sections.join("\n")
 }
 
 fn summary(mailbox: Intake) -> Text {
