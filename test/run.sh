@@ -28,3 +28,9 @@ expect_text err 'no such file or folder'
 
 expect_exit 0 "$PROGRAM" --help
 expect_text out 'MAILBOX REGISTER'
+
+# A report that can't be written isn't mistaken for a finished one.
+if [ -w /dev/full ]; then
+  expect_exit 3 sh -c '"$PROGRAM" empty.mbox stopes.csv > /dev/full'
+  expect_text err 'the report is incomplete'
+fi
