@@ -38,8 +38,8 @@ pub fn read_return(take message: mbox.Message) -> Return {
 
   var files = List<File>(), skipped = List<SkippedFile>()
   for part in root.attachments() {
-    if part.headers.content_type().starts_with("image/") { continue }
     name = part.headers.file_name() else "(unnamed)"
+    if is_decoration(part, name) { continue }
     found = read_file(part, name) catch problem { fail Refusal.bad_file(name, problem) }
     match found {
       none => skipped.push(SkippedFile { name, reason: :unrelated })
@@ -50,6 +50,15 @@ pub fn read_return(take message: mbox.Message) -> Return {
 
   if files.is_empty() { fail Refusal.no_files }
   Return { subject: named, rows: files.flat_map(file => file.rows), skipped }
+}
+
+// Whether this is a picture in the message's text, such as a logo. Any other picture may be a scan
+// of a sheet, so the engineer has to hear of it.
+fn is_decoration(part: mime.Part, name: Str) -> Bool {
+  disposition = part.headers.get_text("content-disposition") else ""
+  part.headers.content_type().starts_with("image/")
+    and not disposition.lower_ascii().starts_with("attachment")
+    and Kind.of_file(name) is none
 }
 
 data File { name: Text, rows: List<Row> }

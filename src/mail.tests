@@ -36,11 +36,19 @@ test "a file that names no charset may be UTF-8 or Windows-1252" {
   expect stopes(read_parts([file("tonnage.csv", contents)])) == ["Côte"]
 }
 
-test "pictures are ignored, and other files are noted" {
-  found = read_parts([file("pickup.png", "x", "image/png"), sheet, file("invoice.pdf", "x")])
-  expect stopes(found) == ["A"]
-  expect found.skipped == [SkippedFile { name: "invoice.pdf", reason: :unrelated }]
+fn inline_picture(name: Str) -> Text {
+  file(name, "x", "image/png").replace("attachment", "inline")
 }
+
+test "a logo is ignored, and other files are noted" {
+  other = each("invoice.pdf", "scan.png")
+  content_type = if other == "scan.png" { "image/png" } else { "application/pdf" }
+  found = read_parts([inline_picture("logo.png"), sheet, file(other, "x", content_type)])
+  expect stopes(found) == ["A"]
+  expect found.skipped == [SkippedFile { name: other, reason: :unrelated }]
+}
+
+expect read_parts([log, inline_picture("tonnage.png")]) fails :bad_file("tonnage.png", :not_csv)
 
 test "a file that's attached twice is read once" {
   found = read_parts([sheet, sheet, file("tonnage.csv", "stope,tonnes\nB,10\n")])
