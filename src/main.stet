@@ -37,7 +37,9 @@ fn read_mailbox(path: Path, take stopes: Register) -> Intake {
   {
     var file = io.reader(path)
     while reader.next(() => file.next()) is some(email) {
-      if not email.is_folder_data() { mailbox.add(email) }
+      // Some mail programs keep their own data in the first message.
+      if mailbox.messages == 0 and email.is_folder_data() { continue }
+      mailbox.add(email)
     }
   } catch failure {
     message: Text = if failure is io.Error(error) { error.unquoted() } else { "{path}: {failure}" }

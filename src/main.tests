@@ -157,3 +157,11 @@ test "a contractor can't put control characters in the report" with scenarios {
     expect not printed.contains("\u{1b}")
   })
 }
+
+test "a mail program's own data is passed over only at the start" with scenarios {
+  folder_data = "Subject: DON'T DELETE THIS MESSAGE -- FOLDER INTERNAL DATA\nX-IMAP: 1 2\n\nData.\n"
+  with_mail([folder_data, boyd, folder_data], () => {
+    expect run_command("inbox stopes").stdout
+      .starts_with("Messages: 1 counted, 0 resent, 1 refused\n")
+  })
+}
