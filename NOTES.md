@@ -14,3 +14,15 @@
 4. The stope totals add up to exactly the accepted rows.
 5. No tonnage goes missing unnoticed: each row of a counted return is either accepted or listed, and each message that isn't counted is listed.
 6. A return that can't be read adds nothing, and doesn't stop a good copy from being counted later.
+
+## Other rules that a user would notice
+- Of several returns for one contractor and week, the first readable one in the mailbox is counted, even if it has no rows or all of them are rejected.
+- Messages are numbered from 1 in mailbox order, and rows as a spreadsheet numbers them. A message that's marked as deleted is refused.
+- A whole return is refused if its mail is damaged, if a file with `tonnage` or `pickup` in its name isn't CSV or lacks a column, or if a CSV file's name has neither word. A name with both is a pickup log's.
+- Other attachments are listed as not read. A picture in the message's text, such as a logo, is ignored. A return that's forwarded as an attached message isn't opened.
+- A file that's attached twice to one return, with the same name and rows, counts once. Equal rows are otherwise separate loads, and all count.
+- A row is rejected by itself if it has the wrong number of cells, a date that can't be read, or tonnes that are negative or finer than a kilogram. Nothing is rounded. A pickup log's row needs a date.
+- A pickup on the day of firing counts. So does one that's dated outside its return's week. No row counts for a stope that hasn't been fired.
+- Spaces around a cell aren't part of it, and blank rows are skipped. Headings may be in any case, with `_` for a space. `tonnage` also stands for `tonnes`, `pickup date` for `date`, and in the register `name` for `stope` and `firing date` for `fired`.
+- One bad row refuses the whole register, as does a name or an alias that two stopes share, in any case.
+- The tables are sorted by name, and have only the stopes and contractors that have accepted rows. A contractor is spelled as in its first counted return.
