@@ -1,5 +1,6 @@
 // Reads CSV files that people save from a spreadsheet, with the headings in the first row.
 import csv
+import system
 import unicode
 
 // `number` is the one that a spreadsheet shows beside the row.
@@ -17,28 +18,94 @@ pub fn Error.message(self) -> Text {
   }
 }
 
-// Trims each cell, and leaves out the rows that have nothing in them.
-pub fn parse(text: Str) -> Spreadsheet {
+fn trimmed(record: [Text]) -> List<Text> {
+  claim result.size == record.size
+  claim every at, cell in result { cell == unicode.trim(record[at]) }
+
+  record.map(cell => copy unicode.trim(cell))
+}
+
+// The cells of each record that has something in it.
+pub spec fn filled(records: [List<Text>]) -> List<List<Text>> {
+  records.map(record => trimmed(record)).filter(cells => any cell in cells { cell != "" })
+}
+
+fn read_rows(text: Str) -> List<Row> {
+  claim succeeds == (csv.rows(text, ',') succeeds)
+  claim if succeeds { result.map(row => row.cells) == filled(csv.rows(text, ',')) }
+
   var reader = csv.reader(text, ','), rows = List<Row>()
+
+  // `seen` is the records so far, which are the start of the table that the csv package specifies.
+  spec whole = csv.without_bom(text, true)
+  spec table = csv.table_of(whole, ',')
+  spec var seen = List<List<Text>>()
   while (reader.next() catch error { fail Error.invalid_csv(error) }) {
-    cells: List<Text> = reader.row.map(cell => copy unicode.trim(cell))
+    invariant reader.separator_byte() == ',' and not reader.is_exact() and not reader.has_failed()
+    invariant reader.names.size == 0 and reader.max_cells == system.no_limit
+    invariant csv.is_table(whole, ',', system.no_limit)
+      == csv.is_table(reader.remaining(), ',', system.no_limit)
+    invariant seen.size <= table.size
+    invariant table[seen.size..] == csv.table_of(reader.remaining(), ',')
+    invariant csv.has_same_cells(seen, table[..seen.size])
+    invariant rows.map(row => row.cells) == filled(seen)
+
+    spec seen = seen + [reader.row]
+    cells = trimmed(reader.row)
     if cells.any(cell => not cell.is_empty()) {
       rows.push(Row { number: reader.row_number, cells })
     }
   }
 
+  rows
+}
+
+fn as_heading(cell: Str) -> Text { cell.lower_ascii().replace("_", " ") }
+
+// Trims each cell, and leaves out the rows that have nothing in them.
+pub fn parse(text: Str) -> Spreadsheet {
+  claim succeeds == (csv.rows(text, ',') succeeds)
+
+  // The first record is the headings, and each of the others becomes one row.
+  claim if succeeds {
+    records = filled(csv.rows(text, ','))
+    if records.is_empty() {
+      result.headings.is_empty() and result.rows.is_empty()
+    } else {
+      result.headings == records[0].map(cell => as_heading(cell))
+        and result.rows.map(row => row.cells) == records[1..]
+    }
+  }
+
+  var rows = read_rows(text)
   if rows.is_empty() { return Spreadsheet { headings: [], rows } }
-  headings = rows.remove(0).cells.map(heading => heading.lower_ascii().replace("_", " "))
+  headings = rows.remove(0).cells.map(cell => as_heading(cell))
   Spreadsheet { headings, rows }
+}
+
+pub spec fn Spreadsheet.count_columns(self, names: [Str]) -> Int {
+  @headings.count(heading => names.has(heading))
 }
 
 // Finds the column that has one of these headings. Errors call it by the first of them.
 pub fn Spreadsheet.optional_column(self, names: [Str]) -> Size? {
+  claim fails == (@count_columns(names) > 1)
+  claim if succeeds {
+    every at, heading in @headings { names.has(heading) == (result == at) }
+  }
+
+  claim if succeeds and result is some(at) { at < @headings.size }
+
   if @headings.count(heading => names.has(heading)) > 1 { fail Error.repeated_column(names[0]) }
   @headings.find_where(heading => names.has(heading))
 }
 
 pub fn Spreadsheet.column(self, names: [Str]) -> Size {
+  claim succeeds == (@count_columns(names) == 1)
+  claim if succeeds {
+    result < @headings.size and @optional_column(names) == result
+  }
+
   @optional_column(names) else fail Error.missing_column(names[0])
 }
 
