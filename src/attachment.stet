@@ -1,6 +1,6 @@
 // Tonnage sheets and pickup logs, and the rows in them.
 import time { Date }
-import ./spreadsheet
+import ./spreadsheet { Spreadsheet }
 
 type Tonnes = Decimal(3)
 pub type Kilograms = Int where it >= 0
@@ -21,9 +21,31 @@ pub fn Kind.of_file(name: Str) -> Kind? {
   if lower.contains("tonnage") { :tonnage_sheet } else { none }
 }
 
+// What a row with these cells says. It's only unreadable if the cell that it blames is bad.
+spec fn says(content: Content, kind: Kind, stope: Str, tonnes: Str, date: Str) -> Bool {
+  has_good_tonnes = Tonnes.read(tonnes) is some(amount) and amount.units >= 0
+  has_good_date = Date.parse(date) is not none or (kind == :tonnage_sheet and date == "")
+  match content {
+    :haul(haul) => has_good_date
+      and haul.kind == kind
+      and haul.stope == stope
+      and haul.date == Date.parse(date)
+      and Tonnes.read(tonnes) is some(amount)
+      and haul.weight == amount.units
+    :unreadable(:bad_tonnes(cell)) => cell == tonnes and not has_good_tonnes
+    :unreadable(:bad_date(cell)) => cell == date and not has_good_date
+    :unreadable(:wrong_cell_count) => false
+  }
+}
+
 fn parse_haul(kind: Kind, stope: Str, tonnes: Str, date_cell: Str) -> Content {
-  // A pickup can't get past the firing date by having no date.
+  claim says(result, kind, stope, tonnes, date_cell)
+
+  // A pickup can't get past the firing date by having no date, or by having its date misread.
   claim if result is :haul(haul) and kind is :pickup_log { haul.date is not none }
+  claim if result is :haul(haul) and date_cell != "" {
+    haul.date is some(date) and time.date_text(date) == date_cell
+  }
 
   amount = Tonnes.read(tonnes) else return :unreadable(:bad_tonnes(tonnes))
   weight = Kilograms.of(amount.units) else return :unreadable(:bad_tonnes(tonnes))
@@ -35,7 +57,45 @@ fn parse_haul(kind: Kind, stope: Str, tonnes: Str, date_cell: Str) -> Content {
 
 const date_headings: [Str] = ["date", "pickup date"]
 
+// This is empty if there's no such column.
+spec fn cell_under(names: [Str], sheet: Spreadsheet, line: spreadsheet.Row) -> Str {
+  at = sheet.headings.find_where(heading => names.has(heading)) else return ""
+  line.cells.get(at) else ""
+}
+
+spec fn is_read_from(
+  content: Content,
+  kind: Kind,
+  sheet: Spreadsheet,
+  line: spreadsheet.Row,
+) -> Bool {
+  if line.cells.size != sheet.headings.size { return content == :unreadable(:wrong_cell_count) }
+  stope = cell_under(["stope"], sheet, line)
+  tonnes = cell_under(["tonnes", "tonnage"], sheet, line)
+  says(content, kind, stope, tonnes, cell_under(["date", "pickup date"], sheet, line))
+}
+
+spec fn has_columns(sheet: Spreadsheet, kind: Kind) -> Bool {
+  dates = sheet.count_columns(["date", "pickup date"])
+  sheet.count_columns(["stope"]) == 1
+    and sheet.count_columns(["tonnes", "tonnage"]) == 1
+    and (dates == 1 or (dates == 0 and kind == :tonnage_sheet))
+}
+
 pub fn parse_rows(file: Str, kind: Kind, text: Str) -> List<Row> {
+  claim succeeds == (spreadsheet.parse(text) returns parsed and has_columns(parsed, kind))
+
+  // Each line of the file becomes one row, with the stope, tonnes and date that are in its cells.
+  claim if succeeds {
+    parsed = spreadsheet.parse(text)
+    result.size == parsed.rows.size and every at, row in result {
+      line = parsed.rows[at]
+      row.file == file
+        and row.number == line.number
+        and is_read_from(row.content, kind, parsed, line)
+    }
+  }
+
   sheet = spreadsheet.parse(text)
   stope = sheet.column(["stope"])
   tonnes = sheet.column(["tonnes", "tonnage"])
