@@ -23,9 +23,37 @@ pub type Ledger {
   // Every accepted row names its stope, and isn't from before the firing.
   claim every row in @accepted { may_count(@register.stopes, row.stope, row.haul, row.week) }
 
-pub fn Ledger.new(take stopes: Register) -> Ledger { Ledger { register: stopes } }
+  // No contractor's week is added twice: the accepted rows are those of one return for each.
+  claim every key, first in @counted { key == key_of(first.subject) }
+  claim @accepted == all_accepted(@register, @counted.values())
+  claim @accepted.size + @rejected.size == @counted.values().sum(first => first.contents.size)
+
+pub fn Ledger.new(take stopes: Register) -> Ledger {
+  claim result.counted.is_empty() and identical(result.register, stopes)
+
+  Ledger { register: stopes }
+}
 
 pub fn key_of(named: Subject) -> (Text, Week) { (named.contractor_key(), named.week) }
+
+// `after` has one more return. Its good rows are accepted, once each, and the others are rejected.
+pub spec fn has_counted(
+  after: Ledger,
+  before: Ledger,
+  message: Int,
+  named: Subject,
+  rows: [Row],
+) -> Bool {
+  stopes = before.register
+  after.counted.values()
+      == before.counted.values()
+        + [CountedReturn { message, subject: named, contents: contents_of(rows) }]
+    and after.accepted == before.accepted + accepted_from(stopes, named, contents_of(rows))
+    and after.rejected
+      == before.rejected + rows.filter_map(row => if_rejected(stopes, message, named, row))
+    and after.accepted.size + after.rejected.size
+      == before.accepted.size + before.rejected.size + rows.size
+}
 
 // Counts a return, unless it's a resent one.
 pub fn Ledger.add(edit self, message: Int, named: Subject, rows: [Row]) -> Resent? {
@@ -36,12 +64,14 @@ pub fn Ledger.add(edit self, message: Int, named: Subject, rows: [Row]) -> Resen
     @counted.has(key) == ((old @counted).has(key) or key == key_of(named))
   }
 
-  // Otherwise its good rows are accepted, once each, and all the others are rejected.
-  claim if result is none {
-    @accepted == old @accepted + rows.filter_map(row => if_accepted(@register, named, row))
-      and @accepted.size + @rejected.size == old @accepted.size + old @rejected.size + rows.size
+  // It's reported against the return that was counted.
+  claim if result is some(resent) {
+    first = @counted[key_of(named)]
+    resent.original == first.message
+      and resent.has_same_rows == (first.contents == contents_of(rows))
   }
 
+  claim if result is none { has_counted(self, old self, message, named, rows) }
   claim identical(@register, old @register)
 
   key = key_of(named)
@@ -52,14 +82,32 @@ pub fn Ledger.add(edit self, message: Int, named: Subject, rows: [Row]) -> Resen
 
   (accepted, rejected) = judge_rows(@register, message, named, rows)
   @counted[key] = CountedReturn { message, subject: named, contents }
+  prove @counted.values() == (old @counted).values() + [@counted[key]]
+  prove all_accepted(@register, @counted.values())
+    == all_accepted(@register, (old @counted).values()) + accepted
   @accepted.append(accepted)
   @rejected.append(rejected)
   none
 }
 
-spec fn if_accepted(stopes: Register, named: Subject, row: Row) -> AcceptedRow? {
-  :accepted(stope, haul) = judge(stopes, named.week, row.content) else return none
+spec fn contents_of(rows: [Row]) -> List<Content> { rows.map(row => row.content) }
+
+spec fn all_accepted(stopes: Register, returns: [CountedReturn]) -> List<AcceptedRow> {
+  returns.flat_map(counted => accepted_from(stopes, counted.subject, counted.contents))
+}
+
+spec fn accepted_from(stopes: Register, named: Subject, contents: [Content]) -> List<AcceptedRow> {
+  contents.filter_map(content => if_accepted(stopes, named, content))
+}
+
+spec fn if_accepted(stopes: Register, named: Subject, content: Content) -> AcceptedRow? {
+  :accepted(stope, haul) = judge(stopes, named.week, content) else return none
   AcceptedRow { stope, contractor: named.contractor_key(), week: named.week, haul }
+}
+
+spec fn if_rejected(stopes: Register, message: Int, named: Subject, row: Row) -> RejectedRow? {
+  :rejected(reason) = judge(stopes, named.week, row.content) else return none
+  RejectedRow { message, subject: named, file: row.file, number: row.number, reason }
 }
 
 fn judge_rows(
@@ -68,7 +116,8 @@ fn judge_rows(
   named: Subject,
   rows: [Row],
 ) -> (List<AcceptedRow>, List<RejectedRow>) {
-  claim result.0 == rows.filter_map(row => if_accepted(stopes, named, row))
+  claim result.0 == accepted_from(stopes, named, contents_of(rows))
+  claim result.1 == rows.filter_map(row => if_rejected(stopes, message, named, row))
   claim result.0.size + result.1.size == rows.size
   claim every row in result.0 { may_count(stopes.stopes, row.stope, row.haul, row.week) }
 

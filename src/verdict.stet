@@ -23,10 +23,32 @@ pub spec fn may_count(stopes: [Stope], name: Str, haul: Haul, week: Week) -> Boo
   }
 }
 
+// The reason is true of the row, and has the row's own name, date and weight.
+pub spec fn is_reason_for(
+  reason: Rejection,
+  stopes: [Stope],
+  week: Week,
+  content: Content,
+) -> Bool {
+  match reason {
+    :unreadable(flaw) => content == :unreadable(flaw)
+    :unknown_stope(haul) => content == :haul(haul)
+      and every stope in stopes { not is_called(stope, haul.stope) }
+    :before_firing(name, fired, haul) => content == :haul(haul) and any stope in stopes {
+      stope.name == name
+        and stope.fired == fired
+        and is_called(stope, haul.stope)
+        and not was_fired_for(stope, haul, week)
+    }
+  }
+}
+
 pub fn judge(stopes: Register, week: Week, content: Content) -> Verdict {
   claim if result is :accepted(name, haul) {
     content == :haul(haul) and may_count(stopes.stopes, name, haul, week)
   }
+
+  claim if result is :rejected(reason) { is_reason_for(reason, stopes.stopes, week, content) }
 
   // A good row is never turned away.
   claim if content is :haul(haul) {
