@@ -4,15 +4,63 @@ import unicode
 
 // An ISO week, from Monday to Sunday.
 pub type Week { pub readonly last_day: Date }
+  claim @last_day.weekday() == 7
+
+// The year and the number in a text such as 2026-W10.
+spec fn written_week(text: [u8]) -> (Int, Int)? {
+  if text.size != 8 or text[4] != '-' or not (text[5] is 'W' | 'w') { return none }
+  year = text[..4].parse_digits(10) else return none
+  number = text[6..].parse_digits(10) else return none
+  (year, number)
+}
+
+// ISO 8601 numbers a year's weeks by its Thursdays. This is the day number of one of them.
+spec fn nth_thursday(year: Int, number: Int) -> Int? {
+  first_day = Date.of(year, 1, 1) else return none
+  last_day = Date.of(year, 12, 31) else return none
+  day = time.epoch_day(first_day) + (11 - time.weekday_of(first_day)) % 7 + 7 * (number - 1)
+  if number >= 1 and day <= time.epoch_day(last_day) { day } else { none }
+}
 
 // Reads a week such as 2026-W10.
 pub fn Week.parse(text: Str) -> Week? {
+  claim if result is some(week) {
+    written_week(text) is some((y, n)) and nth_thursday(y, n) == time.epoch_day(week.last_day) - 3
+  }
+
+  // Every week is read, except that the last one of 9999 ends too late to have a date.
+  claim if written_week(text) is some((y, n))
+      and nth_thursday(y, n) is not none
+      and (y, n) != (9999, 52) {
+    result is not none
+  }
+
   if text.size != 8 or text[4] != '-' or text[5].lower_ascii() != 'w' { return none }
   year = try Int.of(try text.bytes[..4].parse_digits(10))
   number = try Int.of(try text.bytes[6..].parse_digits(10))
   january_4 = try Date.of(year, 1, 4)  // This is always in week 1.
   last_day = try january_4.plus_days(7 * number - january_4.weekday())
-  if last_day.iso_week() == (year, number) { Week { last_day } } else { none }
+  thursday = try last_day.plus_days(-3)
+  proof time.date_round_trip_from_day(time.epoch_day(january_4) + 7 * number - january_4.weekday())
+  proof time.date_round_trip_from_day(time.epoch_day(last_day) - 3)
+  proof is_within_year(thursday, year)
+  if thursday.year == year { Week { last_day } } else { none }
+}
+
+proof fn is_within_year(day: Date, year: Int) {
+  claim if Date.of(year, 1, 1) is some(first) and Date.of(year, 12, 31) is some(last) {
+    (day.year == year) == (time.epoch_day(first) <= time.epoch_day(day) <= time.epoch_day(last))
+  }
+
+  if Date.of(year, 1, 1) is some(first) { time.epoch_day_is_monotonic(day, first) }
+  if Date.of(year, 12, 31) is some(last) { time.epoch_day_is_monotonic(last, day) }
+}
+
+// Two returns are for the same week exactly if they give the same year and number.
+pub proof fn weeks_are_told_apart(a: Str, b: Str) {
+  claim if Week.parse(a) is some(first) and Week.parse(b) is some(second) {
+    (first == second) == (written_week(a) == written_week(b))
+  }
 }
 
 pub Week is Shown {

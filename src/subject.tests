@@ -9,6 +9,21 @@ test "a week ends on its Sunday, even across the new year" {
   expect Week.parse("2027-W01")?.last_day == Date.of(2027, 1, 10)
 }
 
+// The calendar repeats after 400 years.
+test "each week follows the one before, and is printed as it's written" {
+  var sunday = Date.of(2000, 1, 2)
+  for year in 2000..2400 {
+    for number in 0..=54 {
+      text = "{year}-W{number.zero_pad(2)}"
+      week = Week.parse(text) else continue
+      sunday = sunday?.plus_days(7)
+      expect week.last_day == sunday and "{week}" == text
+    }
+  }
+
+  expect sunday == Date.of(2400, 1, 2)
+}
+
 test "a week that doesn't exist is refused" {
   expect Week.parse(each("2027-W53", "2026-W00", "2026-W99", "2026-W1", "2026-W100", "2026-03"))
     is none
