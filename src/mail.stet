@@ -32,8 +32,10 @@ pub fn subject_line(message: mbox.Message) -> Text {
 pub fn read_return(take message: mbox.Message) -> Return {
   // Many mail programs leave a deleted message in the file until they compact it.
   if message.take_flags().standard.has(:deleted) { fail Refusal.deleted }
-  named = subject.parse(subject_line(message)) else fail Refusal.bad_subject
   (root, problems) = mime.parse(message.bytes, mime.Limits {})
+
+  // Unlike `subject_line`, this knows the message's charset, which an unencoded subject is in.
+  named = subject.parse(root.headers.get_text("subject") else "") else fail Refusal.bad_subject
   if problems.first() is some(problem) { fail Refusal.damaged(problem) }
 
   var files = List<File>(), skipped = List<SkippedFile>()

@@ -30,6 +30,14 @@ test "encoded subjects and files are decoded" {
   expect found.subject.contractor == "Béton" and stopes(found) == ["Côte"]
 }
 
+test "a subject that isn't encoded is in the charset of the message's text" {
+  text =
+    message("Survey return: @, 2026-W10", [sheet]).replace("plain", "plain; charset=iso-8859-2")
+  latin_2: List<u8> = [0xa3, 'o', 0xb6]
+  found = read_return(mbox.Message { bytes: text.bytes.replace("@", latin_2) })
+  expect found.subject.contractor == "Łoś"
+}
+
 test "a file that names no charset may be UTF-8 or Windows-1252" {
   name: List<u8> = if each(true, false) { copy "Côte".bytes } else { ['C', 0xf4, 't', 'e'] }
   contents = concat(["stope,tonnes\n", name, ",1\n"])

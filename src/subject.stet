@@ -72,20 +72,25 @@ pub Week is Shown {
 
 pub data Subject { contractor: Text, week: Week }
 
-// Names with the same key are the same contractor's.
-pub fn Subject.contractor_key(self) -> Text { unicode.fold_full(@contractor) }
+// Names with the same key are the same contractor's. It ignores case, whether an accent is a
+// character of its own, and a space beside a comma.
+pub fn Subject.contractor_key(self) -> Text {
+  claim if not @contractor.has(',') { result == unicode.name_key(@contractor) }
+
+  unicode.name_key(@contractor.replace(" ,", ",").replace(", ", ","))
+}
 
 const marker = "survey return:"
 
 // Ignores what's before the marker and after the week, as in "Fwd: " and " (resent)".
-pub fn parse(text: Str) -> Subject? {
+pub fn parse(line: Str) -> Subject? {
+  // Mail programs change a subject's spacing when they wrap it.
+  text = unicode.words(line).join(" ")
   start = try text.lower_ascii().find_bytes(marker)
   pieces = text[start + marker.size..].split(',').list()
   for at, piece in pieces {
     week = leading_week(piece) else continue
-
-    // Mail programs change a subject's spacing when they wrap it.
-    contractor = unicode.words(pieces[..at].join(",")).list().join(" ")
+    contractor: Text = pieces[..at].join(",").trim()
     return if contractor.is_empty() { none } else { Subject { contractor, week } }
   }
 

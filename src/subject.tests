@@ -47,3 +47,61 @@ test "a subject needs the marker, a contractor and a week" {
   text = each("", "Acme, 2026-W10", "Survey return: , 2026-W10", "Survey return: Acme, week 10")
   expect parse(text) is none
 }
+
+test "a subject may be wrapped inside its marker" {
+  space = each("\t", "  ", " \t", "\u{a0}")
+  expect summary("Fwd: Survey{space}return: Acme, 2026-W10") == "acme|2026-W10"
+}
+
+fn key_for(contractor: Str) -> Text {
+  named = parse("Survey return: {contractor}, 2026-W10") else panic("that's a return's subject")
+  named.contractor_key()
+}
+
+// Each group is one contractor's name, written in several ways.
+const spellings: List<List<Text>> = [
+  ["Acme", "ACME", " acme "],
+  ["Acme Haulage", "acme\thaulage", "Acme \u{a0}Haulage"],
+  ["Acme Haulage 2"],
+  ["Acme Haulage 3"],
+  ["Béton", "BÉTON", "Be\u{301}ton"],
+  ["Beton"],
+  ["Bâton"],
+  ["Dunn, Roe", "Dunn,Roe", "Dunn , Roe"],
+  ["Dunn, Poe"],
+  ["Dunn"],
+  ["Große Fuhre", "GROSSE FUHRE"],
+  ["Рудник", "РУДНИК"],
+]
+
+test "two names have the same key only if they're the same contractor's, and then always" {
+  first = each(0..spellings.size)
+  second = each(0..spellings.size)
+  for a in spellings[first] {
+    for b in spellings[second] { expect (key_for(a) == key_for(b)) == (first == second) }
+  }
+}
+
+type Word = Text where it.size > 0 and it.chars.all(c => not c.is_space() and c != ',')
+type Spacing = space | tab | wrapped
+
+test "forwarding and wrapping change neither the contractor nor the week" (
+  words: List<Word>,
+  gaps: [Spacing; 8],
+  is_forwarded: Bool,
+) {
+  name: List<Text> = ["Acme"] + words.map(word => copy word)
+  var text: Text = if is_forwarded { "FW: [External] Re:" } else { "" }
+  for at, word in "Survey return: {name.join(" ")}, 2026-W10 (again)".split(' ').list() {
+    gap = match gaps[at % 8] {
+      :space => " "
+      :tab => "\t"
+      :wrapped => "  \t"
+    }
+
+    text += "{gap}{word}"
+  }
+
+  found = parse(text)
+  expect found?.contractor == name.join(" ") and found?.week == Week.parse("2026-W10")
+}
