@@ -35,12 +35,64 @@ pub fn read_return(take message: mbox.Message) -> Return {
   (root, problems) = mime.parse(message.bytes, mime.Limits {})
 
   // Unlike `subject_line`, this knows the message's charset, which an unencoded subject is in.
-  named = subject.parse(root.headers.get_text("subject") else "") else fail Refusal.bad_subject
+  return_from(root.headers.get_text("subject") else "", problems, root.attachments())
+}
+
+fn return_from(title: Str, problems: [mime.RecoverableError], parts: [mime.Part]) -> Return {
+  claim succeeds
+    == (subject.parse(title) is not none
+      and problems.is_empty()
+      and read_files(parts) returns found
+      and not found.0.is_empty())
+  claim if succeeds {
+    result.subject == subject.parse(title)
+      and result.rows == read_files(parts).0.flat_map(file => file.rows)
+      and result.skipped == read_files(parts).1
+  }
+
+  named = subject.parse(title) else fail Refusal.bad_subject
   if problems.first() is some(problem) { fail Refusal.damaged(problem) }
+  (files, skipped) = read_files(parts)
+  if files.is_empty() { fail Refusal.no_files }
+  Return { subject: named, rows: files.flat_map(file => file.rows), skipped }
+}
+
+fn name_of(part: mime.Part) -> Text { part.headers.file_name() else "(unnamed)" }
+
+fn read_files(parts: [mime.Part]) -> (List<File>, List<SkippedFile>) {
+  // One file that can't be read refuses them all, and nothing else does.
+  claim succeeds == every part in parts {
+    is_decoration(part, name_of(part)) or read_file(part, name_of(part)) succeeds
+  }
+
+  // No attachment is lost, and none is counted twice or made up.
+  claim if succeeds {
+    every part in parts {
+      name = name_of(part)
+      is_decoration(part, name)
+        or if read_file(part, name) is some(file) {
+          result.0.has(file)
+        } else {
+          result.1.has(SkippedFile { name, reason: :unrelated })
+        }
+    }
+  }
+
+  claim if succeeds {
+    every file in result.0 {
+      result.0.count_of(file) == 1 and any part in parts {
+        read_file(part, name_of(part)) returns found and found == file
+      }
+    }
+  }
+
+  claim if succeeds {
+    result.0.size + result.1.size == parts.count(part => not is_decoration(part, name_of(part)))
+  }
 
   var files = List<File>(), skipped = List<SkippedFile>()
-  for part in root.attachments() {
-    name = part.headers.file_name() else "(unnamed)"
+  for part in parts {
+    name = name_of(part)
     if is_decoration(part, name) { continue }
     found = read_file(part, name) catch problem { fail Refusal.bad_file(name, problem) }
     match found {
@@ -50,13 +102,16 @@ pub fn read_return(take message: mbox.Message) -> Return {
     }
   }
 
-  if files.is_empty() { fail Refusal.no_files }
-  Return { subject: named, rows: files.flat_map(file => file.rows), skipped }
+  (files, skipped)
 }
 
 // Whether this is a picture in the message's text, such as a logo. Any other picture may be a scan
 // of a sheet, so the engineer has to hear of it.
 fn is_decoration(part: mime.Part, name: Str) -> Bool {
+  claim if result {
+    part.headers.content_type().starts_with("image/") and Kind.of_file(name) is none
+  }
+
   disposition = part.headers.get_text("content-disposition") else ""
   part.headers.content_type().starts_with("image/")
     and not disposition.lower_ascii().starts_with("attachment")
@@ -67,6 +122,16 @@ data File { name: Text, rows: List<Row> }
 
 // Returns none for a file that has nothing to do with the return, such as an invoice.
 fn read_file(part: mime.Part, name: Str) -> File? {
+  claim if succeeds {
+    if Kind.of_file(name) is some(named_kind) {
+      part.decoded_body_strict() succeeds
+        and result
+          == File { name, rows: attachment.parse_rows(name, named_kind, part.text_lossy()) }
+    } else {
+      result is none
+    }
+  }
+
   is_csv = name.lower_ascii().ends_with(".csv") or part.headers.content_type() == "text/csv"
   kind = Kind.of_file(name) else {
     if is_csv { fail FileProblem.unknown_kind }
