@@ -1,0 +1,124 @@
+// Generated returns, and the mail that carries them. None of this uses the program's own code.
+import ./samples
+
+pub const stope_register = """
+  stope,aliases,fired
+  East,E1,2026-03-04
+  West,,2026-03-10
+  Côte,"C, upper",2026-03-08
+  Planned,,
+  """
+
+pub table Name | written: Str | stope: Str? | fired: Str? {
+  east         | "East"       | "East"      | "2026-03-04"
+  shouted      | " EAST "     | "East"      | "2026-03-04"
+  alias        | "E1"         | "East"      | "2026-03-04"
+  west         | "west"       | "West"      | "2026-03-10"
+  accented     | "CÔTE"       | "Côte"      | "2026-03-08"
+  with_comma   | "C, upper"   | "Côte"      | "2026-03-08"
+  planned      | "Planned"    | "Planned"   | none
+  small_alias  | "e1"         | none        | none
+  unknown      | "Eas"        | none        | none
+}
+
+// These are in the report's order.
+pub table Contractor | spellings: [Str; 3] {
+  acme               | ["Acme", "ACME", "acme"]
+  acme_north         | ["Acme North", "ACME NORTH", "Acme north"]
+  boyd               | ["Boyd, Roe & Co", "Boyd,Roe & Co", "BOYD , ROE & CO"]
+  cote               | ["Côte", "CÔTE", "Co\u{302}te"]
+}
+
+pub table Period | written: Str | sunday: Str {
+  first          | "2026-W10"   | "2026-03-08"
+  second         | "2026-W11"   | "2026-03-15"
+  before         | "2026-W09"   | "2026-03-01"
+  year_end       | "2026-W53"   | "2027-01-03"
+  new_year       | "2027-W01"   | "2027-01-10"
+  next_year      | "2027-W10"   | "2027-03-14"
+}
+
+type MarchDay = Int where 3 <= it <= 11
+pub type Day = march(MarchDay) | last_year | next_year
+
+pub fn Day.written(self) -> Text {
+  match self {
+    :march(day) => "2026-03-{day.zero_pad(2)}"
+    :last_year => "2025-12-31"
+    :next_year => "2027-01-01"
+  }
+}
+
+pub type Slip = blank | negative | too_fine | bad_date | extra_cell
+pub data Load { name: Name, day: Day?, kilograms: u16 }
+
+// Several good loads come together, so that slips are the exception.
+pub type Lines = loads(List<Load>) | slip(Slip)
+
+pub table Form  | file: Str | has_dates: Bool {
+  log           | "Pickups" | true
+  dated_sheet   | "tonnage" | true
+  undated_sheet | "tonnage" | false
+}
+
+// The columns are rotated by `shift`.
+pub data Sheet { form: Form, lines: List<Lines>, shift: u8 }
+type Sheets = List<Sheet> where 1 <= it.size <= 3
+
+type Spelling = Int where 0 <= it <= 2
+
+pub data Letter {
+  contractor: Contractor,
+  spelling: Spelling,
+  period: Period,
+  sheets: Sheets,
+  is_cut_short: Bool,
+}
+
+pub fn decimal(kilograms: Int) -> Text { "{kilograms / 1000}.{(kilograms % 1000).zero_pad(3)}" }
+
+fn Sheet.line(self, stope: Str, tonnes: Str, date: Str, truck: Str = "7") -> Text {
+  var cells: List<Text> = [if stope.has(',') { "\"{stope}\"" } else { stope }, tonnes, truck]
+  if @form.has_dates { cells.push(date) }
+  first = Int(@shift) % cells.size
+  (cells[first..] + cells[..first]).join(",") + "\n"
+}
+
+fn Sheet.csv(self) -> Text {
+  var text = if @shift % 3 == 0 {
+    @line("stope", "tonnes", "date", "truck")
+  } else {
+    @line("Stope", " Tonnage", "Pickup_Date", "Truck")
+  }
+
+  for lines in @lines {
+    match lines {
+      :loads(loads) => for load in loads {
+        text += @line(load.name.written, decimal(load.kilograms), load.day?.written() else "")
+      }
+      :slip(:blank) => text += if @shift % 2 == 0 { "\n" } else { @line("", " ", "", "") }
+      :slip(:negative) => text += @line("East", "-1", "2026-03-05")
+      :slip(:too_fine) => text += @line("East", "0.0005", "2026-03-05")
+      :slip(:bad_date) => text += @line("East", "1", "5/3/26")
+      :slip(:extra_cell) => text += @line("East", "1,250", "2026-03-05")
+    }
+  }
+
+  text
+}
+
+pub fn Letter.file_name(self, at: Int) -> Text { "{@sheets[at].form.file} {at + 1}.csv" }
+pub fn Letter.name(self) -> Text { @contractor.spellings[@spelling] }
+pub fn Letter.subject(self) -> Text { "Survey return: {@name()}, {@period.written}" }
+
+pub fn Letter.mail(self) -> List<u8> {
+  parts = List.filled_by(@sheets.size, at => samples.file(@file_name(at), @sheets[at].csv()))
+  whole = samples.message(@subject(), parts)
+  concat([if @is_cut_short { whole.trim_suffix("--cut--\n") } else { whole }])
+}
+
+pub fn mailbox(letters: [Letter]) -> List<u8> {
+  letters.flat_map(letter => {
+    concat(["From office@example.com Mon Mar  9 08:00:00 2026\n", letter.mail(), "\n"])
+  })
+}

@@ -1,0 +1,160 @@
+// A plain model of the rules in SPEC.md and NOTES.md, which works out the whole report.
+import extra/mime
+import ./letters { Contractor, Form, Letter, Load, Sheet, decimal }
+
+// What a row says, or the words for why it can't be read.
+type Reading = load(Load) | unreadable(Text)
+
+data Counted { stope: Text, contractor: Contractor, is_pickup: Bool, kilograms: Int }
+
+type Model {
+  returns: List<(Int, Letter)> = [],
+  loads: List<Counted> = [],
+  unknown: List<Text> = [],
+  early: List<Text> = [],
+  unreadable: List<Text> = [],
+  resent: List<Text> = [],
+  refused: List<Text> = [],
+}
+
+// There's an item for each line after the headings, which is none for a blank line.
+fn readings(sheet: Sheet) -> List<Reading?> {
+  var found = List<Reading?>()
+  for lines in sheet.lines {
+    match lines {
+      :loads(loads) => for load in loads { found.push(read_load(sheet.form, load)) }
+      :slip(:blank) => found.push(none)
+      :slip(:negative) => found.push(:unreadable(`"-1" isn't a tonnage such as 1250.125`))
+      :slip(:too_fine) => found.push(:unreadable(`"0.0005" isn't a tonnage such as 1250.125`))
+      :slip(:bad_date) if sheet.form.has_dates =>
+        found.push(:unreadable(`"5/3/26" isn't a date such as 2026-03-02`))
+      :slip(:bad_date) => found.push(:load(Load { name: :east, day: none, kilograms: 1000 }))
+      :slip(:extra_cell) => found.push(:unreadable("it doesn't have one cell for each heading"))
+    }
+  }
+
+  found
+}
+
+fn read_load(form: Form, load: Load) -> Reading {
+  if form == :log and load.day is none { return :unreadable(`"" isn't a date such as 2026-03-02`) }
+  :load(if form.has_dates { load } else { Load { ..load, day: none } })
+}
+
+// What the rows say, whichever files and lines they're in.
+fn contents(letter: Letter) -> List<Text> {
+  letter.sheets.flat_map(sheet => readings(sheet).filter_map(reading => match try reading {
+    :load(load) => "{sheet.form == :log} {load.name} {load.day?.written() else ""} {load.kilograms}"
+    :unreadable(why) => why
+  }))
+}
+
+fn Model.add_load(edit self, place: Str, letter: Letter, form: Form, load: Load) {
+  amount = "{place}: {decimal(load.kilograms)} t from"
+  stope = load.name.stope else {
+    @unknown.push("{amount} \"{load.name.written}\"")
+    return
+  }
+
+  date = load.day?.written()
+  drawn: Text = if date is some(day) { "on {day}" } else { "that week" }
+  latest: Text = date else letter.period.sunday
+  match load.name.fired {
+    none => @early.push("{amount} {stope} {drawn}, not fired yet")
+    some(fired) if latest < fired => @early.push("{amount} {stope} {drawn}, fired {fired}")
+    some(_) => @loads.push(Counted {
+      stope,
+      contractor: letter.contractor,
+      is_pickup: form == :log,
+      kilograms: load.kilograms,
+    })
+  }
+}
+
+fn Model.add(edit self, number: Int, letter: Letter) {
+  if letter.is_cut_short {
+    reason = "it's damaged: {mime.RecoverableError.missing_final_boundary}"
+    @refused.push("message {number} \"{letter.subject()}\": {reason}")
+    return
+  }
+
+  origin = "message {number} ({letter.name()}, {letter.period.written})"
+  for (earlier, first) in @returns {
+    if first.contractor != letter.contractor or first.period != letter.period { continue }
+    is_same = contents(first) == contents(letter)
+    rows = if is_same { "with the same rows" } else { "but the rows differ" }
+    @resent.push("{origin}: already counted from message {earlier}, {rows}")
+    return
+  }
+
+  @returns.push((number, letter))
+  for file, sheet in letter.sheets {
+    for at, reading in readings(sheet) {
+      place = "{origin}, {letter.file_name(file)} row {at + 2}"
+      match reading {
+        none => {}
+        some(:unreadable(why)) => @unreadable.push("{place}: {why}")
+        some(:load(load)) => @add_load(place, letter, sheet.form, load)
+      }
+    }
+  }
+}
+
+fn figures(loads: [Counted]) -> Text {
+  pickups = loads.filter(load => load.is_pickup).sum(load => load.kilograms)
+  total = loads.sum(load => load.kilograms)
+  "{decimal(total - pickups)} {decimal(pickups)} {decimal(total)}"
+}
+
+fn Model.contractor_lines(self, label: Str, loads: [Counted]) -> List<Text> {
+  Contractor.all.filter_map(contractor => {
+    own = loads.filter(load => load.contractor == contractor)
+    (_, first) = try @returns.first_where(((_, letter)) => letter.contractor == contractor)
+    if own.is_empty() { none } else { "{label}{first.name()} {figures(own)}" }
+  })
+}
+
+fn Model.report(self) -> List<Text> {
+  rejected = @unknown.size + @early.size + @unreadable.size
+  var lines: List<Text> = [
+    "Messages: {@returns.size} counted, {@resent.size} resent, {@refused.size} refused",
+    "Rows: {@loads.size} accepted, {rejected} rejected",
+    "",
+    "Tonnes by stope",
+    "Stope Contractor Sheets Pickups Total",
+  ]
+  for stope in ["Côte", "East", "West"] {
+    drawn = @loads.filter(load => load.stope == stope)
+    lines.append(@contractor_lines("{stope} ", drawn))
+    if not drawn.is_empty() { lines.push("{stope} (all) {figures(drawn)}") }
+  }
+
+  lines.push("(all) (all) {figures(@loads)}")
+  lines.append(["", "Tonnes by contractor", "Contractor Sheets Pickups Total"])
+  lines.append(@contractor_lines("", @loads))
+  add_section(edit lines, "Rows that name no known stope", @unknown)
+  add_section(edit lines, "Rows from before the stope was fired", @early)
+  add_section(edit lines, "Rows that couldn't be read", @unreadable)
+  add_section(edit lines, "Resent returns", @resent)
+  add_section(edit lines, "Refused messages", @refused)
+  lines
+}
+
+fn add_section(edit lines: List<Text>, title: Str, listed: [Text]) {
+  if listed.is_empty() { return }
+  lines.append(["", title])
+  lines.append(listed.map(line => "  {line}"))
+}
+
+// The report's lines, with one space between a table's columns.
+pub fn report(letters: [Letter]) -> List<Text> {
+  var model = Model {}
+  for at, letter in letters { model.add(at + 1, letter) }
+  model.report()
+}
+
+// Puts a printed report in that form.
+pub fn unpadded(printed: Str) -> List<Text> {
+  printed.lines()
+    .map(line => if line.starts_with("  ") { line } else { line.words().list().join(" ") })
+}
