@@ -1,4 +1,5 @@
 // Generated returns, and the mail that carries them. None of this uses the program's own code.
+import ./envelopes { Envelope }
 import ./samples
 
 pub const stope_register = """
@@ -67,12 +68,47 @@ type Sheets = List<Sheet> where 1 <= it.size <= 3
 
 type Spelling = Int where 0 <= it <= 2
 
+pub table Route | before: Str           | after: Str {
+  direct        | ""                    | ""
+  forwarded     | "Fwd: "               | ""
+  answered      | "RE: FW: [External] " | " (resent), sorry"
+}
+
+// Another attachment, after the sheets.
+pub type Extra = logo | invoice | first_sheet_again
+
+// These make a message unreadable.
+pub type Fault = cut_short | deleted | no_week | workbook | no_date_column
+
 pub data Letter {
   contractor: Contractor,
   spelling: Spelling,
   period: Period,
   sheets: Sheets,
-  is_cut_short: Bool,
+  route: Route,
+  envelope: Envelope,
+  extra: Extra?,
+  fault: Fault?,
+}
+
+// Two letters seldom have the same contractor and week by chance, so `repeat`
+// gives a letter an earlier one's, and perhaps its sheets too.
+pub type Step = send(Letter) | repeat(Letter, earlier: u8, has_same_sheets: Bool)
+
+pub fn from_steps(steps: [Step]) -> List<Letter> {
+  var sent = List<Letter>()
+  for step in steps {
+    sent.push(match step {
+      :repeat(letter, earlier, has_same_sheets) if not sent.is_empty() => {
+        first = sent[Int(earlier) % sent.size]
+        sheets = if has_same_sheets { first.sheets } else { letter.sheets }
+        Letter { ..letter, contractor: first.contractor, period: first.period, sheets }
+      }
+      :send(letter) | :repeat(letter, _, _) => letter
+    })
+  }
+
+  sent
 }
 
 pub fn decimal(kilograms: Int) -> Text { "{kilograms / 1000}.{(kilograms % 1000).zero_pad(3)}" }
@@ -109,12 +145,38 @@ fn Sheet.csv(self) -> Text {
 
 pub fn Letter.file_name(self, at: Int) -> Text { "{@sheets[at].form.file} {at + 1}.csv" }
 pub fn Letter.name(self) -> Text { @contractor.spellings[@spelling] }
-pub fn Letter.subject(self) -> Text { "Survey return: {@name()}, {@period.written}" }
+
+pub fn Letter.subject(self) -> Text {
+  week = if @fault == :no_week { "last week" } else { @period.written }
+  "{@route.before}Survey return: {@name()}, {week}{@route.after}"
+}
+
+fn Letter.sheet_part(self, at: Int, coding: Int) -> List<u8> {
+  @envelope.codings[coding].part(@file_name(at), @sheets[at].csv())
+}
 
 pub fn Letter.mail(self) -> List<u8> {
-  parts = List.filled_by(@sheets.size, at => samples.file(@file_name(at), @sheets[at].csv()))
-  whole = samples.message(@subject(), parts)
-  concat([if @is_cut_short { whole.trim_suffix("--cut--\n") } else { whole }])
+  var parts = List.filled_by(@sheets.size, at => @sheet_part(at, at))
+  match @extra {
+    none => {}
+    some(:logo) => parts.push(concat([
+      samples.file("logo.png", "PNG", "image/png").replace("attachment", "inline"),
+    ]))
+    some(:invoice) => parts.push(concat([samples.file("invoice.pdf", "%PDF")]))
+    some(:first_sheet_again) => parts.push(@sheet_part(0, 2))
+  }
+
+  if @fault == :workbook { parts.push(concat([samples.file("tonnage.xlsx", "PK")])) }
+  if @fault == :no_date_column {
+    parts.push(concat([samples.file("pickups.csv", "stope,tonnes")]))
+  }
+
+  whole = @envelope.message(@subject(), parts)
+  match @fault {
+    some(:cut_short) => copy whole[..whole.size - "--outer--\r\n".size]
+    some(:deleted) => concat(["X-Status: D\n", whole])
+    else => whole
+  }
 }
 
 pub fn mailbox(letters: [Letter]) -> List<u8> {

@@ -1,5 +1,6 @@
 // Reads a survey return out of one message. A return is read whole or not at all, because a part
 // of one would use up its week, and the good copy would then be rejected as resent.
+import unicode
 import extra/mbox
 import extra/mime
 import ./attachment { Kind, Row }
@@ -25,8 +26,10 @@ pub type FileProblem =
   | undecodable(mime.DecodeError)
   | bad_layout(spreadsheet.Error)
 
+// The subject for the report, without the tabs that wrapping may have left in it.
 pub fn subject_line(message: mbox.Message) -> Text {
-  mime.Headers.parse(message.bytes).get_text("subject") else ""
+  line = mime.Headers.parse(message.bytes).get_text("subject") else ""
+  unicode.words(line).join(" ")
 }
 
 pub fn read_return(take message: mbox.Message) -> Return {

@@ -38,6 +38,11 @@ test "a subject that isn't encoded is in the charset of the message's text" {
   expect found.subject.contractor == "Łoś"
 }
 
+test "a wrapped subject is reported on one line" {
+  expect subject_line(mbox.Message { bytes: concat(["Subject: Lunch on\n\tFriday\n\n"]) })
+    == "Lunch on Friday"
+}
+
 test "a file that names no charset may be UTF-8 or Windows-1252" {
   name: List<u8> = if each(true, false) { copy "Côte".bytes } else { ['C', 0xf4, 't', 'e'] }
   contents = concat(["stope,tonnes\n", name, ",1\n"])

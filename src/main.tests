@@ -1,5 +1,7 @@
 // These tests run the real main on a simulated machine.
 import server/scenarios { CommandResult, run_command, start_command, write_file }
+import ./letters
+import ./model
 import ./samples { file, mailbox, message }
 
 const stope_register = """
@@ -53,6 +55,19 @@ test "tonnage is totaled by stope and contractor" with scenarios {
     """
   with_mail([boyd, acme], () => {
     expect run_command("inbox stopes") == CommandResult { stdout: report }
+  })
+}
+
+test "the command prints the model's report" (steps: List<letters.Step>) with scenarios {
+  sent = letters.from_steps(steps)
+  expected = model.report(sent)
+  lists_something = expected.any(line => line.starts_with("  message "))
+  with_mail([], () => {
+    write_file("inbox", letters.mailbox(sent))
+    write_file("stopes", letters.stope_register)
+    run = run_command("inbox stopes")
+    expect model.unpadded(run.stdout) == expected
+    expect run.exit_code == (if lists_something { 1 } else { 0 }) and run.stderr == ""
   })
 }
 

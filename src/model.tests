@@ -1,6 +1,6 @@
 // A plain model of the rules in SPEC.md and NOTES.md, which works out the whole report.
 import extra/mime
-import ./letters { Contractor, Form, Letter, Load, Sheet, decimal }
+import ./letters { Contractor, Fault, Form, Letter, Load, Sheet, decimal }
 
 // What a row says, or the words for why it can't be read.
 type Reading = load(Load) | unreadable(Text)
@@ -15,6 +15,7 @@ type Model {
   unreadable: List<Text> = [],
   resent: List<Text> = [],
   refused: List<Text> = [],
+  unread: List<Text> = [],
 }
 
 // There's an item for each line after the headings, which is none for a blank line.
@@ -71,10 +72,19 @@ fn Model.add_load(edit self, place: Str, letter: Letter, form: Form, load: Load)
   }
 }
 
+fn refusal(fault: Fault) -> Text {
+  match fault {
+    :cut_short => "it's damaged: {mime.RecoverableError.missing_final_boundary}"
+    :deleted => "it's marked as deleted"
+    :no_week => `the subject isn't like "Survey return: Acme Haulage, 2026-W10"`
+    :workbook => "tonnage.xlsx: it isn't a CSV file"
+    :no_date_column => `pickups.csv: there's no "date" column`
+  }
+}
+
 fn Model.add(edit self, number: Int, letter: Letter) {
-  if letter.is_cut_short {
-    reason = "it's damaged: {mime.RecoverableError.missing_final_boundary}"
-    @refused.push("message {number} \"{letter.subject()}\": {reason}")
+  if letter.fault is some(fault) {
+    @refused.push("message {number} \"{letter.subject()}\": {refusal(fault)}")
     return
   }
 
@@ -88,6 +98,14 @@ fn Model.add(edit self, number: Int, letter: Letter) {
   }
 
   @returns.push((number, letter))
+  match letter.extra {
+    none | some(:logo) => {}
+    some(:invoice) =>
+      @unread.push("{origin}, invoice.pdf: it isn't a tonnage sheet or a pickup log")
+    some(:first_sheet_again) =>
+      @unread.push("{origin}, {letter.file_name(0)}: it was attached again, and counted once")
+  }
+
   for file, sheet in letter.sheets {
     for at, reading in readings(sheet) {
       place = "{origin}, {letter.file_name(file)} row {at + 2}"
@@ -137,6 +155,7 @@ fn Model.report(self) -> List<Text> {
   add_section(edit lines, "Rows that couldn't be read", @unreadable)
   add_section(edit lines, "Resent returns", @resent)
   add_section(edit lines, "Refused messages", @refused)
+  add_section(edit lines, "Attachments that weren't read", @unread)
   lines
 }
 

@@ -1,6 +1,6 @@
 // Compares the report on generated mail with a plain model's.
 import extra/mbox
-import ./letters { Letter, mailbox, stope_register }
+import ./letters { Letter, Step, mailbox, stope_register }
 import ./model
 import ./register
 
@@ -10,7 +10,8 @@ fn report_on(inbox: [u8]) -> Text {
   render(taken)
 }
 
-test "the report agrees with the model" (sent: List<Letter>) {
+test "the report agrees with the model" (steps: List<Step>) {
+  sent = letters.from_steps(steps)
   expect model.unpadded(report_on(mailbox(sent))) == model.report(sent)
 }
 
