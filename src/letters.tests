@@ -155,7 +155,7 @@ fn Letter.sheet_part(self, at: Int, coding: Int) -> List<u8> {
   @envelope.codings[coding].part(@file_name(at), @sheets[at].csv())
 }
 
-pub fn Letter.mail(self) -> List<u8> {
+pub fn Letter.parts(self) -> List<List<u8>> {
   var parts = List.filled_by(@sheets.size, at => @sheet_part(at, at))
   match @extra {
     none => {}
@@ -171,7 +171,11 @@ pub fn Letter.mail(self) -> List<u8> {
     parts.push(concat([samples.file("pickups.csv", "stope,tonnes")]))
   }
 
-  whole = @envelope.message(@subject(), parts)
+  parts
+}
+
+pub fn Letter.mail(self) -> List<u8> {
+  whole = @envelope.message(@subject(), @parts())
   match @fault {
     some(:cut_short) => copy whole[..whole.size - "--outer--\r\n".size]
     some(:deleted) => concat(["X-Status: D\n", whole])

@@ -17,6 +17,7 @@ pub type Refusal =
   | deleted
   | bad_subject
   | damaged(mime.RecoverableError)
+  | buried_file
   | no_files
   | bad_file(name: Text, FileProblem)
 
@@ -38,7 +39,60 @@ pub fn read_return(take message: mbox.Message) -> Return {
   (root, problems) = mime.parse(message.bytes, mime.Limits {})
 
   // Unlike `subject_line`, this knows the message's charset, which an unencoded subject is in.
-  return_from(root.headers.get_text("subject") else "", problems, root.attachments())
+  title = root.headers.get_text("subject") else ""
+  parts = root.attachments()
+  found = return_from(title, problems, parts)
+  if has_unclosed_part(root) { fail Refusal.damaged(:missing_final_boundary) }
+  if has_buried_file(message.bytes, parts) { fail Refusal.buried_file }
+  found
+}
+
+// `mime.parse` lets an outer boundary close an inner multipart, whose last file then has what's
+// left of the damaged boundary in it. It also limits the depth of this recursion.
+fn has_unclosed_part(part: mime.Part) -> Bool {
+  if not part.is_multipart { return false }
+  boundary = part.headers.param_lossy("content-type", "boundary") else ""
+  last_line = "--{boundary.trim_end()}--"
+  not part.body.split('\n').any(line => is_boundary(line, last_line))
+    or part.parts.any(inner => has_unclosed_part(inner))
+}
+
+const padding = ascii_set(" \t")
+
+fn is_boundary(line: [u8], boundary: Str) -> Bool {
+  rest = (line.strip_suffix("\r") else line).strip_prefix(boundary) else return false
+  rest.all(byte => padding.has(byte))
+}
+
+// A damaged boundary makes a file part of the text or picture before it, and the mail is still
+// well formed. All that shows is the file's header, in a place where no attachment begins.
+fn has_buried_file(message: [u8], parts: [mime.Part]) -> Bool {
+  expected = parts.sum(part => {
+    if part.headers.content_type().starts_with("message/") {
+      return count_file_fields(message[part.start..part.end])
+    }
+
+    if Kind.of_file(name_of(part)) is none { 0 } else { count_file_fields(part.headers.raw) }
+  })
+
+  count_file_fields(message) > expected
+}
+
+// This keeps the search linear in a message that's all header fields.
+const max_file_header_bytes = 4096
+
+// Counts the Content- fields from which the rest of a header names a tonnage sheet or a pickup log.
+fn count_file_fields(bytes: [u8]) -> Int {
+  lower = bytes.lower_ascii()
+  var count = 0, at = 0
+  while lower[at..].find_bytes("content-") is some(offset) {
+    at += offset
+    header = mime.Headers.parse(bytes[at..].first_items(max_file_header_bytes))
+    if header.file_name() is some(name) and Kind.of_file(name) is not none { count += 1 }
+    at += 1
+  }
+
+  count
 }
 
 fn return_from(title: Str, problems: [mime.RecoverableError], parts: [mime.Part]) -> Return {

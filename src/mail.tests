@@ -85,6 +85,28 @@ test "a message that was cut short is refused" {
   )
 }
 
+test "a file that has lost its boundary refuses the return" {
+  before = each("Content-Type: text/plain\n\nHello.", inline_picture("logo.png"))
+  expect read_parts([sheet, "{before}\n--cxt\n{log}"]) fails :buried_file
+}
+
+test "an inner part needs its closing boundary too" {
+  inner = "Content-Type: multipart/mixed; boundary=inner\n\n--inner\nContent-Type: text/csv; name=tonnage.csv\n\nstope,tonnes\nA,10"
+  expect stopes(read_parts(["{inner}\n--inner--{each("", " \t")}"])) == ["A"]
+  ending = each("", "x--inner--", "\n--inxer--", "\n--inner--x", "\n--inner--\u{c}")
+  expect read_parts([inner + ending]) fails :damaged(:missing_final_boundary)
+}
+
+test "a file that's only mentioned, or is in an attached message, isn't a buried one" {
+  text =
+    "Content-Type: text/plain\n\nIt's at /get?filename=tonnage.csv, with Content-Type: text/csv."
+  inner = message(title, [log]).replace("cut", "inner")
+  attached = "Content-Type: message/rfc822; name=old.eml\n\n{inner}"
+  found = read_parts([text, sheet, attached])
+  expect stopes(found) == ["A"]
+  expect found.skipped == [SkippedFile { name: "old.eml", reason: :unrelated }]
+}
+
 test "other mail isn't a return" {
   expect read_text(message("Lunch", [sheet])) fails :bad_subject
   expect read_text(message("Re: {title}", [])) fails :no_files

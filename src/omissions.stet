@@ -67,6 +67,7 @@ fn describe_refusal(reason: Refusal) -> Text {
     :deleted => "it's marked as deleted"
     :bad_subject => "the subject isn't like \"Survey return: Acme Haulage, 2026-W10\""
     :damaged(problem) => "it's damaged: {problem}"
+    :buried_file => "it's damaged: a tonnage sheet or pickup log has run into another part"
     :no_files => "no tonnage sheet or pickup log is attached"
     :bad_file(name, problem) => "{name}: {describe_file_problem(problem)}"
   }
