@@ -33,6 +33,12 @@ pub fn subject_line(message: mbox.Message) -> Text {
   unicode.words(line).join(" ")
 }
 
+// Some mail programs keep their own data in a mailbox's first message. A sender can write the
+// field that marks it, so a return's subject overrules that.
+pub fn is_folder_data(message: mbox.Message) -> Bool {
+  message.is_folder_data() and subject.parse(subject_line(message)) is none
+}
+
 pub fn read_return(take message: mbox.Message) -> Return {
   // Many mail programs leave a deleted message in the file until they compact it.
   if message.take_flags().standard.has(:deleted) { fail Refusal.deleted }

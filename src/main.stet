@@ -4,6 +4,7 @@ import io
 import system
 import extra/mbox
 import ./intake { Intake }
+import ./mail
 import ./register { Register }
 import ./report
 import ./spreadsheet
@@ -35,11 +36,10 @@ fn read_mailbox(path: Path, take stopes: Register) -> Intake {
   var mailbox = Intake(stopes), reader = mbox.Reader.new()
   reader.max_message_bytes = system.no_limit
   {
-    var file = io.reader(path)
+    var file = io.reader(path), is_first = true
     while reader.next(() => file.next()) is some(email) {
-      // Some mail programs keep their own data in the first message.
-      if mailbox.messages == 0 and email.is_folder_data() { continue }
-      mailbox.add(email)
+      if not (is_first and mail.is_folder_data(email)) { mailbox.add(email) }
+      is_first = false
     }
   } catch failure {
     message: Text = if failure is io.Error(error) { error.unquoted() } else { "{path}: {failure}" }

@@ -175,8 +175,16 @@ test "a contractor can't put control characters in the report" with scenarios {
 
 test "a mail program's own data is passed over only at the start" with scenarios {
   folder_data = "Subject: DON'T DELETE THIS MESSAGE -- FOLDER INTERNAL DATA\nX-IMAP: 1 2\n\nData.\n"
-  with_mail([folder_data, boyd, folder_data], () => {
+  later: List<Text> = if each(true, false) { [boyd, folder_data] } else { [folder_data, boyd] }
+  with_mail([copy folder_data] + later, () => {
     expect run_command("inbox stopes").stdout
       .starts_with("Messages: 1 counted, 0 resent, 1 refused\n")
+  })
+}
+
+test "a return is never taken for a mail program's own data" with scenarios {
+  with_mail(["X-IMAP: 1 2\n{boyd}"], () => {
+    expect run_command("inbox stopes").stdout
+      .starts_with("Messages: 1 counted, 0 resent, 0 refused\n")
   })
 }
