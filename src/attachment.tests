@@ -22,6 +22,12 @@ test "only a tonnage sheet may do without dates" {
   expect content_of(:pickup_log, "A,1,") == :unreadable(:bad_date(""))
 }
 
+test "a sheet's dates aren't overlooked because of the spacing in their heading" {
+  heading = each("Pickup  date", "\"Pickup\ndate\"", "pickup\u{a0}date", "Pickup_ Date")
+  rows = parse_rows("f", :tonnage_sheet, "stope,tonnes,{heading}\nA,1,2026-03-03\n")
+  expect rows[0].content is :haul(haul) and haul.date == Date.of(2026, 3, 3)
+}
+
 test "a date is never guessed at" {
   date = each("03/04/2026", "2026-02-30", "2026-3-4", "Tuesday")
   expect content_of(each(Kind.all), "A,1,{date}") == :unreadable(:bad_date(date))

@@ -60,7 +60,10 @@ fn read_rows(text: Str) -> List<Row> {
   rows
 }
 
-fn as_heading(cell: Str) -> Text { cell.lower_ascii().replace("_", " ") }
+// A heading may be wrapped in its cell.
+fn as_heading(cell: Str) -> Text {
+  unicode.words(cell.lower_ascii().replace("_", " ")).join(" ")
+}
 
 // Trims each cell, and leaves out the rows that have nothing in them.
 pub fn parse(text: Str) -> Spreadsheet {

@@ -14,3 +14,7 @@ test "a column is found by any of its headings, if there's just one" {
 }
 
 expect parse("stope\n\"A\nB\n") fails :invalid_csv(_)
+
+test "a row's number counts a cell's line breaks as part of one row" {
+  expect parse("stope\n\"A\nwest\"\n\nB\n").rows.map(row => row.number) == [2, 4]
+}
