@@ -93,7 +93,10 @@ fn count_file_fields(bytes: [u8]) -> Int {
   var count = 0, at = 0
   while lower[at..].find_bytes("content-") is some(offset) {
     at += offset
-    header = mime.Headers.parse(bytes[at..].first_items(max_file_header_bytes))
+
+    // A boundary that has a colon in it would be read as one more field.
+    (fields, _) = bytes[at..].first_items(max_file_header_bytes).cut_bytes("\n--")
+    header = mime.Headers.parse(fields)
     if header.file_name() is some(name) and Kind.of_file(name) is not none { count += 1 }
     at += 1
   }

@@ -107,6 +107,15 @@ test "a file that's only mentioned, or is in an attached message, isn't a buried
   expect found.skipped == [SkippedFile { name: "old.eml", reason: :unrelated }]
 }
 
+test "text that looks like a header doesn't run on into the next file's" {
+  text = each(
+    "Content-Type: text/plain",
+    "Content-Type: text/html\n\n<p style=\"content-visibility: auto\">",
+  )
+  whole = message(title, [text, sheet]).replace("=cut", "=\"part:1\"").replace("--cut", "--part:1")
+  expect stopes(read_text(whole)) == ["A"]
+}
+
 test "other mail isn't a return" {
   expect read_text(message("Lunch", [sheet])) fails :bad_subject
   expect read_text(message("Re: {title}", [])) fails :no_files
