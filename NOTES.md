@@ -2,10 +2,11 @@
 
 ## Open questions for the owner
 1. **Do a tonnage sheet and a pickup log describe the same ore?** The spec adds every accepted row, so both are added. If the sheet only sums up the log, the totals are doubled. The report shows the two apart as well as together, so either figure can be read off.
-2. **How does a return say whose it is, and for which week?** The spec doesn't say. Both come from the subject, and not from the sender's address, so that a copy which a colleague resends or forwards is still recognized. A contractor who writes its name in two ways, beyond case and spacing, counts as two contractors.
+2. **How does a return say whose it is, and for which week?** The spec doesn't say. Both come from the subject, and not from the sender's address, so that a copy which a colleague resends or forwards is still recognized. A contractor who writes its name in two ways counts as two contractors, unless they differ only in case, in how an accent is encoded, or in the spacing between words and beside commas.
 3. **Should an alias match in any case?** The spec folds case for a stope's name but not for its aliases, so an alias has to be written as the register has it.
 4. **Should a corrected return replace the first?** The spec says that it adds nothing, so it doesn't. The report says when a resent return's rows differ. To count it, delete the first from the mailbox.
 5. **Can a row with no date be too early?** The spec only speaks of dated pickups. An undated tonnage row is rejected too if the return's whole week was over before the stope was fired.
+6. **Do contractors head a tonnage sheet's dates in other ways?** Only `date` and `pickup date` are read. Under any other heading, such as `Date drawn`, the dates are ignored, so a row from earlier in the week of the firing is counted.
 
 ## Rules that must always hold
 1. A pickup dated before its stope was fired is never added to any total.
@@ -17,12 +18,13 @@
 
 ## Other rules that a user would notice
 - Of several returns for one contractor and week, the first readable one in the mailbox is counted, even if it has no rows or all of them are rejected.
-- Messages are numbered from 1 in mailbox order, and rows as a spreadsheet numbers them. A message that's marked as deleted is refused.
+- Messages are numbered from 1 in mailbox order, and rows as a spreadsheet numbers them. A message that's marked as deleted is refused. A mail program's own data in the first message is passed over, and has no number.
 - A whole return is refused if its mail is damaged, if a file with `tonnage` or `pickup` in its name isn't CSV or lacks a column, or if a CSV file's name has neither word. A name with both is a pickup log's.
-- Other attachments are listed as not read. A picture in the message's text, such as a logo, is ignored. A return that's forwarded as an attached message isn't opened.
+- Mail is also damaged if a nested part has no closing boundary, or if a sheet's or a log's MIME header turns up inside the text or another file.
+- Other attachments are listed as not read, and so is one with no name unless it's marked as CSV. The rest of that return is counted. A picture in the message's text, such as a logo, is ignored. A return that's forwarded as an attached message isn't opened.
 - A file that's attached twice to one return, with the same name and rows, counts once. Equal rows are otherwise separate loads, and all count.
 - A row is rejected by itself if it has the wrong number of cells, a date that can't be read, or tonnes that are negative or finer than a kilogram. Nothing is rounded. A pickup log's row needs a date.
 - A pickup on the day of firing counts. So does one that's dated outside its return's week. No row counts for a stope that hasn't been fired.
-- Spaces around a cell aren't part of it, and blank rows are skipped. Headings may be in any case, with `_` for a space. `tonnage` also stands for `tonnes`, `pickup date` for `date`, and in the register `name` for `stope` and `firing date` for `fired`.
+- Spaces around a cell aren't part of it, and blank rows are skipped. Headings may be in any case and with any spacing between words, with `_` for a space. `tonnage` also stands for `tonnes`, `pickup date` for `date`, and in the register `name` for `stope` and `firing date` for `fired`.
 - One bad row refuses the whole register, as does a name or an alias that two stopes share, in any case.
 - The tables are sorted by name, and have only the stopes and contractors that have accepted rows. A contractor is spelled as in its first counted return.

@@ -48,11 +48,22 @@ Dates are like `2026-03-04`, and tonnes like `1250.125`. Columns may come in any
 
 ## What's proved, and what's tested
 
-These are proved, for any register and any rows once they've been read:
+These are proved, for any register once it's been read, and any attachments once they've been decoded to text:
 
-- A row is accepted exactly if it gives a stope's name (trimmed and case folded) or one of its aliases, and that stope was fired by the row's date, or by the end of the week if it has none. No name matches two stopes.
-- A return whose contractor and week were already counted changes no total. Every row of any other return is accepted once or rejected.
-- Each total is the sum of its own accepted rows, so the stope totals add up to all the accepted rows.
-- Every message is recorded as counted, resent or refused, and a refused one neither adds anything nor uses up its week.
+- **Files.** Each line after a file's headings that has something in it becomes exactly one row, with the stope, tonnes and date that are in its own cells. A row is unreadable only if it has the wrong number of cells or the cell that's blamed is bad. A return has the rows of all its sheets and logs, with a repeated file only once, or else it's refused whole. Every other attachment, apart from some pictures, is recorded as not read.
+- **Rows.** A row is accepted exactly if it gives a stope's name (trimmed and case folded) or one of its aliases, and that stope was fired by the row's date, or by the end of the week if it has none. No name matches two stopes. Any other row is recorded once, with its own message, file and row number, and a reason that's true of it.
+- **Weeks.** A week such as `2026-W10` is read as that ISO week, and two are the same only if their years and numbers are.
+- **Messages.** A message that can't be read as a return is recorded with the reason, and neither adds anything nor uses up its week. One whose contractor and week were already counted changes no total, and is recorded against the message that was. Any other is counted with all of its rows.
+- **Totals.** Each total is the sum of its own accepted rows, so the stope totals add up to all the accepted rows.
 
-Reading the mail, the subjects and the CSV files, telling that two names are the same contractor's, and printing the report are only tested. The tests compare the report with a plain model on generated mail, damage messages, and run the built program on 520,000 rows.
+The proofs take the libraries' own claims about CSV, dates and decimals as given, and don't rule out a crash. These are only tested:
+
+- Splitting the mailbox into messages, finding and decoding their attachments, and noticing that a message is deleted or damaged.
+- Telling from a file's name and type whether it's a sheet, a log or a logo, tidying its headings, and numbering its rows.
+- Finding the contractor and the week in a subject, and telling that two names are the same contractor's.
+- Reading the register's names, aliases and dates from its cells.
+- Printing the report, and the exit code.
+
+The tests compare every line of the report with a plain model's, on generated mail that's forwarded, wrapped, nested and encoded in many ways. They also cut messages short and change their bytes, to see what that adds, and run the built program on 520,000 rows.
+
+Some damage leaves well-formed mail, and can't be noticed: a changed digit, name or heading, a message that's just one file and is cut short, or a file that was sent as inline text and loses its name.
