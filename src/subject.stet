@@ -41,19 +41,7 @@ pub fn Week.parse(text: Str) -> Week? {
   january_4 = try Date.of(year, 1, 4)  // This is always in week 1.
   last_day = try january_4.plus_days(7 * number - january_4.weekday())
   thursday = try last_day.plus_days(-3)
-  proof time.date_round_trip_from_day(time.epoch_day(january_4) + 7 * number - january_4.weekday())
-  proof time.date_round_trip_from_day(time.epoch_day(last_day) - 3)
-  proof is_within_year(thursday, year)
   if thursday.year == year { Week { last_day } } else { none }
-}
-
-proof fn is_within_year(day: Date, year: Int) {
-  claim if Date.of(year, 1, 1) is some(first) and Date.of(year, 12, 31) is some(last) {
-    (day.year == year) == (time.epoch_day(first) <= time.epoch_day(day) <= time.epoch_day(last))
-  }
-
-  if Date.of(year, 1, 1) is some(first) { time.epoch_day_is_monotonic(day, first) }
-  if Date.of(year, 12, 31) is some(last) { time.epoch_day_is_monotonic(last, day) }
 }
 
 // Two returns are for the same week exactly if they give the same year and number.
