@@ -50,7 +50,7 @@ Dates are like `2026-03-04`, and tonnes like `1250.125`. Columns may come in any
 
 These are proved, for any register once it's been read, and any attachments once they've been decoded to text:
 
-- **Files.** Each line after a file's headings that has something in it becomes exactly one row, with the stope, tonnes and date that are in its own cells. A row is unreadable only if it has the wrong number of cells or the cell that's blamed is bad. A return has the rows of all its sheets and logs, with a repeated file only once, or else it's refused whole. Every other attachment, apart from some pictures, is recorded as not read.
+- **Files.** Each line after a file's headings that has something in it becomes exactly one row, with the stope, tonnes and date that are in its own cells. A row is unreadable only if it has the wrong number of cells or the cell that's blamed is bad. A return has the rows of all its sheets and logs, with a repeated file only once, or else it's refused whole. A sheet or log whose name ends in `.csv` refuses it only if it can't be decoded, isn't valid CSV, or lacks or repeats a column. A counted return's other attachments, apart from some pictures, are recorded as not read.
 - **Rows.** A row is accepted exactly if it gives a stope's name (trimmed and case folded) or one of its aliases, and that stope was fired by the row's date, or by the end of the week if it has none. No name matches two stopes. Any other row is recorded once, with its own message, file and row number, and a reason that's true of it.
 - **Weeks.** A week such as `2026-W10` is read as that ISO week, and two are the same only if their years and numbers are.
 - **Messages.** A message that can't be read as a return is recorded with the reason, and neither adds anything nor uses up its week. One whose contractor and week were already counted changes no total, and is recorded against the message that was. Any other is counted with all of its rows.
@@ -58,7 +58,7 @@ These are proved, for any register once it's been read, and any attachments once
 
 The proofs take the libraries' own claims about CSV, dates and decimals as given, and don't rule out a crash. These are only tested:
 
-- Splitting the mailbox into messages, finding and decoding their attachments, and noticing that a message is deleted or damaged.
+- Splitting the mailbox into messages, finding each one's subject and attachments and passing them to the proved code, decoding them, and noticing that a message is deleted or damaged.
 - Telling from a file's name and type whether it's a sheet, a log or a logo, tidying its headings, and numbering its rows.
 - Finding the contractor and the week in a subject, and telling that two names are the same contractor's.
 - Reading the register's names, aliases and dates from its cells.

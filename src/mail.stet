@@ -198,6 +198,13 @@ fn read_file(part: mime.Part, name: Str) -> File? {
     }
   }
 
+  // A good file is never turned away.
+  claim if Kind.of_file(name) is some(named_kind) and name.lower_ascii().ends_with(".csv") {
+    succeeds
+      == (part.decoded_body_strict() succeeds
+        and attachment.parse_rows(name, named_kind, part.text_lossy()) succeeds)
+  }
+
   is_csv = name.lower_ascii().ends_with(".csv") or part.headers.content_type() == "text/csv"
   kind = Kind.of_file(name) else {
     if is_csv { fail FileProblem.unknown_kind }
