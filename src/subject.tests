@@ -105,3 +105,18 @@ test "forwarding and wrapping change neither the contractor nor the week" (
   found = parse(text)
   expect found?.contractor == name.join(" ") and found?.week == Week.parse("2026-W10")
 }
+
+test "a note in the subject doesn't make a resent return another contractor's" {
+  text = each(
+    "Survey return: Acme, 2026-W10. Sent again, 2026-W11 to follow",
+    "Re: Survey return: overdue - Survey return: Acme, 2026-W10",
+    "Survey return: Acme,, 2026-W10",
+    "[Fwd: Survey return: Acme, 2026-W10]",
+  )
+  expect summary(text) == "acme|2026-W10"
+}
+
+test "a later week never stands in for one that's miswritten" {
+  start = each("Acme 2026-W10", "Acme, 2026-W99", "Acme, 2026-W1", "Acme, 2026-W10/11")
+  expect parse("Survey return: {start}, 2026-W11 to follow") is none
+}
