@@ -120,3 +120,33 @@ test "a later week never stands in for one that's miswritten" {
   start = each("Acme 2026-W10", "Acme, 2026-W99", "Acme, 2026-W1", "Acme, 2026-W10/11")
   expect parse("Survey return: {start}, 2026-W11 to follow") is none
 }
+
+// The pieces of a note that a person or a mail program adds to a subject.
+table Piece | written: Str {
+  word      | "resent"
+  name      | "Boyd"
+  marker    | "SURVEY RETURN:"
+  week      | "2026-W11"
+  space     | " "
+  comma     | ","
+  stop      | "."
+  colon     | ":"
+  semicolon | ";"
+  query     | "?"
+  opening   | "("
+  closing   | "]"
+  quote     | "\""
+}
+
+fn note(pieces: [Piece]) -> Text { pieces.map(piece => piece.written).join("") }
+
+test "notes around a return's subject change neither the contractor nor the week" (
+  before: List<Piece>,
+  after: List<Piece>,
+) {
+  // A marker and then a week are an earlier return's subject, and not a note.
+  if before.find(:marker) is some(at) and before[at..].has(:week) { return }
+  runs_into_week = after.first() is some(:word | :name | :marker | :week)
+  expect summary("{note(before)}Survey return: Dunn, Roe, 2026-W10{note(after)}")
+    == if runs_into_week { none } else { "dunn,roe|2026-W10" }
+}
