@@ -69,20 +69,33 @@ pub fn Subject.contractor_key(self) -> Text {
 }
 
 const marker = "survey return:"
+const name_padding = ascii_set(" ,")
+
+// What may come straight after a week. Anything else may be part of it, as in 2026-W10/11.
+const week_endings = ascii_set(" ,.;:!?()[]\"'")
 
 // Ignores what's before the marker and after the week, as in "Fwd: " and " (resent)".
 pub fn parse(line: Str) -> Subject? {
   // Mail programs change a subject's spacing when they wrap it.
   text = unicode.words(line).join(" ")
-  start = try text.lower_ascii().find_bytes(marker)
-  pieces = text[start + marker.size..].split(',').list()
-  for at, piece in pieces {
-    week = leading_week(piece) else continue
-    contractor: Text = pieces[..at].join(",").trim()
-    return if contractor.is_empty() { none } else { Subject { contractor, week } }
+  lower = text.lower_ascii()
+
+  // The name runs from the nearest marker to the first week, even a miswritten one. If a note
+  // became part of it, a resent return would be counted as another contractor's.
+  week_start = try find_week(lower, try lower.find_bytes(marker))
+  (before, _) = lower[..week_start].cut_last_text(marker)
+  name = try text[before.size + marker.size..week_start].trim().strip_suffix(",")
+  contractor: Text = name.trim_chars(name_padding)
+  week = try Week.parse(text[week_start..].cut_in(week_endings).0)
+  if contractor.is_empty() { none } else { Subject { contractor, week } }
+}
+
+// Finds what begins like a week, with a year, "-w" and a digit.
+fn find_week(lower: [u8], start: Size) -> Int? {
+  for at in start..lower.size - 6 {
+    is_year = lower[at..at + 4].all(byte => byte.is_digit())
+    if is_year and lower[at + 4..].starts_with("-w") and lower[at + 6].is_digit() { return at }
   }
 
   none
 }
-
-fn leading_week(piece: Str) -> Week? { Week.parse(try unicode.words(piece).first()) }

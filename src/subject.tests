@@ -85,6 +85,12 @@ test "two names have the same key only if they're the same contractor's, and the
 type Word = Text where it.size > 0 and it.chars.all(c => not c.is_space() and c != ',')
 type Spacing = space | tab | wrapped
 
+fn has_week(word: Str) -> Bool {
+  word.lower_ascii().bytes
+    .map(byte => if byte.is_digit() { u8('0') } else { byte })
+    .contains("0000-w0")
+}
+
 test "forwarding and wrapping change neither the contractor nor the week" (
   words: List<Word>,
   gaps: [Spacing; 8],
@@ -103,7 +109,11 @@ test "forwarding and wrapping change neither the contractor nor the week" (
   }
 
   found = parse(text)
-  expect found?.contractor == name.join(" ") and found?.week == Week.parse("2026-W10")
+  if name.any(word => has_week(word)) {
+    expect found is none
+  } else {
+    expect found?.contractor == name.join(" ") and found?.week == Week.parse("2026-W10")
+  }
 }
 
 test "a note in the subject doesn't make a resent return another contractor's" {
