@@ -43,3 +43,8 @@ test "tonnes are exact to the kilogram, and never negative" {
 test "a row with too many or too few cells is unreadable" {
   expect content_of(:tonnage_sheet, each("A,1,250,", "A,1")) == :unreadable(:wrong_cell_count)
 }
+
+test "an invisible character doesn't hide a sheet's dates" {
+  rows = parse_rows("f", :tonnage_sheet, "stope,tonnes,date\u{200b}\nA,1,2026-03-03\n")
+  expect rows[0].content is :haul(haul) and haul.date == Date.of(2026, 3, 3)
+}

@@ -160,3 +160,7 @@ test "notes around a return's subject change neither the contractor nor the week
   expect summary("{note(before)}Survey return: Dunn, Roe, 2026-W10{note(after)}")
     == if runs_into_week { none } else { "dunn,roe|2026-W10" }
 }
+
+test "an invisible character doesn't make a resent return another contractor's" {
+  expect key_for(each("\u{200e}Acme", "Acme\u{200b}", "Ac\u{ad}me")) == key_for("Acme")
+}
