@@ -164,3 +164,12 @@ test "notes around a return's subject change neither the contractor nor the week
 test "an invisible character doesn't make a resent return another contractor's" {
   expect key_for(each("\u{200e}Acme", "Acme\u{200b}", "Ac\u{ad}me")) == key_for("Acme")
 }
+
+test "no invisible character changes a subject, wherever it is" {
+  chars = "Fwd: Survey return: Dunn, Roe, 2026-W10 (again)".char_list().map(c => "{c}")
+  for code in 0..=0x10ffff {
+    hidden = Char.of(u32(code)) else continue
+    if not unicode.is_default_ignorable(hidden) { continue }
+    expect (code, summary(chars.join("{hidden}"))) == (code, "dunn,roe|2026-W10")
+  }
+}
