@@ -1,11 +1,11 @@
 // Reads a survey return out of one message. A return is read whole or not at all, because a part
 // of one would use up its week, and the good copy would then be rejected as resent.
-import unicode
 import extra/mbox
 import extra/mime
 import ./attachment { Kind, Row }
 import ./spreadsheet
 import ./subject { Subject }
+import ./typed
 
 pub data Return { subject: Subject, rows: List<Row>, skipped: List<SkippedFile> = [] }
 
@@ -29,8 +29,7 @@ pub type FileProblem =
 
 // The subject for the report, without the tabs that wrapping may have left in it.
 pub fn subject_line(message: mbox.Message) -> Text {
-  line = mime.Headers.parse(message.bytes).get_text("subject") else ""
-  unicode.words(line).join(" ")
+  typed.tidy(mime.Headers.parse(message.bytes).get_text("subject") else "")
 }
 
 // Some mail programs keep their own data in a mailbox's first message. A sender can write the

@@ -2,6 +2,7 @@
 import csv
 import system
 import unicode
+import ./typed
 
 // `number` is the one that a spreadsheet shows beside the row.
 pub data Row { number: Int, cells: List<Text> }
@@ -61,9 +62,7 @@ fn read_rows(text: Str) -> List<Row> {
 }
 
 // A heading may be wrapped in its cell.
-fn as_heading(cell: Str) -> Text {
-  unicode.words(cell.lower_ascii().replace("_", " ")).join(" ")
-}
+fn as_heading(cell: Str) -> Text { typed.tidy(cell.lower_ascii().replace("_", " ")) }
 
 // Trims each cell, and leaves out the rows that have nothing in them.
 pub fn parse(text: Str) -> Spreadsheet {

@@ -1,6 +1,7 @@
 // A return's subject says whose it is and for which week: "Survey return: Acme Haulage, 2026-W10".
 import time { Date }
 import unicode
+import ./typed
 
 // An ISO week, from Monday to Sunday.
 pub type Week { pub readonly last_day: Date }
@@ -76,8 +77,7 @@ const week_endings = ascii_set(" ,.;:!?()[]\"'")
 
 // Ignores what's before the marker and after the week, as in "Fwd: " and " (resent)".
 pub fn parse(line: Str) -> Subject? {
-  // Mail programs change a subject's spacing when they wrap it.
-  text = unicode.words(line).join(" ")
+  text = typed.tidy(line)
   lower = text.lower_ascii()
 
   // The name runs from the nearest marker to the first week, even a miswritten one. If a note

@@ -85,6 +85,10 @@ test "two names have the same key only if they're the same contractor's, and the
 type Word = Text where it.size > 0 and it.chars.all(c => not c.is_space() and c != ',')
 type Spacing = space | tab | wrapped
 
+fn visible(word: Str) -> Text {
+  word.char_list().filter(c => not unicode.is_default_ignorable(c)).map(c => "{c}").join("")
+}
+
 fn has_week(word: Str) -> Bool {
   word.lower_ascii().bytes
     .map(byte => if byte.is_digit() { u8('0') } else { byte })
@@ -109,10 +113,11 @@ test "forwarding and wrapping change neither the contractor nor the week" (
   }
 
   found = parse(text)
-  if name.any(word => has_week(word)) {
+  shown = name.map(word => visible(word)).filter(word => word != "")
+  if shown.any(word => has_week(word)) {
     expect found is none
   } else {
-    expect found?.contractor == name.join(" ") and found?.week == Week.parse("2026-W10")
+    expect found?.contractor == shown.join(" ") and found?.week == Week.parse("2026-W10")
   }
 }
 
