@@ -188,3 +188,15 @@ test "a return is never taken for a mail program's own data" with scenarios {
       .starts_with("Messages: 1 counted, 0 resent, 0 refused\n")
   })
 }
+
+test "a return that's saved after a message that was cut short is counted as its own"
+    with scenarios {
+  addressed = acme.replace("W10\n", "W10\nTo: planning@mine.example\n")
+  (cut, _) = addressed.cut_text(each("@mine", "figures"))
+  with_mail([], () => {
+    write_file("inbox", mailbox([copy cut]).trim_suffix("\n") + mailbox([boyd, acme]))
+    printed = run_command("inbox stopes").stdout
+    expect printed.starts_with("Messages: 2 counted, 0 resent, 1 refused\n")
+    expect printed.contains("Acme        1500.500   41.250  1541.750\nBoyd           7.000")
+  })
+}
