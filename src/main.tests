@@ -200,3 +200,25 @@ test "a return that's saved after a message that was cut short is counted as its
     expect printed.contains("Acme        1500.500   41.250  1541.750\nBoyd           7.000")
   })
 }
+
+// The model doesn't know why a message that's cut just anywhere is refused.
+fn without_first_message(lines: [Text]) -> List<Text> {
+  lines.filter(line => not line.starts_with("  message 1 \""))
+}
+
+test "wherever a save was cut short, the mail that's saved after it is read as usual" (
+  first: letters.Letter,
+  position: u16,
+  steps: List<letters.Step>,
+) with scenarios {
+  cut = letters.Letter { ..first, fault: :cut_short }
+  later = letters.from_steps(steps)
+  saved = letters.mailbox([cut])
+  lost = 1 + Int(position) % cut.mail().size
+  with_mail([], () => {
+    write_file("inbox", concat([saved[..saved.size - lost], letters.mailbox(later)]))
+    write_file("stopes", letters.stope_register)
+    expect without_first_message(model.unpadded(run_command("inbox stopes").stdout))
+      == without_first_message(model.report([cut] + later))
+  })
+}
