@@ -20,6 +20,7 @@
 - Of several returns for one contractor and week, the first readable one in the mailbox is counted, even if it has no rows or all of them are rejected.
 - A return's week is the first one after `Survey return:`, and if that's miswritten the return is refused. Punctuation may follow it, but not a `/` or a `-`, as in `2026-W10/11`.
 - Messages are numbered from 1 in mailbox order, and rows as a spreadsheet numbers them. A message that's marked as deleted is refused. A mail program's own data in the first message is passed over, and has no number.
+- If a save stopped in mid-line and more mail was saved after it, the later messages are read as usual.
 - A whole return is refused if its mail is damaged, if a file with `tonnage` or `pickup` in its name isn't CSV or lacks a column, or if a CSV file's name has neither word. A name with both is a pickup log's.
 - Mail is also damaged if a nested part has no closing boundary, or if a sheet's or a log's MIME header turns up inside the text or another file.
 - Other attachments are listed as not read, and so is one with no name unless it's marked as CSV. The rest of that return is counted. A picture in the message's text, such as a logo, is ignored. A return that's forwarded as an attached message isn't opened.

@@ -7,6 +7,7 @@ import ./intake { Intake }
 import ./mail
 import ./register { Register }
 import ./report
+import ./run_on
 import ./spreadsheet
 
 // Totals the tonnage in contractors' survey returns by stope and contractor, and lists what it
@@ -37,9 +38,11 @@ fn read_mailbox(path: Path, take stopes: Register) -> Intake {
   reader.max_message_bytes = system.no_limit
   {
     var file = io.reader(path), is_first = true
-    while reader.next(() => file.next()) is some(email) {
-      if not (is_first and mail.is_folder_data(email)) { mailbox.add(email) }
-      is_first = false
+    while reader.next(() => file.next()) is some(saved) {
+      for email in run_on.split(saved) {
+        if not (is_first and mail.is_folder_data(email)) { mailbox.add(email) }
+        is_first = false
+      }
     }
   } catch failure {
     message: Text = if failure is io.Error(error) { error.unquoted() } else { "{path}: {failure}" }
