@@ -85,6 +85,12 @@ test "a message that was cut short is refused" {
   )
 }
 
+test "a message that's just one file isn't counted if it stops in the middle of a figure" {
+  start = "Subject: {title}\nContent-Type: text/csv; name=tonnage.csv\n\nstope,tonnes\nA,12"
+  expect stopes(read_text("{start}50\nB,700\n")) == ["A", "B"]
+  expect read_text(start) fails _
+}
+
 test "a file that has lost its boundary refuses the return" {
   before = each("Content-Type: text/plain\n\nHello.", inline_picture("logo.png"))
   expect read_parts([sheet, "{before}\n--cxt\n{log}"]) fails :buried_file
