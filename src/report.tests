@@ -54,6 +54,16 @@ test "a return that's cut short anywhere adds nothing" (drawn: Letter, position:
   expect_refused(bytes[..bytes.trim_end().size - 1 - size], letter)
 }
 
+// Such a message has no closing boundary to lose.
+test "a single file that's cut short in mid-line adds nothing" (drawn: Letter, position: u16) {
+  letter = Letter { ..drawn, sheets: [drawn.sheets[0]], extra: none, fault: none }
+  bytes = concat(["Subject: {letter.subject()}\n", letter.parts()[0], "\n"])
+  whole = model.unpadded(render(intake_of([bytes])))
+  expect whole == model.report([letter])
+  cut = bytes[..bytes.size - 1 - Int(position) % bytes.size]
+  if not cut.ends_with("\n") { expect_refused(cut, letter) }
+}
+
 // The number of the attachment that has the byte at this position.
 fn attachment_at(letter: Letter, position: Int) -> Int? {
   bytes = letter.mail()
