@@ -22,7 +22,7 @@
 - Messages are numbered from 1 in mailbox order, and rows as a spreadsheet numbers them. A message that's marked as deleted is refused. A mail program's own data in the first message is passed over, and has no number.
 - If a save stopped in mid-line and more mail was saved after it, the later messages are read as usual.
 - A whole return is refused if its mail is damaged, if a file with `tonnage` or `pickup` in its name isn't CSV or lacks a column, or if a CSV file's name has neither word. A name with both is a pickup log's.
-- Mail is also damaged if a nested part has no closing boundary, or if a sheet's or a log's MIME header turns up inside the text or another file.
+- Mail is also damaged if a nested part has no closing boundary, if a message that's just one file stops in mid-line, or if a sheet's or a log's MIME header turns up inside the text or another file.
 - Other attachments are listed as not read, and so is one with no name unless it's marked as CSV. The rest of that return is counted. A picture in the message's text, such as a logo, is ignored. A return that's forwarded as an attached message isn't opened.
 - A file that's attached twice to one return, with the same name and rows, counts once. Equal rows are otherwise separate loads, and all count.
 - A row is rejected by itself if it has the wrong number of cells, a date that can't be read, or tonnes that are negative or finer than a kilogram. Nothing is rounded. A pickup log's row needs a date.

@@ -66,4 +66,4 @@ The proofs take the libraries' own claims about CSV, dates and decimals as given
 
 The tests compare every line of the report with a plain model's, on generated mail that's forwarded, wrapped, nested and encoded in many ways. They also cut messages short and change their bytes, to see what that adds, and run the built program on 520,000 rows.
 
-Some damage leaves well-formed mail, and can't be noticed: a changed digit, name or heading, a message that's just one file and is cut short, or a file that was sent as inline text and loses its name.
+Some damage leaves well-formed mail, and can't be noticed: a changed digit, name or heading, a message that's just one file and is cut short at the end of a line, or a file that was sent as inline text and loses its name.

@@ -18,6 +18,7 @@ pub type Refusal =
   | bad_subject
   | damaged(mime.RecoverableError)
   | buried_file
+  | cut_short
   | no_files
   | bad_file(name: Text, FileProblem)
 
@@ -49,6 +50,9 @@ pub fn read_return(take message: mbox.Message) -> Return {
   found = return_from(title, problems, parts)
   if has_unclosed_part(root) { fail Refusal.damaged(:missing_final_boundary) }
   if has_buried_file(message.bytes, parts) { fail Refusal.buried_file }
+
+  // With no closing boundary, all that shows that a message is whole is its last line break.
+  if not root.is_multipart and not message.bytes.ends_with("\n") { fail Refusal.cut_short }
   found
 }
 

@@ -88,7 +88,7 @@ test "a message that was cut short is refused" {
 test "a message that's just one file isn't counted if it stops in the middle of a figure" {
   start = "Subject: {title}\nContent-Type: text/csv; name=tonnage.csv\n\nstope,tonnes\nA,12"
   expect stopes(read_text("{start}50\nB,700\n")) == ["A", "B"]
-  expect read_text(start) fails _
+  expect read_text(start) fails :cut_short
 }
 
 test "a file that has lost its boundary refuses the return" {
