@@ -48,3 +48,11 @@ test "an invisible character doesn't hide a sheet's dates" {
   rows = parse_rows("f", :tonnage_sheet, "stope,tonnes,date\u{200b}\nA,1,2026-03-03\n")
   expect rows[0].content is :haul(haul) and haul.date == Date.of(2026, 3, 3)
 }
+
+test "a sheet's dates aren't overlooked because their heading has a hyphen or a colon" {
+  heading = each("Pick-up date", "Date:")
+  rows = parse_rows("f", :tonnage_sheet, "stope,tonnes,{heading}\nA,1,2026-03-03\n")
+  expect rows[0].content is :haul(haul) and haul.date == Date.of(2026, 3, 3)
+}
+
+expect Kind.of_file("Pick-up tonnage.csv") == :pickup_log
