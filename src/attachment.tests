@@ -56,3 +56,18 @@ test "a sheet's dates aren't overlooked because their heading has a hyphen or a 
 }
 
 expect Kind.of_file("Pick-up tonnage.csv") == :pickup_log
+
+test "however the words of a pickup date are joined, an early pickup keeps its date" {
+  joints = ["", " ", "_", "-", " - ", "\n", "\u{2010}", "\u{2011}", "\u{2013}", "\u{ad}"]
+  pickup = "Pick{each(joints)}{each("up", "Up")}"
+  heading = "{pickup}{each(joints)}date{each("", ":", " :")}"
+  rows = parse_rows("f", each(Kind.all), "stope,tonnes,\"{heading}\"\nA,1,2026-03-03\n")
+  expect rows[0].content is :haul(haul) and haul.date == Date.of(2026, 3, 3)
+  expect Kind.of_file("{pickup} tonnage.csv") == :pickup_log
+}
+
+test "a date of something else isn't taken for the pickup's" {
+  heading = each("Date fired", "Report date", "Up-date", "Dates worked")
+  rows = parse_rows("f", :tonnage_sheet, "stope,tonnes,{heading}\nA,1,2026-03-03\n")
+  expect rows[0].content is :haul(Haul { date: none, .. })
+}
