@@ -27,6 +27,6 @@
 - A file that's attached twice to one return, with the same name and rows, counts once. Equal rows are otherwise separate loads, and all count.
 - A row is rejected by itself if it has the wrong number of cells, a date that can't be read, or tonnes that are negative or finer than a kilogram. Nothing is rounded. A pickup log's row needs a date.
 - A pickup on the day of firing counts. So does one that's dated outside its return's week. No row counts for a stope that hasn't been fired.
-- Spaces around a cell aren't part of it, and blank rows are skipped. Headings may be in any case and with any spacing between words, with `_` for a space. `tonnage` also stands for `tonnes`, `pickup date` for `date`, and in the register `name` for `stope` and `firing date` for `fired`.
+- Spaces around a cell aren't part of it, and blank rows are skipped. In headings and file names, case doesn't matter, and nor do spaces, hyphens or `_`, so `Pick-up` is `pickup`. A heading may end with a colon. `tonnage` also stands for `tonnes`, `pickup date` for `date`, and in the register `name` for `stope` and `firing date` for `fired`.
 - One bad row refuses the whole register, as does a name or an alias that two stopes share, in any case.
 - The tables are sorted by name, and have only the stopes and contractors that have accepted rows. A contractor is spelled as in its first counted return.

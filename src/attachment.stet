@@ -1,6 +1,7 @@
 // Tonnage sheets and pickup logs, and the rows in them.
 import time { Date }
 import ./spreadsheet { Spreadsheet }
+import ./typed
 
 type Tonnes = Decimal(3)
 pub type Kilograms = Int where it >= 0
@@ -16,9 +17,9 @@ pub data Row { file: Text, number: Int, content: Content }
 
 // A name with both words is a pickup log's, so that its rows need dates.
 pub fn Kind.of_file(name: Str) -> Kind? {
-  lower = name.lower_ascii()
-  if lower.contains("pickup") { return :pickup_log }
-  if lower.contains("tonnage") { :tonnage_sheet } else { none }
+  words = typed.squeeze(name)
+  if words.contains("pickup") { return :pickup_log }
+  if words.contains("tonnage") { :tonnage_sheet } else { none }
 }
 
 // What a row with these cells says. It's only unreadable if the cell that it blames is bad.
@@ -55,7 +56,7 @@ fn parse_haul(kind: Kind, stope: Str, tonnes: Str, date_cell: Str) -> Content {
   :haul(Haul { kind, stope, date, weight })
 }
 
-const date_headings: [Str] = ["date", "pickup date"]
+const date_headings: [Str] = ["date", "pickupdate"]
 
 // This is empty if there's no such column.
 spec fn cell_under(names: [Str], sheet: Spreadsheet, line: spreadsheet.Row) -> Str {
@@ -72,11 +73,11 @@ spec fn is_read_from(
   if line.cells.size != sheet.headings.size { return content == :unreadable(:wrong_cell_count) }
   stope = cell_under(["stope"], sheet, line)
   tonnes = cell_under(["tonnes", "tonnage"], sheet, line)
-  says(content, kind, stope, tonnes, cell_under(["date", "pickup date"], sheet, line))
+  says(content, kind, stope, tonnes, cell_under(["date", "pickupdate"], sheet, line))
 }
 
 spec fn has_columns(sheet: Spreadsheet, kind: Kind) -> Bool {
-  dates = sheet.count_columns(["date", "pickup date"])
+  dates = sheet.count_columns(["date", "pickupdate"])
   sheet.count_columns(["stope"]) == 1
     and sheet.count_columns(["tonnes", "tonnage"]) == 1
     and (dates == 1 or (dates == 0 and kind == :tonnage_sheet))

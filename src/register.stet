@@ -85,7 +85,7 @@ pub fn parse(text: Str) -> Register {
   sheet = spreadsheet.parse(text)
   name = sheet.column(["stope", "name"])
   aliases = sheet.column(["aliases"])
-  fired = sheet.column(["fired", "firing date"])
+  fired = sheet.column(["fired", "firingdate"])
   var register = Register {}
   for row in sheet.rows {
     if not sheet.fits(row) {

@@ -61,8 +61,8 @@ fn read_rows(text: Str) -> List<Row> {
   rows
 }
 
-// A heading may be wrapped in its cell.
-fn as_heading(cell: Str) -> Text { typed.tidy(cell.lower_ascii().replace("_", " ")) }
+// Columns are looked up by this form of their headings, as in "firingdate".
+fn as_heading(cell: Str) -> Text { typed.squeeze(cell).trim_suffix(":") }
 
 // Trims each cell, and leaves out the rows that have nothing in them.
 pub fn parse(text: Str) -> Spreadsheet {

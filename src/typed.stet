@@ -13,3 +13,10 @@ pub fn tidy(text: Str) -> Text {
 }
 
 expect tidy(" Ac\u{ad}me \u{200e}\n\tHaulage\u{a0}") == "Acme Haulage"
+
+// The text in lower case, with nothing between its words, so that "Pick-up date" is "pickupdate".
+pub fn squeeze(text: Str) -> Text {
+  unicode.split_where(tidy(text).lower_ascii(), c => is_joint(c)).join("")
+}
+
+fn is_joint(c: Char) -> Bool { c is ' ' | '_' or unicode.category(c) == :dash_punctuation }
