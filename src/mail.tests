@@ -61,6 +61,13 @@ test "a logo is ignored, and other files are noted" {
   expect found.skipped == [SkippedFile { name: other, reason: :unrelated }]
 }
 
+test "a photo or a scan is noted, even if it isn't marked as an attachment" {
+  disposition = each("", "Content-Disposition: inline; filename=IMG_0412.jpeg\n")
+  photo = "Content-Type: image/jpeg; name=IMG_0412.jpeg\n{disposition}\nJFIF"
+  expect read_parts([sheet, photo]).skipped
+    == [SkippedFile { name: "IMG_0412.jpeg", reason: :unrelated }]
+}
+
 expect read_parts([log, inline_picture("tonnage.png")]) fails :bad_file("tonnage.png", :not_csv)
 
 test "a file that's attached twice is read once" {
