@@ -181,6 +181,9 @@ fn is_decoration(part: mime.Part, name: Str) -> Bool {
     part.headers.content_type().starts_with("image/") and Kind.of_file(name) is none
   }
 
+  // Nothing is ignored unless it has the id by which a message's text can refer to it.
+  claim if result { part.headers.get("content-id") is not none }
+
   disposition = part.headers.get_text("content-disposition") else ""
   part.headers.content_type().starts_with("image/")
     and not disposition.lower_ascii().starts_with("attachment")
