@@ -23,7 +23,7 @@
 - If a save stopped in mid-line and more mail was saved after it, the later messages are read as usual.
 - A whole return is refused if its mail is damaged, if a file with `tonnage` or `pickup` in its name isn't CSV or lacks a column, or if a CSV file's name has neither word. A name with both is a pickup log's.
 - Mail is also damaged if a nested part has no closing boundary, if a message that's just one file stops in mid-line, or if a sheet's or a log's MIME header turns up inside the text or another file.
-- Other attachments are listed as not read, and so is one with no name unless it's marked as CSV. The rest of that return is counted. A picture in the message's text, such as a logo, is ignored. A return that's forwarded as an attached message isn't opened.
+- Other attachments are listed as not read, and so is one with no name unless it's marked as CSV. The rest of that return is counted. A picture in the message's text, such as a logo, is ignored. That's one with a Content-ID that isn't marked as an attachment. A return that's forwarded as an attached message isn't opened.
 - A file that's attached twice to one return, with the same name and rows, counts once. Equal rows are otherwise separate loads, and all count.
 - A row is rejected by itself if it has the wrong number of cells, a date that can't be read, or tonnes that are negative or finer than a kilogram. Nothing is rounded. A pickup log's row needs a date.
 - A pickup on the day of firing counts. So does one that's dated outside its return's week. No row counts for a stope that hasn't been fired.

@@ -159,9 +159,7 @@ pub fn Letter.parts(self) -> List<List<u8>> {
   var parts = List.filled_by(@sheets.size, at => @sheet_part(at, at))
   match @extra {
     none => {}
-    some(:logo) => parts.push(concat([
-      samples.file("logo.png", "PNG", "image/png").replace("attachment", "inline"),
-    ]))
+    some(:logo) => parts.push(concat([samples.picture("logo.png")]))
     some(:invoice) => parts.push(concat([samples.file("invoice.pdf", "%PDF")]))
     some(:first_sheet_again) => parts.push(@sheet_part(0, 2))
   }

@@ -186,6 +186,7 @@ fn is_decoration(part: mime.Part, name: Str) -> Bool {
 
   disposition = part.headers.get_text("content-disposition") else ""
   part.headers.content_type().starts_with("image/")
+    and part.headers.get("content-id") is not none
     and not disposition.lower_ascii().starts_with("attachment")
     and Kind.of_file(name) is none
 }

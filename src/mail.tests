@@ -1,4 +1,4 @@
-import ./samples { file, message }
+import ./samples { file, message, picture }
 
 const title = "Survey return: Acme, 2026-W10"
 const sheet = file("tonnage.csv", "stope,tonnes\nA,10\n")
@@ -49,14 +49,10 @@ test "a file that names no charset may be UTF-8 or Windows-1252" {
   expect stopes(read_parts([file("tonnage.csv", contents)])) == ["Côte"]
 }
 
-fn inline_picture(name: Str) -> Text {
-  file(name, "x", "image/png").replace("attachment", "inline")
-}
-
 test "a logo is ignored, and other files are noted" {
   other = each("invoice.pdf", "scan.png")
   content_type = if other == "scan.png" { "image/png" } else { "application/pdf" }
-  found = read_parts([inline_picture("logo.png"), sheet, file(other, "x", content_type)])
+  found = read_parts([picture("logo.png"), sheet, file(other, "x", content_type)])
   expect stopes(found) == ["A"]
   expect found.skipped == [SkippedFile { name: other, reason: :unrelated }]
 }
@@ -68,7 +64,7 @@ test "a photo or a scan is noted, even if it isn't marked as an attachment" {
     == [SkippedFile { name: "IMG_0412.jpeg", reason: :unrelated }]
 }
 
-expect read_parts([log, inline_picture("tonnage.png")]) fails :bad_file("tonnage.png", :not_csv)
+expect read_parts([log, picture("tonnage.png")]) fails :bad_file("tonnage.png", :not_csv)
 
 test "a file that's attached twice is read once" {
   found = read_parts([sheet, sheet, file("tonnage.csv", "stope,tonnes\nB,10\n")])
@@ -99,7 +95,7 @@ test "a message that's just one file isn't counted if it stops in the middle of 
 }
 
 test "a file that has lost its boundary refuses the return" {
-  before = each("Content-Type: text/plain\n\nHello.", inline_picture("logo.png"))
+  before = each("Content-Type: text/plain\n\nHello.", picture("logo.png"))
   expect read_parts([sheet, "{before}\n--cxt\n{log}"]) fails :buried_file
 }
 

@@ -115,7 +115,7 @@ test "damage outside the subject and the figures never loses a file unnoticed" {
   log = "stope,date,tonnes\nEast,2026-03-05,1\n"
   sheet_part = samples.file("tonnage.csv", sheet)
   log_part = samples.file("pickups.csv", log)
-  logo = samples.file("logo.png", "PNG", "image/png").replace("attachment", "inline")
+  logo = samples.picture("logo.png")
   title = "Survey return: Acme, 2026-W10"
   whole = samples.message(title, [sheet_part, logo, log_part])
   unchecked = [title, codec.base64(sheet), codec.base64(log)].map(text => span_of(text, whole))

@@ -12,6 +12,12 @@ pub fn file(name: Str, contents: [u8], content_type: Str = "application/octet-st
     """
 }
 
+// A picture that the message's text shows, such as a logo.
+pub fn picture(name: Str) -> Text {
+  "Content-ID: <picture@example.com>\n"
+    + file(name, "PNG", "image/png").replace("attachment", "inline")
+}
+
 pub fn message(subject: Str, parts: [Text]) -> Text {
   var text = "Subject: {subject}\nContent-Type: multipart/mixed; boundary=cut\n\n"
   text += "--cut\nContent-Type: text/plain\n\nThis week's figures are attached.\n"
