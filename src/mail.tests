@@ -72,6 +72,12 @@ test "a file that's attached twice is read once" {
   expect found.skipped == [SkippedFile { name: "tonnage.csv", reason: :attached_twice }]
 }
 
+test "a blank line doesn't make a second copy of a file count" {
+  found = read_parts([sheet, file("tonnage.csv", "stope,tonnes\n\nA,10\n")])
+  expect stopes(found) == ["A"]
+  expect found.skipped == [SkippedFile { name: "tonnage.csv", reason: :attached_twice }]
+}
+
 test "one unreadable file refuses the whole return" {
   expect read_parts([sheet, file("pickups.xlsx", "PK")]) fails :bad_file("pickups.xlsx", :not_csv)
   expect read_parts([sheet, file("loads.csv", "stope,tonnes")]) fails :bad_file(_, :unknown_kind)
