@@ -149,9 +149,15 @@ fn read_files(parts: [mime.Part]) -> (List<File>, List<SkippedFile>) {
 
   claim if succeeds {
     every file in result.0 {
-      result.0.count_of(file) == 1 and any part in parts {
+      any part in parts {
         read_file(part, name_of(part)) returns found and found == file
       }
+    }
+  }
+
+  claim if succeeds {
+    every later in 0..result.0.size {
+      every earlier in 0..later { not is_copy(result.0[earlier], result.0[later]) }
     }
   }
 
@@ -192,6 +198,11 @@ fn is_decoration(part: mime.Part, name: Str) -> Bool {
 }
 
 data File { name: Text, rows: List<Row> }
+
+// The files have the same name, and their rows say the same, whichever lines they're on.
+fn is_copy(a: File, b: File) -> Bool {
+  a.name == b.name and a.rows.map(row => row.content) == b.rows.map(row => row.content)
+}
 
 // Returns none for a file that has nothing to do with the return, such as an invoice.
 fn read_file(part: mime.Part, name: Str) -> File? {
