@@ -140,7 +140,7 @@ fn read_files(parts: [mime.Part]) -> (List<File>, List<SkippedFile>) {
       name = name_of(part)
       is_decoration(part, name)
         or if read_file(part, name) is some(file) {
-          result.0.has(file)
+          any kept in result.0 { is_copy(kept, file) }
         } else {
           result.1.has(SkippedFile { name, reason: :unrelated })
         }
@@ -172,7 +172,8 @@ fn read_files(parts: [mime.Part]) -> (List<File>, List<SkippedFile>) {
     found = read_file(part, name) catch problem { fail Refusal.bad_file(name, problem) }
     match found {
       none => skipped.push(SkippedFile { name, reason: :unrelated })
-      some(file) if files.has(file) => skipped.push(SkippedFile { name, reason: :attached_twice })
+      some(file) if has_copy(files, file) =>
+        skipped.push(SkippedFile { name, reason: :attached_twice })
       some(file) => files.push(file)
     }
   }
@@ -200,8 +201,18 @@ fn is_decoration(part: mime.Part, name: Str) -> Bool {
 data File { name: Text, rows: List<Row> }
 
 // The files have the same name, and their rows say the same, whichever lines they're on.
-fn is_copy(a: File, b: File) -> Bool {
+spec fn is_copy(a: File, b: File) -> Bool {
   a.name == b.name and a.rows.map(row => row.content) == b.rows.map(row => row.content)
+}
+
+fn has_copy(files: [File], file: File) -> Bool {
+  claim result == any kept in files { is_copy(kept, file) }
+
+  files.any(kept => {
+    kept.name == file.name
+      and kept.rows.size == file.rows.size
+      and every at, row in kept.rows { row.content == file.rows[at].content }
+  })
 }
 
 // Returns none for a file that has nothing to do with the return, such as an invoice.
