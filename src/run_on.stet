@@ -21,17 +21,13 @@ pub fn split(message: mbox.Message) -> List<mbox.Message> {
   messages
 }
 
-const quote_marks = ascii_set("> ")
-
 // Finds a From line, complete with its date, at the end of another line.
 fn find_from_line(line: [u8]) -> Int? {
   var at = try line.find_bytes("From ")
   while line[at + 1..].find_bytes("From ") is some(offset) { at += 1 + offset }
 
   // These only quote one. Postfix writes that field.
-  if line[..at].all(byte => quote_marks.has(byte)) or line[..at] == "X-Mailbox-Line: ".bytes {
-    return none
-  }
+  if line[..at].all(byte => byte == '>') or line[..at] == "X-Mailbox-Line: ".bytes { return none }
 
   found = mbox.parse(concat([line[at..], "\n"])) catch _ { return none }
   if found.any(message => message.received_at is not none) { at } else { none }

@@ -25,3 +25,10 @@ test "a From line that's quoted, or words that look like one, don't part a messa
   )
   expect pieces(text) == [copy text]
 }
+
+test "messages are parted wherever in a line the first one stops" {
+  whole = "Subject: a\n b\r\n\tc\r\nTo: d\n\n  <p>From me</p>\n"
+  cut = whole[..each(1..whole.size)]
+  if cut.ends_with("\n") { return }
+  expect pieces("{cut}{from_line}\nTo: e\n") == [copy cut, "To: e\n"]
+}
