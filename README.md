@@ -50,8 +50,8 @@ Dates are like `2026-03-04`, and tonnes like `1250.125`. Columns may come in any
 
 These are proved, for any register once it's been read, and any attachments once they've been decoded to text:
 
-- **Files.** Each line after a file's headings that has something in it becomes exactly one row, with the stope, tonnes and date that are in its own cells. A row is unreadable only if it has the wrong number of cells or the cell that's blamed is bad. A return has the rows of all its sheets and logs, with a repeated file only once, or else it's refused whole. A sheet or log whose name ends in `.csv` refuses it only if it can't be decoded, isn't valid CSV, or lacks or repeats a column. A counted return's other attachments, apart from some pictures, are recorded as not read.
-- **Rows.** A row is accepted exactly if it gives a stope's name (trimmed and case folded) or one of its aliases, and that stope was fired by the row's date, or by the end of the week if it has none. No name matches two stopes. Any other row is recorded once, with its own message, file and row number, and a reason that's true of it.
+- **Files.** Each row that a spreadsheet would show below a file's headings is read exactly once, unless it's blank, with the stope, tonnes and date that are in its own cells. A row is unreadable only if it has the wrong number of cells or the cell that's blamed is bad. A return has the rows of all its sheets and logs, or else it's refused whole. A repeated file counts only once if it has the same name. A sheet or log whose name ends in `.csv` refuses it only if it can't be decoded, isn't valid CSV, or lacks or repeats a column. A counted return's other attachments, apart from pictures that its text can show, are recorded as not read.
+- **Rows.** A row is accepted exactly if it gives a stope's name (trimmed and case folded) or one of its aliases, and that stope was fired by the row's date, or by the end of the week if it has none. Dates under another heading than `date` or `pickup date` aren't seen. No name matches two stopes. Any other row is recorded once, with its own message, file and row number, and a reason that's true of it.
 - **Weeks.** A week such as `2026-W10` is read as that ISO week, and two are the same only if their years and numbers are.
 - **Messages.** A message that can't be read as a return is recorded with the reason, and neither adds anything nor uses up its week. One whose contractor and week were already counted changes no total, and is recorded against the message that was. Any other is counted with all of its rows.
 - **Totals.** Each total is the sum of its own accepted rows, so the stope totals add up to all the accepted rows.
@@ -64,6 +64,6 @@ The proofs take the libraries' own claims about CSV, dates and decimals as given
 - Reading the register's names, aliases and dates from its cells.
 - Printing the report, and the exit code.
 
-The tests compare every line of the report with a plain model's, on generated mail that's forwarded, wrapped, nested and encoded in many ways. They also cut messages short and change their bytes, to see what that adds, and run the built program on 520,000 rows.
+The tests compare every line of the report with a plain model's, on generated mail that's forwarded, wrapped, nested and encoded in many ways. They also cut messages and mailboxes short and change their bytes, to see what that adds, and run the built program on 520,000 rows.
 
-Some damage leaves well-formed mail, and can't be noticed: a changed digit, name or heading, a message that's just one file and is cut short at the end of a line, or a file that was sent as inline text and loses its name.
+Some damage leaves well-formed mail, and can't be noticed: a changed digit, name or heading, a message that's just one file and is cut short at the end of a line, a file that was sent as inline text and loses its name, or a pair of stray quotes that makes several lines of a file into one cell.
