@@ -222,3 +222,95 @@ test "wherever a save was cut short, the mail that's saved after it is read as u
       == without_first_message(model.report([cut] + later))
   })
 }
+
+fn run_on_three_stopes(messages: [Text]) -> CommandResult {
+  stopes = """
+    stope,aliases,fired
+    North 12,N12,2026-03-04
+    South 3,S3,2025-12-01
+    West 7,W7,2026-03-09
+    """
+  var run = CommandResult {}
+  with_mail(messages, () => {
+    write_file("stopes", stopes)
+    run = run_command("inbox stopes")
+  })
+
+  run
+}
+
+test "a row with an early date under any heading is from before the firing" with scenarios {
+  messages = [
+    message("Survey return: Acme, 2026-W10", [
+      file(
+        "tonnage.csv",
+        """
+          stope,Date drawn,tonnes,Weighed
+          N12,2026-03-02,100,
+          N12,2026-03-04,40,2026-03-05
+          N12,2026-03-03,7,2026-03-02
+          S3,2026-03-02,5,
+          W7,2026-03-09,9,
+          """,
+      ),
+    ]),
+  ]
+  report = """
+    Messages: 1 counted, 0 resent, 0 refused
+    Rows: 2 accepted, 3 rejected
+
+    Tonnes by stope
+    Stope     Contractor  Sheets  Pickups   Total
+    North 12  Acme        40.000    0.000  40.000
+    North 12  (all)       40.000    0.000  40.000
+    South 3   Acme         5.000    0.000   5.000
+    South 3   (all)        5.000    0.000   5.000
+    (all)     (all)       45.000    0.000  45.000
+
+    Tonnes by contractor
+    Contractor  Sheets  Pickups   Total
+    Acme        45.000    0.000  45.000
+
+    Rows from before the stope was fired
+      message 1 (Acme, 2026-W10), tonnage.csv row 2: 100.000 t from North 12 on 2026-03-02, fired 2026-03-04
+      message 1 (Acme, 2026-W10), tonnage.csv row 4: 7.000 t from North 12 on 2026-03-02, fired 2026-03-04
+      message 1 (Acme, 2026-W10), tonnage.csv row 6: 9.000 t from West 7 that week, fired 2026-03-09
+
+    """
+  expect run_on_three_stopes(messages) == CommandResult { exit_code: 1, stdout: report }
+}
+
+test "other columns change nothing if they aren't early, or the file has a date column"
+    with scenarios {
+  messages = [
+    message("Survey return: Acme, 2026-W10", [
+      file(
+        "tonnage.csv",
+        """
+          stope,tonnes,Tonnes to date,Report date,Fired
+          N12,100,100,2026-03-09,2026-03-04
+          S3,50,1250,2026-03-09,2025-12-01
+          """,
+      ),
+      file("pickups.csv", "stope,date,tonnes,Booked\nN12,2026-03-05,60,2026-03-01\n"),
+    ]),
+  ]
+  report = """
+    Messages: 1 counted, 0 resent, 0 refused
+    Rows: 3 accepted, 0 rejected
+
+    Tonnes by stope
+    Stope     Contractor   Sheets  Pickups    Total
+    North 12  Acme        100.000   60.000  160.000
+    North 12  (all)       100.000   60.000  160.000
+    South 3   Acme         50.000    0.000   50.000
+    South 3   (all)        50.000    0.000   50.000
+    (all)     (all)       150.000   60.000  210.000
+
+    Tonnes by contractor
+    Contractor   Sheets  Pickups    Total
+    Acme        150.000   60.000  210.000
+
+    """
+  expect run_on_three_stopes(messages) == CommandResult { stdout: report }
+}
