@@ -51,7 +51,9 @@ pub fn Day.written(self) -> Text {
 }
 
 pub type Slip = blank | negative | too_fine | bad_date | extra_cell
-pub data Load { name: Name, day: Day?, kilograms: u16 }
+
+// `other_days` go under the sheet's `other_headings`, as far as it has any.
+pub data Load { name: Name, day: Day?, kilograms: u16, other_days: [Day?; 2] = [none, none] }
 
 // Several good loads come together, so that slips are the exception.
 pub type Lines = loads(List<Load>) | slip(Slip)
@@ -62,8 +64,18 @@ pub table Form  | file: Str | has_dates: Bool {
   undated_sheet | "tonnage" | false
 }
 
+pub table OtherHeading | written: Str {
+  drawn | "Date drawn"
+  reported | "Report date"
+  running_total | "Tonnes to date"
+  notes | "Notes"
+  untitled | ""
+}
+
+type OtherHeadings = List<OtherHeading> where it.size <= 2
+
 // The columns are rotated by `shift`.
-pub data Sheet { form: Form, lines: List<Lines>, shift: u8 }
+pub data Sheet { form: Form, other_headings: OtherHeadings, lines: List<Lines>, shift: u8 }
 type Sheets = List<Sheet> where 1 <= it.size <= 3
 
 type Spelling = Int where 0 <= it <= 2
@@ -113,24 +125,28 @@ pub fn from_steps(steps: [Step]) -> List<Letter> {
 
 pub fn decimal(kilograms: Int) -> Text { "{kilograms / 1000}.{(kilograms % 1000).zero_pad(3)}" }
 
-fn Sheet.line(self, stope: Str, tonnes: Str, date: Str, truck: Str = "7") -> Text {
+fn Sheet.line(self, stope: Str, tonnes: Str, date: Str, truck: Str = "7", others: [Text] = []) -> Text {
   var cells: List<Text> = [if stope.has(',') { "\"{stope}\"" } else { stope }, tonnes, truck]
   if @form.has_dates { cells.push(date) }
+  for at in 0..@other_headings.size { cells.push(others.get(at) else "") }
   first = Int(@shift) % cells.size
   (cells[first..] + cells[..first]).join(",") + "\n"
 }
 
 fn Sheet.csv(self) -> Text {
+  other_headings: List<Text> = @other_headings.map(heading => copy heading.written)
   var text = if @shift % 3 == 0 {
-    @line("stope", "tonnes", "date", "truck")
+    @line("stope", "tonnes", "date", "truck", other_headings)
   } else {
-    @line("Stope", " Tonnage", "Pickup_Date", "Truck")
+    @line("Stope", " Tonnage", "Pickup_Date", "Truck", other_headings)
   }
 
   for lines in @lines {
     match lines {
       :loads(loads) => for load in loads {
-        text += @line(load.name.written, decimal(load.kilograms), load.day?.written() else "")
+        date: Text = load.day?.written() else ""
+        others: List<Text> = load.other_days.map(day => day?.written() else "")
+        text += @line(load.name.written, decimal(load.kilograms), date, others: others)
       }
       :slip(:blank) => text += if @shift % 2 == 0 { "\n" } else { @line("", " ", "", "") }
       :slip(:negative) => text += @line("East", "-1", "2026-03-05")

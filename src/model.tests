@@ -50,14 +50,21 @@ fn contents(letter: Letter) -> List<Text> {
   }))
 }
 
-fn Model.add_load(edit self, place: Str, letter: Letter, form: Form, load: Load) {
+// The earliest date in the row's other columns that's before its stope was fired.
+fn early_date(sheet: Sheet, load: Load) -> Text? {
+  fired = try load.name.fired
+  dates = load.other_days[..sheet.other_headings.size].filter_map(day => day?.written())
+  dates.filter(date => date < fired).min()
+}
+
+fn Model.add_load(edit self, place: Str, letter: Letter, sheet: Sheet, load: Load) {
   amount = "{place}: {decimal(load.kilograms)} t from"
   stope = load.name.stope else {
     @unknown.push("{amount} \"{load.name.written}\"")
     return
   }
 
-  date = load.day?.written()
+  date = if sheet.form.has_dates { load.day?.written() } else { early_date(sheet, load) }
   drawn: Text = if date is some(day) { "on {day}" } else { "that week" }
   latest: Text = date else letter.period.sunday
   match load.name.fired {
@@ -66,7 +73,7 @@ fn Model.add_load(edit self, place: Str, letter: Letter, form: Form, load: Load)
     some(_) => @loads.push(Counted {
       stope,
       contractor: letter.contractor,
-      is_pickup: form == :log,
+      is_pickup: sheet.form == :log,
       kilograms: load.kilograms,
     })
   }
@@ -112,7 +119,7 @@ fn Model.add(edit self, number: Int, letter: Letter) {
       match reading {
         none => {}
         some(:unreadable(why)) => @unreadable.push("{place}: {why}")
-        some(:load(load)) => @add_load(place, letter, sheet.form, load)
+        some(:load(load)) => @add_load(place, letter, sheet, load)
       }
     }
   }
