@@ -6,7 +6,6 @@
 3. **Should an alias match in any case?** The spec folds case for a stope's name but not for its aliases, so an alias has to be written as the register has it.
 4. **Should a corrected return replace the first?** The spec says that it adds nothing, so it doesn't. The report says when a resent return's rows differ. To count it, delete the first from the mailbox.
 5. **Can a row with no date be too early?** The spec only speaks of dated pickups. An undated tonnage row is rejected too if the return's whole week was over before the stope was fired.
-6. **Do contractors head a tonnage sheet's dates in other ways?** Only `date` and `pickup date` are read. Under any other heading, such as `Date drawn`, the dates are ignored, so a row from earlier in the week of the firing is counted, with no warning. Reading every heading with "date" in it would misread `Report date`, and refusing such sheets would lose good ones.
 7. **Is a copy of a file under another name more ore?** `tonnage.csv` and `tonnage (1).csv` in one return both count, with no warning, even if their rows are the same. Two files with one name count once if they differ only in a column that's ignored, such as the truck, and the second is listed. Comparing every cell and no names would reverse both.
 8. **Should a pickup outside its return's week count?** It does, even if it's years ahead. So a log that's sent again under another week, or that runs on from week to week, is added twice with no warning. Such rows could be rejected and listed, which would also leave out late reports.
 9. **Should a return wait until all its files can be read?** One with an unreadable `loads.xlsx`, or a file that has lost its name, is counted without it and uses up its week, and the file is listed. One with a signed `tonnage.pdf` beside a good `tonnage.csv` is refused whole.
@@ -30,6 +29,8 @@
 - Other attachments are listed as not read, and so is one with no name unless it's marked as CSV. The rest of that return is counted. A picture in the message's text, such as a logo, is ignored. That's one with a Content-ID that isn't marked as an attachment. A return that's forwarded as an attached message isn't opened.
 - A file that's attached twice to one return, with the same name and the same stopes, dates and tonnes in the same order, counts once. Equal rows are otherwise separate loads, and all count.
 - A row is rejected by itself if it has the wrong number of cells, a date that can't be read, or tonnes that are negative or finer than a kilogram. Nothing is rounded. A pickup log's row needs a date.
+- A row that's rejected for a date in an ignored column is listed with the earliest such date. For a stope that hasn't been fired, no date is early, so the row is listed as undated.
+- Ignored columns play no part in whether a resent return has "the same rows", even if they hold dates.
 - A pickup on the day of firing counts. So does one that's dated outside its return's week. No row counts for a stope that hasn't been fired.
 - Spaces around a cell aren't part of it, and blank rows are skipped. In headings and file names, case doesn't matter, and nor do spaces, hyphens or `_`, so `Pick-up` is `pickup`. A heading may end with a colon. `tonnage` also stands for `tonnes`, `pickup date` for `date`, and in the register `name` for `stope` and `firing date` for `fired`.
 - One bad row refuses the whole register, as does a name or an alias that two stopes share, in any case.

@@ -44,6 +44,11 @@ It exits with 0 if everything was counted, 1 if the report lists something that 
 
 Dates are like `2026-03-04`, and tonnes like `1250.125`. Columns may come in any order, and others are ignored.
 
+**Dates under other headings.** On a sheet with no `date` or `pickup date` column, a row is from before the firing if any ignored cell is a date that's earlier than its stope's firing date. Otherwise the row is undated. That has limits:
+- The whole cell has to be a date like `2026-03-02`, so an early row that says `2/3/26` or `2026-03-02 08:00` still counts.
+- Headings aren't looked at, so an early date of something else, such as `Drilled`, rejects a good row. It's listed.
+- A file that has a date column doesn't get this rule, even where a row's date is blank.
+
 **Sheets and logs are both added to the total.** If yours describe the same ore, read the Sheets or the Pickups column alone. NOTES.md has this and the other open questions.
 
 ## What's proved, and what's tested

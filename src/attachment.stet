@@ -8,12 +8,26 @@ pub type Kilograms = Int where it >= 0
 
 pub type Kind = tonnage_sheet | pickup_log
 
-// Ore that a row says was drawn. `stope` is the name as the contractor wrote it.
-pub data Haul { kind: Kind, stope: Text, date: Date?, weight: Kilograms }
+// Ore that a row says was drawn. `stope` is the name as the contractor wrote it. If its sheet has
+// no date column, `other_date` is the earliest date in the row's ignored columns.
+pub data Haul { kind: Kind, stope: Text, date: Date?, weight: Kilograms, other_date: Date? = none }
 
 pub type Flaw = wrong_cell_count | bad_tonnes(Text) | bad_date(Text)
 pub type Content = haul(Haul) | unreadable(Flaw)
 pub data Row { file: Text, number: Int, content: Content }
+
+// Whether two rows give the same stope, date and tonnes, whatever is in their ignored columns.
+pub fn Content.agrees_with(self, other: Content) -> Bool {
+  if self is :haul(a) and other is :haul(b) {
+    a.kind == b.kind and a.stope == b.stope and a.date == b.date and a.weight == b.weight
+  } else {
+    self == other
+  }
+}
+
+pub spec fn all_agree(a: [Content], b: [Content]) -> Bool {
+  a.size == b.size and every at in 0..a.size { a[at].agrees_with(b[at]) }
+}
 
 // A name with both words is a pickup log's, so that its rows need dates.
 pub fn Kind.of_file(name: Str) -> Kind? {
@@ -39,8 +53,9 @@ spec fn says(content: Content, kind: Kind, stope: Str, tonnes: Str, date: Str) -
   }
 }
 
-fn parse_haul(kind: Kind, stope: Str, tonnes: Str, date_cell: Str) -> Content {
+fn parse_haul(kind: Kind, stope: Str, tonnes: Str, date_cell: Str, other_date: Date?) -> Content {
   claim says(result, kind, stope, tonnes, date_cell)
+  claim if result is :haul(haul) { haul.other_date == other_date }
 
   // A pickup can't get past the firing date by having no date, or by having its date misread.
   claim if result is :haul(haul) and kind is :pickup_log { haul.date is not none }
@@ -53,7 +68,7 @@ fn parse_haul(kind: Kind, stope: Str, tonnes: Str, date_cell: Str) -> Content {
   date = Date.parse(date_cell)
   may_be_undated = kind is :tonnage_sheet and date_cell.is_empty()
   if date is none and not may_be_undated { return :unreadable(:bad_date(date_cell)) }
-  :haul(Haul { kind, stope, date, weight })
+  :haul(Haul { kind, stope, date, weight, other_date })
 }
 
 const date_headings: [Str] = ["date", "pickupdate"]
@@ -62,6 +77,32 @@ const date_headings: [Str] = ["date", "pickupdate"]
 spec fn cell_under(names: [Str], sheet: Spreadsheet, line: spreadsheet.Row) -> Str {
   at = sheet.headings.find_where(heading => names.has(heading)) else return ""
   line.cells.get(at) else ""
+}
+
+spec fn is_earliest_other_date(found: Date?, sheet: Spreadsheet, line: spreadsheet.Row) -> Bool {
+  if sheet.count_columns(["date", "pickupdate"]) > 0 { return found is none }
+  (found is none or any at in 0..line.cells.size { ignored_date(sheet, line, at) == found })
+    and every at in 0..line.cells.size {
+      if ignored_date(sheet, line, at) is some(date) {
+        found is some(earliest) and not (date < earliest)
+      }
+    }
+}
+
+spec fn ignored_date(sheet: Spreadsheet, line: spreadsheet.Row, at: Int) -> Date? {
+  if (try sheet.headings.get(at)) is "stope" | "tonnes" | "tonnage" { return none }
+  Date.parse(try line.cells.get(at))
+}
+
+fn earliest_date(cells: [Text], except: [Size]) -> Date? {
+  var earliest: Date? = none
+  for at, cell in cells {
+    if not except.has(at) and Date.parse(cell) is some(date) {
+      earliest = min(date, earliest else date)
+    }
+  }
+
+  earliest
 }
 
 spec fn is_read_from(
@@ -74,6 +115,7 @@ spec fn is_read_from(
   stope = cell_under(["stope"], sheet, line)
   tonnes = cell_under(["tonnes", "tonnage"], sheet, line)
   says(content, kind, stope, tonnes, cell_under(["date", "pickupdate"], sheet, line))
+    and if content is :haul(haul) { is_earliest_other_date(haul.other_date, sheet, line) }
 }
 
 spec fn has_columns(sheet: Spreadsheet, kind: Kind) -> Bool {
@@ -86,7 +128,7 @@ spec fn has_columns(sheet: Spreadsheet, kind: Kind) -> Bool {
 pub fn parse_rows(file: Str, kind: Kind, text: Str) -> List<Row> {
   claim succeeds == (spreadsheet.parse(text) returns parsed and has_columns(parsed, kind))
 
-  // Each line of the file becomes one row, with the stope, tonnes and date that are in its cells.
+  // Each line of the file becomes one row, with the stope, tonnes and dates that are in its cells.
   claim if succeeds {
     parsed = spreadsheet.parse(text)
     result.size == parsed.rows.size and every at, row in result {
@@ -108,7 +150,13 @@ pub fn parse_rows(file: Str, kind: Kind, text: Str) -> List<Row> {
   sheet.rows.map(row => {
     content: Content = if sheet.fits(row) {
       date_cell: Str = if date is some(at) { row.cells[at] } else { "" }
-      parse_haul(kind, row.cells[stope], row.cells[tonnes], date_cell)
+      other_date = if date is none {
+        earliest_date(row.cells, except: [stope, tonnes])
+      } else {
+        none
+      }
+
+      parse_haul(kind, row.cells[stope], row.cells[tonnes], date_cell, other_date)
     } else {
       :unreadable(:wrong_cell_count)
     }

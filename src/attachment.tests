@@ -71,3 +71,17 @@ test "a date of something else isn't taken for the pickup's" {
   rows = parse_rows("f", :tonnage_sheet, "stope,tonnes,{heading}\nA,1,2026-03-03\n")
   expect rows[0].content is :haul(Haul { date: none, .. })
 }
+
+fn other_date_in(text: Str) -> Date? {
+  :haul(haul) = parse_rows("f", :tonnage_sheet, text)[0].content else panic("that row is readable")
+  haul.other_date
+}
+
+test "the other date is the earliest whole cell in the ignored columns of a sheet with no dates" {
+  expect other_date_in("a,stope,b,tonnes,c\n2026-03-05,A, 2026-03-02 ,1,2026-03-03")
+    == Date.of(2026, 3, 2)
+  expect other_date_in("stope,tonnes,a\nA,1,{each("2/3/26", "2026-03-02 08:00", "2026-02-30")}")
+    is none
+  expect other_date_in("stope,tonnes\n2026-03-02,1") is none
+  expect other_date_in("stope,tonnes,date,a\nA,1,{each("", "2026-03-05")},2026-03-02") is none
+}

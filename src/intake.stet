@@ -1,5 +1,6 @@
 // Takes a mailbox's messages in order, and keeps track of what became of each.
 import extra/mbox
+import ./attachment { all_agree }
 import ./ledger { Ledger, Resent, has_counted, key_of }
 import ./mail { Refusal, Return, SkippedFile }
 import ./register { Register }
@@ -30,7 +31,7 @@ spec fn lists_as_resent(after: Intake, before: Intake, sent: Return) -> Bool {
   first = before.ledger.counted.get(key_of(sent.subject)) else return false
   resent = Resent {
     original: first.message,
-    has_same_rows: first.contents == sent.rows.map(row => row.content),
+    has_same_rows: all_agree(first.contents, sent.rows.map(row => row.content)),
   }
 
   after.resent

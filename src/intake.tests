@@ -27,3 +27,11 @@ test "anything that's left out is noticed" {
   expect not intake_of([message(title, [file("tonnage.csv", "stope,tonnes\nB,1")])])
     .left_nothing_out()
 }
+
+test "a resent return has the same rows, even if an ignored column has other dates" {
+  dated = file("tonnage.csv", "stope,tonnes,Report date\nA,10,2026-03-09\n")
+  expect intake_of([
+    message(title, [sheet]),
+    message(title, [dated]),
+  ]).resent[0].resent.has_same_rows
+}

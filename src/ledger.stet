@@ -1,5 +1,5 @@
 // The returns that have been counted, and what became of each of their rows.
-import ./attachment { Content, Haul, Row }
+import ./attachment { Content, Haul, Row, all_agree }
 import ./register { Register }
 import ./subject { Subject, Week }
 import ./verdict { Rejection, judge, may_count }
@@ -68,7 +68,7 @@ pub fn Ledger.add(edit self, message: Int, named: Subject, rows: [Row]) -> Resen
   claim if result is some(resent) {
     first = @counted[key_of(named)]
     resent.original == first.message
-      and resent.has_same_rows == (first.contents == contents_of(rows))
+      and resent.has_same_rows == all_agree(first.contents, contents_of(rows))
   }
 
   claim if result is none { has_counted(self, old self, message, named, rows) }
@@ -77,7 +77,9 @@ pub fn Ledger.add(edit self, message: Int, named: Subject, rows: [Row]) -> Resen
   key = key_of(named)
   contents = rows.map(row => row.content)
   if @counted.get(key) is some(first) {
-    return Resent { original: first.message, has_same_rows: first.contents == contents }
+    has_same_rows = first.contents.size == contents.size
+      and every at, content in contents { first.contents[at].agrees_with(content) }
+    return Resent { original: first.message, has_same_rows }
   }
 
   (accepted, rejected) = judge_rows(@register, message, named, rows)

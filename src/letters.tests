@@ -65,11 +65,11 @@ pub table Form  | file: Str | has_dates: Bool {
 }
 
 pub table OtherHeading | written: Str {
-  drawn | "Date drawn"
-  reported | "Report date"
-  running_total | "Tonnes to date"
-  notes | "Notes"
-  untitled | ""
+  drawn                | "Date drawn"
+  reported             | "Report date"
+  running_total        | "Tonnes to date"
+  notes                | "Notes"
+  untitled             | ""
 }
 
 type OtherHeadings = List<OtherHeading> where it.size <= 2
@@ -125,7 +125,14 @@ pub fn from_steps(steps: [Step]) -> List<Letter> {
 
 pub fn decimal(kilograms: Int) -> Text { "{kilograms / 1000}.{(kilograms % 1000).zero_pad(3)}" }
 
-fn Sheet.line(self, stope: Str, tonnes: Str, date: Str, truck: Str = "7", others: [Text] = []) -> Text {
+fn Sheet.line(
+  self,
+  stope: Str,
+  tonnes: Str,
+  date: Str,
+  truck: Str = "7",
+  others: [Text] = [],
+) -> Text {
   var cells: List<Text> = [if stope.has(',') { "\"{stope}\"" } else { stope }, tonnes, truck]
   if @form.has_dates { cells.push(date) }
   for at in 0..@other_headings.size { cells.push(others.get(at) else "") }

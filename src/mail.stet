@@ -2,7 +2,7 @@
 // of one would use up its week, and the good copy would then be rejected as resent.
 import extra/mbox
 import extra/mime
-import ./attachment { Kind, Row }
+import ./attachment { Kind, Row, all_agree }
 import ./spreadsheet
 import ./subject { Subject }
 import ./typed
@@ -202,7 +202,7 @@ data File { name: Text, rows: List<Row> }
 
 // The files have the same name, and their rows say the same, whichever lines they're on.
 spec fn is_copy(a: File, b: File) -> Bool {
-  a.name == b.name and a.rows.map(row => row.content) == b.rows.map(row => row.content)
+  a.name == b.name and all_agree(a.rows.map(row => row.content), b.rows.map(row => row.content))
 }
 
 fn has_copy(files: [File], file: File) -> Bool {
@@ -211,7 +211,7 @@ fn has_copy(files: [File], file: File) -> Bool {
   files.any(kept => {
     kept.name == file.name
       and kept.rows.size == file.rows.size
-      and every at, row in kept.rows { row.content == file.rows[at].content }
+      and every at, row in kept.rows { row.content.agrees_with(file.rows[at].content) }
   })
 }
 

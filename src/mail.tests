@@ -78,6 +78,12 @@ test "a blank line doesn't make a second copy of a file count" {
   expect found.skipped == [SkippedFile { name: "tonnage.csv", reason: :attached_twice }]
 }
 
+test "two files of one name count once, even if an ignored column has other dates" {
+  parts =
+    ["09", "10"].map(day => file("tonnage.csv", "stope,tonnes,Report date\nA,10,2026-03-{day}\n"))
+  expect stopes(read_parts([parts[0], parts[1]])) == ["A"]
+}
+
 test "one unreadable file refuses the whole return" {
   expect read_parts([sheet, file("pickups.xlsx", "PK")]) fails :bad_file("pickups.xlsx", :not_csv)
   expect read_parts([sheet, file("loads.csv", "stope,tonnes")]) fails :bad_file(_, :unknown_kind)

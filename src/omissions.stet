@@ -46,8 +46,8 @@ fn origin(message: Int, named: Subject) -> Text {
 fn describe_rejection(reason: Rejection) -> (Section, Text) {
   match reason {
     :unknown_stope(haul) => (:unknown_stope, "{tonnes(haul.weight)} t from \"{haul.stope}\"")
-    :before_firing(stope, fired, haul) => {
-      drawn: Text = if haul.date is some(date) { "on {date}" } else { "that week" }
+    :before_firing(stope, fired, day, haul) => {
+      drawn: Text = if day is some(date) { "on {date}" } else { "that week" }
       firing: Text = if fired is some(date) { "fired {date}" } else { "not fired yet" }
       (:before_firing, "{tonnes(haul.weight)} t from {stope} {drawn}, {firing}")
     }

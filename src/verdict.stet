@@ -6,14 +6,17 @@ import ./subject { Week }
 
 pub type Verdict = accepted(stope: Text, Haul) | rejected(Rejection)
 
+// `drawn` is the date to list the row with, which an undated row may not have.
 pub type Rejection =
   | unreadable(Flaw)
   | unknown_stope(Haul)
-  | before_firing(stope: Text, fired: Date?, Haul)
+  | before_firing(stope: Text, fired: Date?, drawn: Date?, Haul)
 
-// The stope was fired by the row's date or, if it has none, by the end of the return's week.
+// The stope was fired by the row's date or, if it has none, by the end of the return's week. The
+// row's other date can only count against it.
 pub spec fn was_fired_for(stope: Stope, haul: Haul, week: Week) -> Bool {
   fired = stope.fired else return false
+  if haul.other_date is some(other) and other < fired { return false }
   if haul.date is some(date) { not (date < fired) } else { not (week.last_day < fired) }
 }
 
@@ -21,6 +24,11 @@ pub spec fn may_count(stopes: [Stope], name: Str, haul: Haul, week: Week) -> Boo
   any stope in stopes {
     stope.name == name and is_called(stope, haul.stope) and was_fired_for(stope, haul, week)
   }
+}
+
+spec fn listed_date(stope: Stope, haul: Haul) -> Date? {
+  if haul.date is not none { return haul.date }
+  if (try haul.other_date) < (try stope.fired) { haul.other_date } else { none }
 }
 
 // The reason is true of the row, and has the row's own name, date and weight.
@@ -34,9 +42,10 @@ pub spec fn is_reason_for(
     :unreadable(flaw) => content == :unreadable(flaw)
     :unknown_stope(haul) => content == :haul(haul)
       and every stope in stopes { not is_called(stope, haul.stope) }
-    :before_firing(name, fired, haul) => content == :haul(haul) and any stope in stopes {
+    :before_firing(name, fired, drawn, haul) => content == :haul(haul) and any stope in stopes {
       stope.name == name
         and stope.fired == fired
+        and drawn == listed_date(stope, haul)
         and is_called(stope, haul.stope)
         and not was_fired_for(stope, haul, week)
     }
@@ -63,12 +72,19 @@ pub fn judge(stopes: Register, week: Week, content: Content) -> Verdict {
     :unreadable(flaw) => :rejected(:unreadable(flaw))
     :haul(haul) => {
       stope = stopes.find(haul.stope) else return :rejected(:unknown_stope(haul))
+      early_date = early_other_date(stope, haul)
       latest_day = haul.date else week.last_day
-      if stope.fired is some(fired) and fired <= latest_day {
+      if stope.fired is some(fired) and fired <= latest_day and early_date is none {
         :accepted(stope.name, haul)
       } else {
-        :rejected(:before_firing(stope.name, stope.fired, haul))
+        :rejected(:before_firing(stope.name, stope.fired, haul.date else early_date, haul))
       }
     }
   }
+}
+
+// A later one says nothing about when the ore was drawn, since it may be the day of the report.
+fn early_other_date(stope: Stope, haul: Haul) -> Date? {
+  other = try haul.other_date
+  if other < (try stope.fired) { other } else { none }
 }
