@@ -20,7 +20,7 @@ pub type Ledger {
   pub readonly accepted: List<AcceptedRow> = [],
   pub readonly rejected: List<RejectedRow> = [],
 }
-  // Every accepted row names its stope, and isn't from before the firing.
+  // Every accepted row names its stope, and isn't from before the firing or from another week.
   claim every row in @accepted { may_count(@register.stopes, row.stope, row.haul, row.week) }
 
   // No contractor's week is added twice: the accepted rows are those of one return for each.

@@ -30,23 +30,24 @@ pub table Contractor | spellings: [Str; 3] {
   cote               | ["Côte", "CÔTE", "Co\u{302}te"]
 }
 
-pub table Period | written: Str | sunday: Str {
-  first          | "2026-W10"   | "2026-03-08"
-  second         | "2026-W11"   | "2026-03-15"
-  before         | "2026-W09"   | "2026-03-01"
-  year_end       | "2026-W53"   | "2027-01-03"
-  new_year       | "2027-W01"   | "2027-01-10"
-  next_year      | "2027-W10"   | "2027-03-14"
+pub table Period | written: Str | monday: Str | sunday: Str {
+  first          | "2026-W10"   | "2026-03-02" | "2026-03-08"
+  second         | "2026-W11"   | "2026-03-09" | "2026-03-15"
+  before         | "2026-W09"   | "2026-02-23" | "2026-03-01"
+  year_end       | "2026-W53"   | "2026-12-28" | "2027-01-03"
+  new_year       | "2027-W01"   | "2027-01-04" | "2027-01-10"
+  next_year      | "2027-W10"   | "2027-03-08" | "2027-03-14"
 }
 
-type MarchDay = Int where 3 <= it <= 11
-pub type Day = march(MarchDay) | last_year | next_year
+// These reach past both ends of some of the periods.
+type DayOfMonth = Int where 1 <= it <= 16
+pub type Day = march(DayOfMonth) | last_year | next_january(DayOfMonth)
 
 pub fn Day.written(self) -> Text {
   match self {
     :march(day) => "2026-03-{day.zero_pad(2)}"
     :last_year => "2025-12-31"
-    :next_year => "2027-01-01"
+    :next_january(day) => "2027-01-{day.zero_pad(2)}"
   }
 }
 

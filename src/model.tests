@@ -12,6 +12,7 @@ type Model {
   loads: List<Counted> = [],
   unknown: List<Text> = [],
   early: List<Text> = [],
+  outside: List<Text> = [],
   unreadable: List<Text> = [],
   resent: List<Text> = [],
   refused: List<Text> = [],
@@ -70,6 +71,8 @@ fn Model.add_load(edit self, place: Str, letter: Letter, sheet: Sheet, load: Loa
   match load.name.fired {
     none => @early.push("{amount} {stope} {drawn}, not fired yet")
     some(fired) if latest < fired => @early.push("{amount} {stope} {drawn}, fired {fired}")
+    some(_) if latest < letter.period.monday or latest > letter.period.sunday =>
+      @outside.push("{amount} {stope} {drawn}")
     some(_) => @loads.push(Counted {
       stope,
       contractor: letter.contractor,
@@ -140,7 +143,7 @@ fn Model.contractor_lines(self, label: Str, loads: [Counted]) -> List<Text> {
 }
 
 fn Model.report(self) -> List<Text> {
-  rejected = @unknown.size + @early.size + @unreadable.size
+  rejected = @unknown.size + @early.size + @outside.size + @unreadable.size
   var lines: List<Text> = [
     "Messages: {@returns.size} counted, {@resent.size} resent, {@refused.size} refused",
     "Rows: {@loads.size} accepted, {rejected} rejected",
@@ -159,6 +162,7 @@ fn Model.report(self) -> List<Text> {
   lines.append(@contractor_lines("", @loads))
   add_section(edit lines, "Rows that name no known stope", @unknown)
   add_section(edit lines, "Rows from before the stope was fired", @early)
+  add_section(edit lines, "Rows dated outside the return's week", @outside)
   add_section(edit lines, "Rows that couldn't be read", @unreadable)
   add_section(edit lines, "Resent returns", @resent)
   add_section(edit lines, "Refused messages", @refused)

@@ -52,6 +52,11 @@ pub proof fn weeks_are_told_apart(a: Str, b: Str) {
   }
 }
 
+// The date is one of the seven days that end with the week's Sunday.
+pub spec fn Week.spans(self, date: Date) -> Bool {
+  0 <= time.epoch_day(@last_day) - time.epoch_day(date) < 7
+}
+
 pub Week is Shown {
   fn text(self) -> Text {
     (year, number) = @last_day.iso_week()

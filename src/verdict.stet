@@ -20,8 +20,12 @@ pub spec fn was_fired_for(stope: Stope, haul: Haul, week: Week) -> Bool {
   if haul.date is some(date) { not (date < fired) } else { not (week.last_day < fired) }
 }
 
+spec fn is_for_week(haul: Haul, week: Week) -> Bool {
+  if haul.date is some(date) { week.spans(date) } else { true }
+}
+
 pub spec fn may_count(stopes: [Stope], name: Str, haul: Haul, week: Week) -> Bool {
-  any stope in stopes {
+  is_for_week(haul, week) and any stope in stopes {
     stope.name == name and is_called(stope, haul.stope) and was_fired_for(stope, haul, week)
   }
 }
@@ -81,6 +85,11 @@ pub fn judge(stopes: Register, week: Week, content: Content) -> Verdict {
       }
     }
   }
+}
+
+// However many weeks' returns a dated row comes with, it only counts in one of them.
+pub proof fn counts_in_one_week(stopes: Register, haul: Haul, a: Week, b: Week) {
+  claim if haul.date is not none and judge(stopes, a, :haul(haul)) is :accepted(_, _) and judge(stopes, b, :haul(haul)) is :accepted(_, _) { a == b }
 }
 
 // A later one says nothing about when the ore was drawn, since it may be the day of the report.
