@@ -7,7 +7,6 @@
 4. **Should a corrected return replace the first?** The spec says that it adds nothing, so it doesn't. The report says when a resent return's rows differ. To count it, delete the first from the mailbox.
 5. **Can a row with no date be too early?** The spec only speaks of dated pickups. An undated tonnage row is rejected too if the return's whole week was over before the stope was fired.
 7. **Is a copy of a file under another name more ore?** `tonnage.csv` and `tonnage (1).csv` in one return both count, with no warning, even if their rows are the same. Two files with one name count once if they differ only in a column that's ignored, such as the truck, and the second is listed. Comparing every cell and no names would reverse both.
-8. **Should a pickup outside its return's week count?** It does, even if it's years ahead. So a log that's sent again under another week, or that runs on from week to week, is added twice with no warning. Such rows could be rejected and listed, which would also leave out late reports.
 9. **Should a return wait until all its files can be read?** One with an unreadable `loads.xlsx`, or a file that has lost its name, is counted without it and uses up its week, and the file is listed. One with a signed `tonnage.pdf` beside a good `tonnage.csv` is refused whole.
 10. **Does anyone paste a photo of a log into a message's text?** It can't be told from a logo, so it's ignored with no warning. Every picture could be listed, and then most reports would exit with 1.
 
@@ -18,6 +17,7 @@
 4. The stope totals add up to exactly the accepted rows.
 5. No tonnage goes missing unnoticed: each row of a counted return is either accepted or listed, and each message that isn't counted is listed.
 6. A return that can't be read adds nothing, and doesn't stop a good copy from being counted later.
+7. A row whose date column is outside its return's week never counts, even as a late report.
 
 ## Other rules that a user would notice
 - Of several returns for one contractor and week, the first readable one in the mailbox is counted, even if it has no rows or all of them are rejected.
@@ -29,9 +29,10 @@
 - Other attachments are listed as not read, and so is one with no name unless it's marked as CSV. The rest of that return is counted. A picture in the message's text, such as a logo, is ignored. That's one with a Content-ID that isn't marked as an attachment. A return that's forwarded as an attached message isn't opened.
 - A file that's attached twice to one return, with the same name and the same stopes, dates and tonnes in the same order, counts once. Equal rows are otherwise separate loads, and all count.
 - A row is rejected by itself if it has the wrong number of cells, a date that can't be read, or tonnes that are negative or finer than a kilogram. Nothing is rounded. A pickup log's row needs a date.
+- A row is listed once, with the first of these that's true of it: it's unreadable, it names no known stope, it's from before the firing, or it's dated outside the week.
 - A row that's rejected for a date in an ignored column is listed with the earliest such date. For a stope that hasn't been fired, no date is early, so the row is listed as undated.
 - Ignored columns play no part in whether a resent return has "the same rows", even if they hold dates.
-- A pickup on the day of firing counts. So does one that's dated outside its return's week. No row counts for a stope that hasn't been fired.
+- A pickup on the day of firing counts. No row counts for a stope that hasn't been fired.
 - Spaces around a cell aren't part of it, and blank rows are skipped. In headings and file names, case doesn't matter, and nor do spaces, hyphens or `_`, so `Pick-up` is `pickup`. A heading may end with a colon. `tonnage` also stands for `tonnes`, `pickup date` for `date`, and in the register `name` for `stope` and `firing date` for `fired`.
 - One bad row refuses the whole register, as does a name or an alias that two stopes share, in any case.
 - The tables are sorted by name, and have only the stopes and contractors that have accepted rows. A contractor is spelled as in its first counted return.

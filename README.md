@@ -1,6 +1,6 @@
 # survey-returns
 
-Reads haulage contractors' weekly survey returns from a saved mailbox, matches each attached row to a stope in the register, and totals the tonnage by stope and contractor. It lists what it leaves out: resent returns, rows that name no known stope, pickups from before the stope was fired, and anything that it couldn't read.
+Reads haulage contractors' weekly survey returns from a saved mailbox, matches each attached row to a stope in the register, and totals the tonnage by stope and contractor. It lists what it leaves out: resent returns, rows that name no known stope, pickups from before the stope was fired, rows dated outside their return's week, and anything that it couldn't read.
 
     stet build -o tmp/survey-returns
     tmp/survey-returns example/returns.mbox example/stopes.csv
@@ -42,7 +42,7 @@ It exits with 0 if everything was counted, 1 if the report lists something that 
 - **A tonnage sheet** is a CSV attachment with `tonnage` in its name, and the columns `stope` and `tonnes`. If it has a `date` column, those dates are checked too.
 - **A pickup log** is a CSV attachment with `pickup` in its name, and the columns `stope`, `date` and `tonnes`.
 
-Dates are like `2026-03-04`, and tonnes like `1250.125`. Columns may come in any order, and others are ignored.
+Dates are like `2026-03-04`, and tonnes like `1250.125`. Columns may come in any order, and others are ignored. A row with a date in its date column only counts if that's in its return's week, from Monday to Sunday.
 
 **Dates under other headings.** On a sheet with no `date` or `pickup date` column, a row is from before the firing if any ignored cell is a date that's earlier than its stope's firing date. Otherwise the row is undated. That has limits:
 - The whole cell has to be a date like `2026-03-02`, so an early row that says `2/3/26` or `2026-03-02 08:00` still counts.

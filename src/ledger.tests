@@ -33,9 +33,13 @@ test "a resent return adds nothing, even if its rows differ" {
 
 test "another contractor, week or year isn't a resent return" {
   var ledger = new_ledger()
-  for at, title in ["Acme, 2026-W10", "Boyd, 2026-W10", "Acme, 2026-W11", "Acme, 2027-W10"] {
-    expect ledger.send(at + 1, title, "A,2026-03-04,1") is none
-  }
+  returns = [
+    ("Acme, 2026-W10", "2026-03-04"),
+    ("Boyd, 2026-W10", "2026-03-04"),
+    ("Acme, 2026-W11", "2026-03-11"),
+    ("Acme, 2027-W10", "2027-03-10"),
+  ]
+  for at, (title, date) in returns { expect ledger.send(at + 1, title, "A,{date},1") is none }
 
   expect ledger.weights() == [1, 1, 1, 1]
 }

@@ -30,7 +30,7 @@ pub table Contractor | spellings: [Str; 3] {
   cote               | ["Côte", "CÔTE", "Co\u{302}te"]
 }
 
-pub table Period | written: Str | monday: Str | sunday: Str {
+pub table Period | written: Str | monday: Str  | sunday: Str {
   first          | "2026-W10"   | "2026-03-02" | "2026-03-08"
   second         | "2026-W11"   | "2026-03-09" | "2026-03-15"
   before         | "2026-W09"   | "2026-02-23" | "2026-03-01"

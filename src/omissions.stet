@@ -4,6 +4,7 @@ part of report
 table Section   | title: Str {
   unknown_stope | "Rows that name no known stope"
   before_firing | "Rows from before the stope was fired"
+  outside_week  | "Rows dated outside the return's week"
   unreadable    | "Rows that couldn't be read"
   resent        | "Resent returns"
   refused       | "Refused messages"
@@ -51,6 +52,8 @@ fn describe_rejection(reason: Rejection) -> (Section, Text) {
       firing: Text = if fired is some(date) { "fired {date}" } else { "not fired yet" }
       (:before_firing, "{tonnes(haul.weight)} t from {stope} {drawn}, {firing}")
     }
+    :outside_week(stope, day, haul) =>
+      (:outside_week, "{tonnes(haul.weight)} t from {stope} on {day}")
     :unreadable(:wrong_cell_count) => (:unreadable, "it doesn't have one cell for each heading")
     :unreadable(:bad_tonnes(cell)) => (:unreadable, "\"{cell}\" isn't a tonnage such as 1250.125")
     :unreadable(:bad_date(cell)) => (:unreadable, "\"{cell}\" isn't a date such as 2026-03-02")

@@ -57,6 +57,12 @@ pub spec fn Week.spans(self, date: Date) -> Bool {
   0 <= time.epoch_day(@last_day) - time.epoch_day(date) < 7
 }
 
+pub fn Week.has(self, date: Date) -> Bool {
+  claim result == @spans(date)
+
+  date <= @last_day and date.day_number() + 7 > @last_day.day_number()
+}
+
 pub Week is Shown {
   fn text(self) -> Text {
     (year, number) = @last_day.iso_week()

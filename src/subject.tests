@@ -178,3 +178,12 @@ test "no invisible character changes a subject, wherever it is" {
     expect (code, summary(chars.join("{hidden}"))) == (code, "dunn,roe|2026-W10")
   }
 }
+
+test "a week has just the dates that ISO 8601 gives its year and number" {
+  week = Week.parse(each("0000-W01", "2026-W01", "2026-W10", "2026-W53", "9999-W51"))
+    else panic("that's a week")
+  for days in -10..10 {
+    date = week.last_day.plus_days(days) else continue
+    expect week.has(date) == (date.iso_week() == week.last_day.iso_week())
+  }
+}

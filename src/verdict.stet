@@ -11,6 +11,7 @@ pub type Rejection =
   | unreadable(Flaw)
   | unknown_stope(Haul)
   | before_firing(stope: Text, fired: Date?, drawn: Date?, Haul)
+  | outside_week(stope: Text, drawn: Date, Haul)
 
 // The stope was fired by the row's date or, if it has none, by the end of the return's week. The
 // row's other date can only count against it.
@@ -53,6 +54,12 @@ pub spec fn is_reason_for(
         and is_called(stope, haul.stope)
         and not was_fired_for(stope, haul, week)
     }
+    :outside_week(name, drawn, haul) => content == :haul(haul)
+      and haul.date == drawn
+      and not week.spans(drawn)
+      and any stope in stopes {
+        stope.name == name and is_called(stope, haul.stope) and was_fired_for(stope, haul, week)
+      }
   }
 }
 
@@ -66,7 +73,9 @@ pub fn judge(stopes: Register, week: Week, content: Content) -> Verdict {
   // A good row is never turned away.
   claim if content is :haul(haul) {
     every stope in stopes.stopes {
-      if is_called(stope, haul.stope) and was_fired_for(stope, haul, week) {
+      if is_called(stope, haul.stope)
+          and was_fired_for(stope, haul, week)
+          and is_for_week(haul, week) {
         result == :accepted(stope.name, haul)
       }
     }
@@ -78,10 +87,13 @@ pub fn judge(stopes: Register, week: Week, content: Content) -> Verdict {
       stope = stopes.find(haul.stope) else return :rejected(:unknown_stope(haul))
       early_date = early_other_date(stope, haul)
       latest_day = haul.date else week.last_day
-      if stope.fired is some(fired) and fired <= latest_day and early_date is none {
-        :accepted(stope.name, haul)
-      } else {
+      was_fired = stope.fired is some(fired) and fired <= latest_day
+      if not was_fired or early_date is not none {
         :rejected(:before_firing(stope.name, stope.fired, haul.date else early_date, haul))
+      } else if haul.date is some(date) and not week.has(date) {
+        :rejected(:outside_week(stope.name, date, haul))
+      } else {
+        :accepted(stope.name, haul)
       }
     }
   }
@@ -89,7 +101,11 @@ pub fn judge(stopes: Register, week: Week, content: Content) -> Verdict {
 
 // However many weeks' returns a dated row comes with, it only counts in one of them.
 pub proof fn counts_in_one_week(stopes: Register, haul: Haul, a: Week, b: Week) {
-  claim if haul.date is not none and judge(stopes, a, :haul(haul)) is :accepted(_, _) and judge(stopes, b, :haul(haul)) is :accepted(_, _) { a == b }
+  claim if haul.date is not none
+      and judge(stopes, a, :haul(haul)) is :accepted(_, _)
+      and judge(stopes, b, :haul(haul)) is :accepted(_, _) {
+    a == b
+  }
 }
 
 // A later one says nothing about when the ore was drawn, since it may be the day of the report.

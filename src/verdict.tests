@@ -14,8 +14,13 @@ fn verdict_on(stope: Str, date: Str) -> Verdict {
 }
 
 test "a pickup counts from the day of firing" {
-  expect verdict_on(each("midweek", "M"), each("2026-03-04", "2027-01-01", "9999-12-31"))
+  expect verdict_on(each("midweek", "M"), each("2026-03-04", "2026-03-08"))
     is :accepted("Midweek", _)
+}
+
+test "a pickup after the return's week is rejected" {
+  expect verdict_on(each("midweek", "M"), each("2026-03-09", "2027-01-01", "9999-12-31"))
+    is :rejected(:outside_week("Midweek", _, _))
 }
 
 test "a pickup before the day of firing is rejected" {
