@@ -405,3 +405,64 @@ test "a week runs from Monday to Sunday, and a row's other reasons come first" w
     """
   expect run_on_three_stopes(messages) == CommandResult { exit_code: 1, stdout: report }
 }
+
+test "a renamed copy of a file counts once" with scenarios {
+  messages = [
+    message("Survey return: Acme, 2026-W10", [
+      file("tonnage.csv", "stope,tonnes\nN12,100\n"),
+      file("tonnage (1).csv", "stope,tonnes\nN12,100\n"),
+      file("tonnage (2).csv", "Stope,Tonnes\r\n\r\n N12 ,100\r\n"),
+    ]),
+  ]
+  report = """
+    Messages: 1 counted, 0 resent, 0 refused
+    Rows: 1 accepted, 0 rejected
+
+    Tonnes by stope
+    Stope     Contractor   Sheets  Pickups    Total
+    North 12  Acme        100.000    0.000  100.000
+    North 12  (all)       100.000    0.000  100.000
+    (all)     (all)       100.000    0.000  100.000
+
+    Tonnes by contractor
+    Contractor   Sheets  Pickups    Total
+    Acme        100.000    0.000  100.000
+
+    Attachments that weren't read
+      message 1 (Acme, 2026-W10), tonnage (1).csv: it was attached again, and counted once
+      message 1 (Acme, 2026-W10), tonnage (2).csv: it was attached again, and counted once
+
+    """
+  expect run_on_three_stopes(messages) == CommandResult { exit_code: 1, stdout: report }
+}
+
+test "a file isn't a copy if it has another truck, kind or return" with scenarios {
+  messages = [
+    message("Survey return: Acme, 2026-W10", [
+      file("pickups-a.csv", "stope,date,tonnes,truck\nN12,2026-03-05,40,T1\n"),
+      file("pickups-b.csv", "stope,date,tonnes,truck\nN12,2026-03-05,40,T2\n"),
+      file("tonnage.csv", "stope,date,tonnes,truck\nN12,2026-03-05,40,T1\n"),
+    ]),
+    message("Survey return: Boyd, 2026-W10", [
+      file("pickups-a.csv", "stope,date,tonnes,truck\nN12,2026-03-05,40,T1\n"),
+    ]),
+  ]
+  report = """
+    Messages: 2 counted, 0 resent, 0 refused
+    Rows: 4 accepted, 0 rejected
+
+    Tonnes by stope
+    Stope     Contractor  Sheets  Pickups    Total
+    North 12  Acme        40.000   80.000  120.000
+    North 12  Boyd         0.000   40.000   40.000
+    North 12  (all)       40.000  120.000  160.000
+    (all)     (all)       40.000  120.000  160.000
+
+    Tonnes by contractor
+    Contractor  Sheets  Pickups    Total
+    Acme        40.000   80.000  120.000
+    Boyd         0.000   40.000   40.000
+
+    """
+  expect run_on_three_stopes(messages) == CommandResult { stdout: report }
+}
