@@ -88,7 +88,7 @@ pub table Route | before: Str           | after: Str {
 }
 
 // Another attachment, after the sheets.
-pub type Extra = logo | invoice | first_sheet_again
+pub type Extra = logo | invoice | first_sheet_again | first_sheet_renamed
 
 // These make a message unreadable.
 pub type Fault = cut_short | deleted | no_week | workbook | no_date_column
@@ -141,7 +141,7 @@ fn Sheet.line(
   (cells[first..] + cells[..first]).join(",") + "\n"
 }
 
-fn Sheet.csv(self) -> Text {
+pub fn Sheet.csv(self) -> Text {
   other_headings: List<Text> = @other_headings.map(heading => copy heading.written)
   var text = if @shift % 3 == 0 {
     @line("stope", "tonnes", "date", "truck", other_headings)
@@ -186,6 +186,8 @@ pub fn Letter.parts(self) -> List<List<u8>> {
     some(:logo) => parts.push(concat([samples.picture("logo.png")]))
     some(:invoice) => parts.push(concat([samples.file("invoice.pdf", "%PDF")]))
     some(:first_sheet_again) => parts.push(@sheet_part(0, 2))
+    some(:first_sheet_renamed) =>
+      parts.push(@envelope.codings[2].part("Copy of {@file_name(0)}", @sheets[0].csv()))
   }
 
   if @fault == :workbook { parts.push(concat([samples.file("tonnage.xlsx", "PK")])) }

@@ -43,9 +43,25 @@ fn read_load(form: Form, load: Load) -> Reading {
   :load(if form.has_dates { load } else { Load { ..load, day: none } })
 }
 
+fn filled_lines(sheet: Sheet) -> List<Text> {
+  sheet.csv().lines().map(line => copy line).filter(line => not line.replace(",", "").is_blank())
+}
+
+fn is_copy(letter: Letter, at: Int) -> Bool {
+  sheet = letter.sheets[at]
+  letter.sheets[..at].any(
+    earlier => earlier.form.file == sheet.form.file and filled_lines(earlier) == filled_lines(sheet)
+  )
+}
+
 // What the rows say, whichever files and lines they're in.
 fn contents(letter: Letter) -> List<Text> {
-  letter.sheets.flat_map(sheet => readings(sheet).filter_map(reading => match try reading {
+  var sheets = List<Sheet>()
+  for at, sheet in letter.sheets {
+    if not is_copy(letter, at) { sheets.push(sheet) }
+  }
+
+  sheets.flat_map(sheet => readings(sheet).filter_map(reading => match try reading {
     :load(load) => "{sheet.form == :log} {load.name} {load.day?.written() else ""} {load.kilograms}"
     :unreadable(why) => why
   }))
@@ -108,15 +124,13 @@ fn Model.add(edit self, number: Int, letter: Letter) {
   }
 
   @returns.push((number, letter))
-  match letter.extra {
-    none | some(:logo) => {}
-    some(:invoice) =>
-      @unread.push("{origin}, invoice.pdf: it isn't a tonnage sheet or a pickup log")
-    some(:first_sheet_again) =>
-      @unread.push("{origin}, {letter.file_name(0)}: it was attached again, and counted once")
-  }
-
+  again = "it was attached again, and counted once"
   for file, sheet in letter.sheets {
+    if is_copy(letter, file) {
+      @unread.push("{origin}, {letter.file_name(file)}: {again}")
+      continue
+    }
+
     for at, reading in readings(sheet) {
       place = "{origin}, {letter.file_name(file)} row {at + 2}"
       match reading {
@@ -125,6 +139,14 @@ fn Model.add(edit self, number: Int, letter: Letter) {
         some(:load(load)) => @add_load(place, letter, sheet, load)
       }
     }
+  }
+
+  match letter.extra {
+    none | some(:logo) => {}
+    some(:invoice) =>
+      @unread.push("{origin}, invoice.pdf: it isn't a tonnage sheet or a pickup log")
+    some(:first_sheet_again) => @unread.push("{origin}, {letter.file_name(0)}: {again}")
+    some(:first_sheet_renamed) => @unread.push("{origin}, Copy of {letter.file_name(0)}: {again}")
   }
 }
 
