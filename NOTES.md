@@ -6,7 +6,6 @@
 3. **Should an alias match in any case?** The spec folds case for a stope's name but not for its aliases, so an alias has to be written as the register has it.
 4. **Should a corrected return replace the first?** The spec says that it adds nothing, so it doesn't. The report says when a resent return's rows differ. To count it, delete the first from the mailbox.
 5. **Can a row with no date be too early?** The spec only speaks of dated pickups. An undated tonnage row is rejected too if the return's whole week was over before the stope was fired.
-7. **Is a copy of a file under another name more ore?** `tonnage.csv` and `tonnage (1).csv` in one return both count, with no warning, even if their rows are the same. Two files with one name count once if they differ only in a column that's ignored, such as the truck, and the second is listed. Comparing every cell and no names would reverse both.
 9. **Should a return wait until all its files can be read?** One with an unreadable `loads.xlsx`, or a file that has lost its name, is counted without it and uses up its week, and the file is listed. One with a signed `tonnage.pdf` beside a good `tonnage.csv` is refused whole.
 10. **Does anyone paste a photo of a log into a message's text?** It can't be told from a logo, so it's ignored with no warning. Every picture could be listed, and then most reports would exit with 1.
 
@@ -27,7 +26,7 @@
 - A whole return is refused if its mail is damaged, if a file with `tonnage` or `pickup` in its name isn't CSV or lacks a column, or if a CSV file's name has neither word. A name with both is a pickup log's.
 - Mail is also damaged if a nested part has no closing boundary, if a message that's just one file stops in mid-line, or if a sheet's or a log's MIME header turns up inside the text or another file.
 - Other attachments are listed as not read, and so is one with no name unless it's marked as CSV. The rest of that return is counted. A picture in the message's text, such as a logo, is ignored. That's one with a Content-ID that isn't marked as an attachment. A return that's forwarded as an attached message isn't opened.
-- A file that's attached twice to one return, with the same name and the same stopes, dates and tonnes in the same order, counts once. Equal rows are otherwise separate loads, and all count.
+- A file that's attached twice to one return, with the same name and the same stopes, dates and tonnes in the same order, counts once, whatever is in its ignored columns. Under another name, it's a copy only if every cell is the same, as README.md says. Equal rows are otherwise separate loads, and all count.
 - A row is rejected by itself if it has the wrong number of cells, a date that can't be read, or tonnes that are negative or finer than a kilogram. Nothing is rounded. A pickup log's row needs a date.
 - A row is listed once, with the first of these that's true of it: it's unreadable, it names no known stope, it's from before the firing, or it's dated outside the week.
 - A row that's rejected for a date in an ignored column is listed with the earliest such date. For a stope that hasn't been fired, no date is early, so the row is listed as undated.

@@ -49,6 +49,11 @@ Dates are like `2026-03-04`, and tonnes like `1250.125`. Columns may come in any
 - Headings aren't looked at, so an early date of something else, such as `Drilled`, rejects a good row. It's listed.
 - A file that has a date column doesn't get this rule, even where a row's date is blank.
 
+**Copies.** Whatever its name, a file is a copy if one of the same kind that already counts in that return has the same headings and cells, in the same order, in every column. It's listed, and adds nothing. Blank rows, line endings, spaces around cells, and the case and spacing of headings don't matter. That has limits:
+- A renamed copy still counts twice, with no warning, if it was sorted or any cell was changed, even the truck or `100` to `100.0`. So does one that's named as a log where the first is named as a sheet.
+- Two real sets of loads that agree in every cell count once. A column for the truck or the docket keeps them apart, if the files have different names.
+- Files in different returns aren't compared, so a sheet with no dates counts again if it's sent with another week's return.
+
 **Sheets and logs are both added to the total.** If yours describe the same ore, read the Sheets or the Pickups column alone. NOTES.md has this and the other open questions.
 
 ## What's proved, and what's tested

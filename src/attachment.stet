@@ -125,21 +125,19 @@ spec fn has_columns(sheet: Spreadsheet, kind: Kind) -> Bool {
     and (dates == 1 or (dates == 0 and kind == :tonnage_sheet))
 }
 
-pub fn parse_rows(file: Str, kind: Kind, text: Str) -> List<Row> {
-  claim succeeds == (spreadsheet.parse(text) returns parsed and has_columns(parsed, kind))
+pub fn parse_rows(file: Str, kind: Kind, sheet: Spreadsheet) -> List<Row> {
+  claim succeeds == has_columns(sheet, kind)
 
   // Each line of the file becomes one row, with the stope, tonnes and dates that are in its cells.
   claim if succeeds {
-    parsed = spreadsheet.parse(text)
-    result.size == parsed.rows.size and every at, row in result {
-      line = parsed.rows[at]
+    result.size == sheet.rows.size and every at, row in result {
+      line = sheet.rows[at]
       row.file == file
         and row.number == line.number
-        and is_read_from(row.content, kind, parsed, line)
+        and is_read_from(row.content, kind, sheet, line)
     }
   }
 
-  sheet = spreadsheet.parse(text)
   stope = sheet.column(["stope"])
   tonnes = sheet.column(["tonnes", "tonnage"])
   date: Size? = match kind {

@@ -1,5 +1,9 @@
+fn rows_in(file: Str, kind: Kind, text: Str) -> List<Row> {
+  parse_rows(file, kind, spreadsheet.parse(text))
+}
+
 fn content_of(kind: Kind, line: Str) -> Content {
-  parse_rows("file.csv", kind, "stope,tonnes,date\n{line}\n")[0].content
+  rows_in("file.csv", kind, "stope,tonnes,date\n{line}\n")[0].content
 }
 
 test "a file's name says what it is" {
@@ -10,21 +14,21 @@ test "a file's name says what it is" {
 
 test "columns may come in any order, among others" {
   haul = Haul { kind: :pickup_log, stope: "N12", date: Date.of(2026, 3, 4), weight: 41_500 }
-  expect parse_rows("p.csv", :pickup_log, "Pickup date,Truck,Tonnes,Stope\n2026-03-04,7,41.5, N12")
+  expect rows_in("p.csv", :pickup_log, "Pickup date,Truck,Tonnes,Stope\n2026-03-04,7,41.5, N12")
     == [Row { file: "p.csv", number: 2, content: :haul(haul) }]
 }
 
 test "only a tonnage sheet may do without dates" {
   text = "stope,tonnage\nA,0\n"
-  expect parse_rows("f", :tonnage_sheet, text)[0].content is :haul(Haul { date: none, .. })
-  expect parse_rows("f", :pickup_log, text) fails :missing_column("date")
+  expect rows_in("f", :tonnage_sheet, text)[0].content is :haul(Haul { date: none, .. })
+  expect rows_in("f", :pickup_log, text) fails :missing_column("date")
   expect content_of(:tonnage_sheet, "A,1,") is :haul(Haul { date: none, .. })
   expect content_of(:pickup_log, "A,1,") == :unreadable(:bad_date(""))
 }
 
 test "a sheet's dates aren't overlooked because of the spacing in their heading" {
   heading = each("Pickup  date", "\"Pickup\ndate\"", "pickup\u{a0}date", "Pickup_ Date")
-  rows = parse_rows("f", :tonnage_sheet, "stope,tonnes,{heading}\nA,1,2026-03-03\n")
+  rows = rows_in("f", :tonnage_sheet, "stope,tonnes,{heading}\nA,1,2026-03-03\n")
   expect rows[0].content is :haul(haul) and haul.date == Date.of(2026, 3, 3)
 }
 
@@ -45,13 +49,13 @@ test "a row with too many or too few cells is unreadable" {
 }
 
 test "an invisible character doesn't hide a sheet's dates" {
-  rows = parse_rows("f", :tonnage_sheet, "stope,tonnes,date\u{200b}\nA,1,2026-03-03\n")
+  rows = rows_in("f", :tonnage_sheet, "stope,tonnes,date\u{200b}\nA,1,2026-03-03\n")
   expect rows[0].content is :haul(haul) and haul.date == Date.of(2026, 3, 3)
 }
 
 test "a sheet's dates aren't overlooked because their heading has a hyphen or a colon" {
   heading = each("Pick-up date", "Date:")
-  rows = parse_rows("f", :tonnage_sheet, "stope,tonnes,{heading}\nA,1,2026-03-03\n")
+  rows = rows_in("f", :tonnage_sheet, "stope,tonnes,{heading}\nA,1,2026-03-03\n")
   expect rows[0].content is :haul(haul) and haul.date == Date.of(2026, 3, 3)
 }
 
@@ -61,19 +65,19 @@ test "however the words of a pickup date are joined, an early pickup keeps its d
   joints = ["", " ", "_", "-", " - ", "\n", "\u{2010}", "\u{2011}", "\u{2013}", "\u{ad}"]
   pickup = "Pick{each(joints)}{each("up", "Up")}"
   heading = "{pickup}{each(joints)}date{each("", ":", " :")}"
-  rows = parse_rows("f", each(Kind.all), "stope,tonnes,\"{heading}\"\nA,1,2026-03-03\n")
+  rows = rows_in("f", each(Kind.all), "stope,tonnes,\"{heading}\"\nA,1,2026-03-03\n")
   expect rows[0].content is :haul(haul) and haul.date == Date.of(2026, 3, 3)
   expect Kind.of_file("{pickup} tonnage.csv") == :pickup_log
 }
 
 test "a date of something else isn't taken for the pickup's" {
   heading = each("Date fired", "Report date", "Up-date", "Dates worked")
-  rows = parse_rows("f", :tonnage_sheet, "stope,tonnes,{heading}\nA,1,2026-03-03\n")
+  rows = rows_in("f", :tonnage_sheet, "stope,tonnes,{heading}\nA,1,2026-03-03\n")
   expect rows[0].content is :haul(Haul { date: none, .. })
 }
 
 fn other_date_in(text: Str) -> Date? {
-  :haul(haul) = parse_rows("f", :tonnage_sheet, text)[0].content else panic("that row is readable")
+  :haul(haul) = rows_in("f", :tonnage_sheet, text)[0].content else panic("that row is readable")
   haul.other_date
 }
 

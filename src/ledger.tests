@@ -1,5 +1,6 @@
 import ./attachment
 import ./register
+import ./spreadsheet
 import ./subject
 
 fn new_ledger() -> Ledger {
@@ -8,7 +9,8 @@ fn new_ledger() -> Ledger {
 
 fn Ledger.send(edit self, message: Int, title: Str, lines: Str) -> Resent? {
   named = subject.parse("Survey return: {title}") else panic("that's a return's subject")
-  @add(message, named, attachment.parse_rows("log", :pickup_log, "stope,date,tonnes\n{lines}"))
+  log = spreadsheet.parse("stope,date,tonnes\n{lines}")
+  @add(message, named, attachment.parse_rows("log", :pickup_log, log))
 }
 
 fn Ledger.weights(self) -> List<Int> { @accepted.map(row => row.haul.weight / 1000) }

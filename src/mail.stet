@@ -166,15 +166,21 @@ fn read_files(parts: [mime.Part]) -> (List<File>, List<SkippedFile>) {
   }
 
   var files = List<File>(), skipped = List<SkippedFile>()
+
+  // This has the contents of `files`, so that long files aren't compared in pairs.
+  var seen = Set<Contents>()
   for part in parts {
     name = name_of(part)
     if is_decoration(part, name) { continue }
     found = read_file(part, name) catch problem { fail Refusal.bad_file(name, problem) }
     match found {
       none => skipped.push(SkippedFile { name, reason: :unrelated })
-      some(file) if has_copy(files, file) =>
+      some(file) if seen.has(file.contents) or has_namesake(files, file) =>
         skipped.push(SkippedFile { name, reason: :attached_twice })
-      some(file) => files.push(file)
+      some(file) => {
+        seen.add(file.contents)
+        files.push(file)
+      }
     }
   }
 
@@ -198,15 +204,18 @@ fn is_decoration(part: mime.Part, name: Str) -> Bool {
     and Kind.of_file(name) is none
 }
 
-data File { name: Text, rows: List<Row> }
+data File { name: Text, contents: Contents, rows: List<Row> }
+data Contents { kind: Kind, cells: List<List<Text>> }
+
+spec fn is_copy(a: File, b: File) -> Bool { a.contents == b.contents or is_namesake(a, b) }
 
 // The files have the same name, and their rows say the same, whichever lines they're on.
-spec fn is_copy(a: File, b: File) -> Bool {
+spec fn is_namesake(a: File, b: File) -> Bool {
   a.name == b.name and all_agree(a.rows.map(row => row.content), b.rows.map(row => row.content))
 }
 
-fn has_copy(files: [File], file: File) -> Bool {
-  claim result == any kept in files { is_copy(kept, file) }
+fn has_namesake(files: [File], file: File) -> Bool {
+  claim result == any kept in files { is_namesake(kept, file) }
 
   files.any(kept => {
     kept.name == file.name
@@ -219,9 +228,13 @@ fn has_copy(files: [File], file: File) -> Bool {
 fn read_file(part: mime.Part, name: Str) -> File? {
   claim if succeeds {
     if Kind.of_file(name) is some(named_kind) {
+      parsed = spreadsheet.parse(part.text_lossy())
       part.decoded_body_strict() succeeds
-        and result
-          == File { name, rows: attachment.parse_rows(name, named_kind, part.text_lossy()) }
+        and result == File {
+          name,
+          contents: Contents { kind: named_kind, cells: parsed.comparable_cells() },
+          rows: attachment.parse_rows(name, named_kind, parsed),
+        }
     } else {
       result is none
     }
@@ -231,7 +244,8 @@ fn read_file(part: mime.Part, name: Str) -> File? {
   claim if Kind.of_file(name) is some(named_kind) and name.lower_ascii().ends_with(".csv") {
     succeeds
       == (part.decoded_body_strict() succeeds
-        and attachment.parse_rows(name, named_kind, part.text_lossy()) succeeds)
+        and spreadsheet.parse(part.text_lossy()) returns parsed
+        and attachment.parse_rows(name, named_kind, parsed) succeeds)
   }
 
   is_csv = name.lower_ascii().ends_with(".csv") or part.headers.content_type() == "text/csv"
@@ -245,9 +259,7 @@ fn read_file(part: mime.Part, name: Str) -> File? {
   // Damage in transit could change a figure, so it's refused. But spreadsheets seldom say which
   // charset they saved, and a wrong guess at that can only garble a name.
   _ = part.decoded_body_strict() catch error { fail FileProblem.undecodable(error) }
-  rows = attachment.parse_rows(name, kind, part.text_lossy()) catch error {
-    fail FileProblem.bad_layout(error)
-  }
-
-  File { name, rows }
+  sheet = spreadsheet.parse(part.text_lossy()) catch error { fail FileProblem.bad_layout(error) }
+  rows = attachment.parse_rows(name, kind, sheet) catch error { fail FileProblem.bad_layout(error) }
+  File { name, contents: Contents { kind, cells: sheet.comparable_cells() }, rows }
 }

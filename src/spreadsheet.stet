@@ -85,6 +85,19 @@ pub fn parse(text: Str) -> Spreadsheet {
   Spreadsheet { headings, rows }
 }
 
+// The headings and then each row, in a form that's the same for every copy of a file. A cell may
+// have line endings inside it, and a heading may have capitals that aren't ASCII.
+pub fn Spreadsheet.comparable_cells(self) -> List<List<Text>> {
+  claim result.size == 1 + @rows.size
+  claim result[0] == @headings.map(heading => unicode.fold_full(heading))
+  claim every at, row in @rows {
+    result[at + 1] == row.cells.map(cell => cell.replace("\r\n", "\n"))
+  }
+
+  [@headings.map(heading => unicode.fold_full(heading))]
+    + @rows.map(row => row.cells.map(cell => cell.replace("\r\n", "\n")))
+}
+
 pub spec fn Spreadsheet.count_columns(self, names: [Str]) -> Int {
   @headings.count(heading => names.has(heading))
 }
