@@ -466,3 +466,78 @@ test "a file isn't a copy if it has another truck, kind or return" with scenario
     """
   expect run_on_three_stopes(messages) == CommandResult { stdout: report }
 }
+
+test "a signed PDF beside its CSV file is listed, and the return counts" with scenarios {
+  messages = [
+    message("Survey return: Acme, 2026-W10", [
+      file("Tonnage signed.PDF", "%PDF-1.4\n", "application/pdf"),
+      file("tonnage.csv", "stope,tonnes\nN12,100\n"),
+      file("invoice.pdf", "%PDF-1.4\n", "application/pdf"),
+    ]),
+    message("Survey return: Acme, 2026-W10", [file("tonnage.csv", "stope,tonnes\nN12,100\n")]),
+  ]
+  report = """
+    Messages: 1 counted, 1 resent, 0 refused
+    Rows: 1 accepted, 0 rejected
+
+    Tonnes by stope
+    Stope     Contractor   Sheets  Pickups    Total
+    North 12  Acme        100.000    0.000  100.000
+    North 12  (all)       100.000    0.000  100.000
+    (all)     (all)       100.000    0.000  100.000
+
+    Tonnes by contractor
+    Contractor   Sheets  Pickups    Total
+    Acme        100.000    0.000  100.000
+
+    Resent returns
+      message 2 (Acme, 2026-W10): already counted from message 1, with the same rows
+
+    Attachments that weren't read
+      message 1 (Acme, 2026-W10), Tonnage signed.PDF: it isn't a CSV file
+      message 1 (Acme, 2026-W10), invoice.pdf: it isn't a tonnage sheet or a pickup log
+
+    """
+  expect run_on_three_stopes(messages) == CommandResult { exit_code: 1, stdout: report }
+}
+
+test "a PDF with no CSV file of its kind, or a workbook, refuses the return" with scenarios {
+  messages = [
+    message("Survey return: Acme, 2026-W10", [
+      file("tonnage.csv", "stope,tonnes\nN12,100\n"),
+      file("pickups.pdf", "%PDF-1.4\n", "application/pdf"),
+    ]),
+    message("Survey return: Acme, 2026-W10", [
+      file("tonnage.csv", "stope,tonnes\nN12,100\n"),
+      file("tonnage.xlsx", "PK\n"),
+    ]),
+    message("Survey return: Acme, 2026-W10", [
+      file("tonnage.csv", "stope,tonnes\nN12,100\n"),
+      file("pickups.csv", "stope,date,tonnes\nN12,2026-03-05,60\nN12,2026-03-06,40\n"),
+      file("pickups.pdf", "%PDF-1.4\n", "application/pdf"),
+    ]),
+  ]
+  report = """
+    Messages: 1 counted, 0 resent, 2 refused
+    Rows: 3 accepted, 0 rejected
+
+    Tonnes by stope
+    Stope     Contractor   Sheets  Pickups    Total
+    North 12  Acme        100.000  100.000  200.000
+    North 12  (all)       100.000  100.000  200.000
+    (all)     (all)       100.000  100.000  200.000
+
+    Tonnes by contractor
+    Contractor   Sheets  Pickups    Total
+    Acme        100.000  100.000  200.000
+
+    Refused messages
+      message 1 "Survey return: Acme, 2026-W10": pickups.pdf: it isn't a CSV file
+      message 2 "Survey return: Acme, 2026-W10": tonnage.xlsx: it isn't a CSV file
+
+    Attachments that weren't read
+      message 3 (Acme, 2026-W10), pickups.pdf: it isn't a CSV file
+
+    """
+  expect run_on_three_stopes(messages) == CommandResult { exit_code: 1, stdout: report }
+}
