@@ -88,7 +88,7 @@ pub table Route | before: Str           | after: Str {
 }
 
 // Another attachment, after the sheets.
-pub type Extra = logo | invoice | first_sheet_again | first_sheet_renamed
+pub type Extra = logo | invoice | first_sheet_again | first_sheet_renamed | first_sheet_signed
 
 // These make a message unreadable.
 pub type Fault = cut_short | deleted | no_week | workbook | no_date_column
@@ -185,6 +185,7 @@ pub fn Letter.parts(self) -> List<List<u8>> {
     none => {}
     some(:logo) => parts.push(concat([samples.picture("logo.png")]))
     some(:invoice) => parts.push(concat([samples.file("invoice.pdf", "%PDF")]))
+    some(:first_sheet_signed) => parts.push(concat([samples.file("{@file_name(0)}.pdf", "%PDF")]))
     some(:first_sheet_again) => parts.push(@sheet_part(0, 2))
     some(:first_sheet_renamed) =>
       parts.push(@envelope.codings[2].part("Copy of {@file_name(0)}", @sheets[0].csv()))

@@ -145,6 +145,8 @@ fn Model.add(edit self, number: Int, letter: Letter) {
     none | some(:logo) => {}
     some(:invoice) =>
       @unread.push("{origin}, invoice.pdf: it isn't a tonnage sheet or a pickup log")
+    some(:first_sheet_signed) =>
+      @unread.push("{origin}, {letter.file_name(0)}.pdf: it isn't a CSV file")
     some(:first_sheet_again) => @unread.push("{origin}, {letter.file_name(0)}: {again}")
     some(:first_sheet_renamed) => @unread.push("{origin}, Copy of {letter.file_name(0)}: {again}")
   }
