@@ -6,7 +6,7 @@
 3. **Should an alias match in any case?** The spec folds case for a stope's name but not for its aliases, so an alias has to be written as the register has it.
 4. **Should a corrected return replace the first?** The spec says that it adds nothing, so it doesn't. The report says when a resent return's rows differ. To count it, delete the first from the mailbox.
 5. **Can a row with no date be too early?** The spec only speaks of dated pickups. An undated tonnage row is rejected too if the return's whole week was over before the stope was fired.
-9. **Should a return wait until all its files can be read?** One with an unreadable `loads.xlsx`, or a file that has lost its name, is counted without it and uses up its week, and the file is listed. One with a signed `tonnage.pdf` beside a good `tonnage.csv` is refused whole.
+9. **Should a return wait until all its files can be read?** One with an unreadable `loads.xlsx`, or a file that has lost its name, is counted without it and uses up its week, and the file is listed.
 10. **Does anyone paste a photo of a log into a message's text?** It can't be told from a logo, so it's ignored with no warning. Every picture could be listed, and then most reports would exit with 1.
 
 ## Rules that must always hold
@@ -23,7 +23,7 @@
 - A return's week is the first one after `Survey return:`, and if that's miswritten the return is refused. Punctuation may follow it, but not a `/` or a `-`, as in `2026-W10/11`.
 - Messages are numbered from 1 in mailbox order, and rows as a spreadsheet numbers them. A message that's marked as deleted is refused, but Gmail's Trash label and Thunderbird's mark for IMAP aren't read. A mail program's own data in the first message is passed over, and has no number.
 - If a save stopped in mid-line and more mail was saved after it, the later messages are read as usual.
-- A whole return is refused if its mail is damaged, if a file with `tonnage` or `pickup` in its name isn't CSV or lacks a column, or if a CSV file's name has neither word. A name with both is a pickup log's.
+- A whole return is refused if its mail is damaged, if a file with `tonnage` or `pickup` in its name isn't CSV or lacks a column, or if a CSV file's name has neither word. A name with both is a pickup log's. The exception is a `.pdf` beside a readable CSV file of its kind, whatever type the mail gives it.
 - Mail is also damaged if a nested part has no closing boundary, if a message that's just one file stops in mid-line, or if a sheet's or a log's MIME header turns up inside the text or another file.
 - Other attachments are listed as not read, and so is one with no name unless it's marked as CSV. The rest of that return is counted. A picture in the message's text, such as a logo, is ignored. That's one with a Content-ID that isn't marked as an attachment. A return that's forwarded as an attached message isn't opened.
 - A file that's attached twice to one return, with the same name and the same stopes, dates and tonnes in the same order, counts once, whatever is in its ignored columns. Under another name, it's a copy only if every cell is the same, as README.md says. Equal rows are otherwise separate loads, and all count.

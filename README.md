@@ -54,6 +54,8 @@ Dates are like `2026-03-04`, and tonnes like `1250.125`. Columns may come in any
 - Two real sets of loads that agree in every cell count once. A column for the truck or the docket keeps them apart, if the files have different names.
 - Files in different returns aren't compared, so a sheet with no dates counts again if it's sent with another week's return.
 
+**Signed copies.** A sheet or log whose name ends in `.pdf` is listed as not read if the return has a readable CSV file of the same kind. Nothing checks that the two agree. Without such a file, or in another format such as `.xlsx`, it refuses the whole return.
+
 **Sheets and logs are both added to the total.** If yours describe the same ore, read the Sheets or the Pickups column alone. NOTES.md has this and the other open questions.
 
 ## What's proved, and what's tested

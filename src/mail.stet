@@ -10,7 +10,7 @@ import ./typed
 pub data Return { subject: Subject, rows: List<Row>, skipped: List<SkippedFile> = [] }
 
 pub data SkippedFile { name: Text, reason: SkipReason }
-pub type SkipReason = unrelated | attached_twice
+pub type SkipReason = unrelated | attached_twice | not_csv
 
 // Why a message isn't read as a return.
 pub type Refusal =
@@ -129,9 +129,12 @@ fn return_from(title: Str, problems: [mime.RecoverableError], parts: [mime.Part]
 fn name_of(part: mime.Part) -> Text { part.headers.file_name() else "(unnamed)" }
 
 fn read_files(parts: [mime.Part]) -> (List<File>, List<SkippedFile>) {
-  // One file that can't be read refuses them all, and nothing else does.
+  // One file that can't be read refuses them all, unless it's a PDF beside a good file of its kind.
+  // Nothing else does.
   claim succeeds == every part in parts {
-    is_decoration(part, name_of(part)) or read_file(part, name_of(part)) succeeds
+    is_decoration(part, name_of(part))
+      or read_file(part, name_of(part)) succeeds
+      or is_pdf_beside_csv(part, parts)
   }
 
   // No attachment is lost, and none is counted twice or made up.
@@ -139,7 +142,9 @@ fn read_files(parts: [mime.Part]) -> (List<File>, List<SkippedFile>) {
     every part in parts {
       name = name_of(part)
       is_decoration(part, name)
-        or if read_file(part, name) is some(file) {
+        or if read_file(part, name) fails {
+          result.1.has(SkippedFile { name, reason: :not_csv })
+        } else if read_file(part, name) is some(file) {
           any kept in result.0 { is_copy(kept, file) }
         } else {
           result.1.has(SkippedFile { name, reason: :unrelated })
@@ -165,26 +170,56 @@ fn read_files(parts: [mime.Part]) -> (List<File>, List<SkippedFile>) {
     result.0.size + result.1.size == parts.count(part => not is_decoration(part, name_of(part)))
   }
 
+  // A PDF may come before its CSV file, so they're all read before any is judged.
+  readings = parts.map(part => reading_of(part))
+  readable_kinds = Kind.all.filter(
+    kind => readings.any(reading => reading is :readable(file) and file.contents.kind == kind)
+  )
+
   var files = List<File>(), skipped = List<SkippedFile>()
 
   // This has the contents of `files`, so that long files aren't compared in pairs.
   var seen = Set<Contents>()
-  for part in parts {
-    name = name_of(part)
-    if is_decoration(part, name) { continue }
-    found = read_file(part, name) catch problem { fail Refusal.bad_file(name, problem) }
-    match found {
-      none => skipped.push(SkippedFile { name, reason: :unrelated })
-      some(file) if seen.has(file.contents) or has_namesake(files, file) =>
+  for at, reading in take readings {
+    name = name_of(parts[at])
+    match take reading {
+      :decoration => {}
+      :unrelated => skipped.push(SkippedFile { name, reason: :unrelated })
+      :readable(file) if seen.has(file.contents) or has_namesake(files, file) =>
         skipped.push(SkippedFile { name, reason: :attached_twice })
-      some(file) => {
+      :readable(file) => {
         seen.add(file.contents)
         files.push(file)
       }
+      :unreadable(_) if pdf_kind(name) is some(kind) and readable_kinds.has(kind) =>
+        skipped.push(SkippedFile { name, reason: :not_csv })
+      :unreadable(problem) => fail Refusal.bad_file(name, problem)
     }
   }
 
   (files, skipped)
+}
+
+type Reading = decoration | unrelated | readable(File) | unreadable(FileProblem)
+
+fn reading_of(part: mime.Part) -> Reading {
+  name = name_of(part)
+  if is_decoration(part, name) { return :decoration }
+  found = read_file(part, name) catch problem { return :unreadable(problem) }
+  if found is some(file) { :readable(file) } else { :unrelated }
+}
+
+spec fn is_pdf_beside_csv(part: mime.Part, parts: [mime.Part]) -> Bool {
+  name_of(part).lower_ascii().ends_with(".pdf")
+    and Kind.of_file(name_of(part)) is some(kind)
+    and any other in parts {
+      Kind.of_file(name_of(other)) == kind and read_file(other, name_of(other)) succeeds
+    }
+}
+
+// What a PDF, such as a signed copy, is named as. This is none for a file in another format.
+fn pdf_kind(name: Str) -> Kind? {
+  if name.lower_ascii().ends_with(".pdf") { Kind.of_file(name) } else { none }
 }
 
 // Whether this is a picture in the message's text, such as a logo. Any other picture may be a scan

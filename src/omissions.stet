@@ -90,6 +90,7 @@ fn describe_unread(unread: UnreadFile) -> Text {
   reason = match unread.file.reason {
     :unrelated => "it isn't a tonnage sheet or a pickup log"
     :attached_twice => "it was attached again, and counted once"
+    :not_csv => describe_file_problem(:not_csv)
   }
 
   "{origin(unread.message, unread.subject)}, {unread.file.name}: {reason}"
