@@ -240,7 +240,9 @@ fn is_decoration(part: mime.Part, name: Str) -> Bool {
 }
 
 data File { name: Text, contents: Contents, rows: List<Row> }
-data Contents { kind: Kind, cells: List<List<Text>> }
+
+// The cells are shared, so that a set can hold them without a copy.
+data Contents { kind: Kind, cells: Frozen<List<List<Text>>> }
 
 spec fn is_copy(a: File, b: File) -> Bool { a.contents == b.contents or is_namesake(a, b) }
 
@@ -267,7 +269,7 @@ fn read_file(part: mime.Part, name: Str) -> File? {
       part.decoded_body_strict() succeeds
         and result == File {
           name,
-          contents: Contents { kind: named_kind, cells: parsed.comparable_cells() },
+          contents: Contents { kind: named_kind, cells: Frozen.of(parsed.comparable_cells()) },
           rows: attachment.parse_rows(name, named_kind, parsed),
         }
     } else {
@@ -296,5 +298,5 @@ fn read_file(part: mime.Part, name: Str) -> File? {
   _ = part.decoded_body_strict() catch error { fail FileProblem.undecodable(error) }
   sheet = spreadsheet.parse(part.text_lossy()) catch error { fail FileProblem.bad_layout(error) }
   rows = attachment.parse_rows(name, kind, sheet) catch error { fail FileProblem.bad_layout(error) }
-  File { name, contents: Contents { kind, cells: sheet.comparable_cells() }, rows }
+  File { name, contents: Contents { kind, cells: Frozen.of(sheet.comparable_cells()) }, rows }
 }

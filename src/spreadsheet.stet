@@ -87,15 +87,24 @@ pub fn parse(text: Str) -> Spreadsheet {
 
 // The headings and then each row, in a form that's the same for every copy of a file. A cell may
 // have line endings inside it, and a heading may have capitals that aren't ASCII.
-pub fn Spreadsheet.comparable_cells(self) -> List<List<Text>> {
-  claim result.size == 1 + @rows.size
-  claim result[0] == @headings.map(heading => unicode.fold_full(heading))
-  claim every at, row in @rows {
+pub fn Spreadsheet.comparable_cells(take self) -> List<List<Text>> {
+  claim result.size == 1 + (old @rows).size
+  claim result[0] == (old @headings).map(heading => unicode.fold_full(heading))
+  claim every at, row in old @rows {
     result[at + 1] == row.cells.map(cell => cell.replace("\r\n", "\n"))
   }
 
-  [@headings.map(heading => unicode.fold_full(heading))]
-    + @rows.map(row => row.cells.map(cell => cell.replace("\r\n", "\n")))
+  var records: List<List<Text>> = [@headings.map(heading => unicode.fold_full(heading))]
+  for row in take @rows { records.push(with_line_feeds(take row.cells)) }
+  records
+}
+
+fn with_line_feeds(take cells: List<Text>) -> List<Text> {
+  for edit cell in cells {
+    if cell.contains("\r\n") { cell = cell.replace("\r\n", "\n") }
+  }
+
+  cells
 }
 
 pub spec fn Spreadsheet.count_columns(self, names: [Str]) -> Int {
