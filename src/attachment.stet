@@ -16,8 +16,14 @@ pub type Flaw = wrong_cell_count | bad_tonnes(Text) | bad_date(Text)
 pub type Content = haul(Haul) | unreadable(Flaw)
 pub data Row { file: Text, number: Int, content: Content }
 
+spec fn without_other_date(content: Content) -> Content {
+  if content is :haul(haul) { :haul(Haul { ..haul, other_date: none }) } else { content }
+}
+
 // Whether two rows give the same stope, date and tonnes, whatever is in their ignored columns.
 pub fn Content.agrees_with(self, other: Content) -> Bool {
+  claim result == (without_other_date(self) == without_other_date(other))
+
   if self is :haul(a) and other is :haul(b) {
     a.kind == b.kind and a.stope == b.stope and a.date == b.date and a.weight == b.weight
   } else {
@@ -94,9 +100,23 @@ spec fn ignored_date(sheet: Spreadsheet, line: spreadsheet.Row, at: Int) -> Date
   Date.parse(try line.cells.get(at))
 }
 
+spec fn is_earliest(found: Date?, cells: [Text], except: [Size]) -> Bool {
+  (found is none
+      or any at in 0..cells.size { not except.has(at) and Date.parse(cells[at]) == found })
+    and every at in 0..cells.size {
+      if not except.has(at) and Date.parse(cells[at]) is some(date) {
+        found is some(earliest) and not (date < earliest)
+      }
+    }
+}
+
 fn earliest_date(cells: [Text], except: [Size]) -> Date? {
+  claim is_earliest(result, cells, except)
+
   var earliest: Date? = none
   for at, cell in cells {
+    invariant is_earliest(earliest, cells[..at], except)
+
     if not except.has(at) and Date.parse(cell) is some(date) {
       earliest = min(date, earliest else date)
     }

@@ -137,19 +137,9 @@ fn read_files(parts: [mime.Part]) -> (List<File>, List<SkippedFile>) {
       or is_pdf_beside_csv(part, parts)
   }
 
-  // No attachment is lost, and none is counted twice or made up.
+  // Each attachment counts or is listed with its reason, and none is counted twice or made up.
   claim if succeeds {
-    every part in parts {
-      name = name_of(part)
-      is_decoration(part, name)
-        or if read_file(part, name) fails {
-          result.1.has(SkippedFile { name, reason: :not_csv })
-        } else if read_file(part, name) is some(file) {
-          any kept in result.0 { is_copy(kept, file) }
-        } else {
-          result.1.has(SkippedFile { name, reason: :unrelated })
-        }
-    }
+    every part in parts { is_accounted_for(part, result.0, result.1) }
   }
 
   claim if succeeds {
@@ -176,11 +166,34 @@ fn read_files(parts: [mime.Part]) -> (List<File>, List<SkippedFile>) {
     kind => readings.any(reading => reading is :readable(file) and file.contents.kind == kind)
   )
 
+  prove every kind: Kind {
+    readable_kinds.has(kind) == any other in parts {
+      Kind.of_file(name_of(other)) == kind and read_file(other, name_of(other)) succeeds
+    }
+  }
+
   var files = List<File>(), skipped = List<SkippedFile>()
 
   // This has the contents of `files`, so that long files aren't compared in pairs.
   var seen = Set<Contents>()
   for at, reading in take readings {
+    invariant every contents: Contents {
+      seen.has(contents) == any kept in files { kept.contents == contents }
+    }
+
+    invariant files.size + skipped.size
+      == parts[..at].count(part => not is_decoration(part, name_of(part)))
+    invariant every part in parts[..at] { is_accounted_for(part, files, skipped) }
+    invariant every later in 0..files.size {
+      every earlier in 0..later { not is_copy(files[earlier], files[later]) }
+    }
+
+    invariant every part in parts[..at] {
+      if reading_of(part) is :unreadable(_) {
+        pdf_kind(name_of(part)) is some(kind) and readable_kinds.has(kind)
+      }
+    }
+
     name = name_of(parts[at])
     match take reading {
       :decoration => {}
@@ -203,10 +216,34 @@ fn read_files(parts: [mime.Part]) -> (List<File>, List<SkippedFile>) {
 type Reading = decoration | unrelated | readable(File) | unreadable(FileProblem)
 
 fn reading_of(part: mime.Part) -> Reading {
+  claim match result {
+    :decoration => is_decoration(part, name_of(part))
+    :unrelated => not is_decoration(part, name_of(part))
+      and read_file(part, name_of(part)) returns found
+      and found is none
+    :readable(file) => not is_decoration(part, name_of(part))
+      and read_file(part, name_of(part)) returns found
+      and found == file
+    :unreadable(_) =>
+      not is_decoration(part, name_of(part)) and read_file(part, name_of(part)) fails
+  }
+
   name = name_of(part)
   if is_decoration(part, name) { return :decoration }
   found = read_file(part, name) catch problem { return :unreadable(problem) }
   if found is some(file) { :readable(file) } else { :unrelated }
+}
+
+spec fn is_accounted_for(part: mime.Part, files: [File], skipped: [SkippedFile]) -> Bool {
+  name = name_of(part)
+  match reading_of(part) {
+    :decoration => true
+    :unrelated => skipped.has(SkippedFile { name, reason: :unrelated })
+    :readable(file) => files.has(file)
+      or (skipped.has(SkippedFile { name, reason: :attached_twice })
+        and any kept in files { is_copy(kept, file) })
+    :unreadable(_) => skipped.has(SkippedFile { name, reason: :not_csv })
+  }
 }
 
 spec fn is_pdf_beside_csv(part: mime.Part, parts: [mime.Part]) -> Bool {

@@ -88,11 +88,9 @@ pub fn parse(text: Str) -> Spreadsheet {
 // The headings and then each row, in a form that's the same for every copy of a file. A cell may
 // have line endings inside it, and a heading may have capitals that aren't ASCII.
 pub fn Spreadsheet.comparable_cells(take self) -> List<List<Text>> {
-  claim result.size == 1 + (old @rows).size
-  claim result[0] == (old @headings).map(heading => unicode.fold_full(heading))
-  claim every at, row in old @rows {
-    result[at + 1] == row.cells.map(cell => cell.replace("\r\n", "\n"))
-  }
+  claim result
+    == [(old @headings).map(heading => unicode.fold_full(heading))]
+      + (old @rows).map(row => with_line_feeds(row.cells))
 
   var records: List<List<Text>> = [@headings.map(heading => unicode.fold_full(heading))]
   for row in take @rows { records.push(with_line_feeds(take row.cells)) }
@@ -100,6 +98,11 @@ pub fn Spreadsheet.comparable_cells(take self) -> List<List<Text>> {
 }
 
 fn with_line_feeds(take cells: List<Text>) -> List<Text> {
+  claim result.size == (old cells).size
+  claim every at, cell in old cells {
+    result[at] == if cell.contains("\r\n") { cell.replace("\r\n", "\n") } else { cell }
+  }
+
   for edit cell in cells {
     if cell.contains("\r\n") { cell = cell.replace("\r\n", "\n") }
   }
