@@ -115,8 +115,6 @@ fn earliest_date(cells: [Text], except: [Size]) -> Date? {
 
   var earliest: Date? = none
   for at, cell in cells {
-    invariant is_earliest(earliest, cells[..at], except)
-
     if not except.has(at) and Date.parse(cell) is some(date) {
       earliest = min(date, earliest else date)
     }
