@@ -56,14 +56,15 @@ Dates are like `2026-03-04`, and tonnes like `1250.125`. Columns may come in any
 
 **Signed copies.** A sheet or log whose name ends in `.pdf` is listed as not read if the return has a readable CSV file of the same kind. Nothing checks that the two agree. Without such a file, or in another format such as `.xlsx`, it refuses the whole return.
 
-**Sheets and logs are both added to the total.** If yours describe the same ore, read the Sheets or the Pickups column alone. NOTES.md has this and the other open questions.
+**Sheets and logs are both added to the total.** If yours describe the same ore, read the Sheets or the Pickups column alone. NOTES.md has the other rules, and the open questions.
 
 ## What's proved, and what's tested
 
 These are proved, for any register once it's been read, and any attachments once they've been decoded to text:
 
-- **Files.** Each row that a spreadsheet would show below a file's headings is read exactly once, unless it's blank, with the stope, tonnes and date that are in its own cells. A row is unreadable only if it has the wrong number of cells or the cell that's blamed is bad. A return has the rows of all its sheets and logs, or else it's refused whole. A repeated file counts only once if it has the same name. A sheet or log whose name ends in `.csv` refuses it only if it can't be decoded, isn't valid CSV, or lacks or repeats a column. A counted return's other attachments, apart from pictures that its text can show, are recorded as not read.
-- **Rows.** A row is accepted exactly if it gives a stope's name (trimmed and case folded) or one of its aliases, and that stope was fired by the row's date, or by the end of the week if it has none. Dates under another heading than `date` or `pickup date` aren't seen. No name matches two stopes. Any other row is recorded once, with its own message, file and row number, and a reason that's true of it.
+- **Files.** Each row that a spreadsheet would show below a file's headings is read exactly once, unless it's blank, with the stope, tonnes and date that are in its own cells. If its sheet has no date column, it also has the earliest date in its ignored cells. A row is unreadable only if it has the wrong number of cells or the cell that's blamed is bad. A return is refused whole if one of its sheets or logs can't be read, unless that's a `.pdf` beside a readable file of its kind. A sheet or log whose name ends in `.csv` refuses it only if it can't be decoded, isn't valid CSV, or lacks or repeats a column. A counted return's attachments that add nothing, apart from pictures that its text can show, are each recorded by name, with the reason.
+- **Copies.** No two files that count in a return have the same kind, headings and cells, or the same name and the same stopes, dates and tonnes. A readable file is only left out if it's such a copy of one that counts.
+- **Rows.** A row is accepted exactly if it gives a stope's name (trimmed and case folded) or one of its aliases, that stope was fired by the row's date, and that date is in the return's week. So no dated row can count in two different weeks. A row with no date needs the stope to have been fired by the end of the week and, on a sheet with no date column, by every date in its ignored cells. No name matches two stopes. Any other row is recorded once, with its own message, file and row number, and a reason that's true of it.
 - **Weeks.** A week such as `2026-W10` is read as that ISO week, and two are the same only if their years and numbers are.
 - **Messages.** A message that can't be read as a return is recorded with the reason, and neither adds anything nor uses up its week. One whose contractor and week were already counted changes no total, and is recorded against the message that was. Any other is counted with all of its rows.
 - **Totals.** Each total is the sum of its own accepted rows, so the stope totals add up to all the accepted rows.
@@ -72,6 +73,7 @@ The proofs take the libraries' own claims about CSV, dates and decimals as given
 
 - Splitting the mailbox into messages, finding each one's subject and attachments and passing them to the proved code, decoding them, and noticing that a message is deleted or damaged.
 - Telling from a file's name and type whether it's a sheet, a log or a logo, tidying its headings, and numbering its rows.
+- Which of two copies is the one that counts, which file a refusal names, and the order in which files are listed.
 - Finding the contractor and the week in a subject, and telling that two names are the same contractor's.
 - Reading the register's names, aliases and dates from its cells.
 - Printing the report, and the exit code.
