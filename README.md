@@ -62,7 +62,7 @@ Dates are like `2026-03-04`, and tonnes like `1250.125`. Columns may come in any
 
 These are proved, for any register once it's been read, and any attachments once they've been decoded to text:
 
-- **Files.** Each row that a spreadsheet would show below a file's headings is read exactly once, unless it's blank, with the stope, tonnes and date that are in its own cells. If its sheet has no date column, it also has the earliest date in its ignored cells. A row is unreadable only if it has the wrong number of cells or the cell that's blamed is bad. A return is refused whole if one of its sheets or logs can't be read, unless that's a `.pdf` beside a readable file of its kind. A sheet or log whose name ends in `.csv` refuses it only if it can't be decoded, isn't valid CSV, or lacks or repeats a column. A counted return's attachments that add nothing, apart from pictures that its text can show, are each recorded by name, with the reason.
+- **Files.** Each row that a spreadsheet would show below a file's headings is read exactly once, unless it's blank, with the stope, tonnes and date that are in its own cells. If its sheet has no date column, it also has the earliest date in its ignored cells. A row is unreadable only if it has the wrong number of cells or the cell that's blamed is bad. A return is refused whole if one of its sheets or logs can't be read, unless that's a `.pdf` beside a readable file of its kind. A sheet or log whose name ends in `.csv` refuses it only if it can't be decoded, isn't valid CSV, or lacks or repeats a column. A counted return has all the rows of the files that count. Its other attachments, apart from pictures that its text can show, are each recorded by name, with the reason.
 - **Copies.** No two files that count in a return have the same kind, headings and cells, or the same name and the same stopes, dates and tonnes. A readable file is only left out if it's such a copy of one that counts.
 - **Rows.** A row is accepted exactly if it gives a stope's name (trimmed and case folded) or one of its aliases, that stope was fired by the row's date, and that date is in the return's week. So no dated row can count in two different weeks. A row with no date needs the stope to have been fired by the end of the week and, on a sheet with no date column, by every date in its ignored cells. No name matches two stopes. Any other row is recorded once, with its own message, file and row number, and a reason that's true of it.
 - **Weeks.** A week such as `2026-W10` is read as that ISO week, and two are the same only if their years and numbers are.
