@@ -1,17 +1,18 @@
 # Notes
 
 ## Open questions for the owner
-1. **Should a date in an ignored column tell two files of one name apart?** It doesn't, since the rule for one name only compares stopes, date columns and tonnes. So if a second `tonnage.csv` only changes a `Date drawn`, the first is the one that's judged, and the second is listed as attached again. Likewise, a resent return that only changes such a date is said to have "the same rows". Comparing those dates would count a sheet twice when only its `Report date` had changed.
-2. **Are `Truck no` and `truck_no` the same heading when files are compared?** They're taken to be, as they are everywhere else, so such a copy is listed and not added twice. `tonnes` and `tonnage` are different headings there, and so are `date` and `pickup date`.
+1. **Should a sheet's early row also take away a line's tolerance?** It doesn't, since only the log's pickups are named. That row is already left out of Sheets.
+2. **Should a log's early pickup take away the tolerance if its row can't be read, or if it names the stope wrongly?** It doesn't, since such a row isn't listed as from before the firing. It's listed for its other fault, so the exit code is still 1.
 
 ## Rules that must always hold
 1. A pickup dated before its stope was fired is never added to any total.
 2. A row goes to a stope only if it gives that stope's name, apart from case and surrounding spaces, or one of its aliases.
 3. A return with the same contractor and week as one that was already counted adds nothing.
-4. The stope totals add up to exactly the accepted rows.
-5. No tonnage goes missing unnoticed: each row of a counted return is either accepted or listed, and so is each of its sheets and logs. Each message that isn't counted is listed.
+4. The stope totals add up to exactly the accepted rows. With `--reconcile`, that's so of the Sheets and Pickups columns, and the period's accepted rows.
+5. No tonnage goes missing unnoticed: each row of a counted return is either accepted or listed, and so is each of its sheets and logs. Each message that isn't counted is listed, except that with `--reconcile` one for another week is only tallied.
 6. A return that can't be read adds nothing, and doesn't stop a good copy from being counted later.
 7. A row whose date column is outside its return's week never counts, even as a late report.
+8. With `--reconcile`, no ore is booked twice: a return never books more than the larger of its Sheets and its Pickups, and each Booked total is the sum of its lines.
 
 ## Other rules that a user would notice
 - The subject names the contractor and the week, and the sender's address plays no part. Two spellings, even `Acme` and `Acme (resent)`, are two contractors, unless they differ only in case, in how an accent is encoded, in invisible characters, or in the spacing between words and beside commas.
@@ -24,7 +25,7 @@
 - A whole return is refused if its mail is damaged, if a file with `tonnage` or `pickup` in its name isn't CSV or lacks a column, or if a CSV file's name has neither word. The exception is a `.pdf` beside a readable CSV file of its kind, even if the mail marks the PDF as CSV. A name with both words is a pickup log's.
 - Mail is also damaged if a nested part has no closing boundary, if a message that's just one file stops in mid-line, or if a sheet's or a log's MIME header turns up inside the text or another file.
 - Other attachments are listed as not read, and so is one with no name unless it's marked as CSV. The rest of that return is counted, and uses up its week. A picture in the message's text is ignored, whether it's a logo or a pasted photo. That's one with a Content-ID that isn't marked as an attachment. A return that's forwarded as an attached message isn't opened.
-- A file that's attached twice to one return, with the same name and the same stopes, dates and tonnes in the same order, counts once, whatever is in its ignored columns. Under another name, it's a copy only if every cell is the same, as README.md says. Equal rows are otherwise separate loads, and all count.
+- A file that's attached twice to one return, with the same name and the same stopes, dates and tonnes in the same order, counts once, whatever is in its ignored columns, even a date. The first is the one that's judged. A resent return has "the same rows" by that rule too. Under another name, a file is a copy only if every cell is the same, as README.md says. There `Truck no` and `truck_no` are one heading, but `tonnes` and `tonnage` are two, and so are `date` and `pickup date`. Equal rows are otherwise separate loads, and all count.
 - A row is rejected by itself if it has the wrong number of cells, a date that can't be read, or tonnes that are negative or finer than a kilogram. Nothing is rounded. A pickup log's row needs a date.
 - A row is listed once, with the first of these that's true of it: it's unreadable, it names no known stope, it's from before the firing, or it's dated outside the week.
 - A row that's rejected for a date in an ignored column is listed with the earliest such date. For a stope that hasn't been fired, no date is early, so the row is listed as undated.
@@ -33,3 +34,7 @@
 - Spaces around a cell aren't part of it, and blank rows are skipped. In headings and file names, case doesn't matter, and nor do spaces, hyphens or `_`, so `Pick-up` is `pickup`. A heading may end with a colon. `tonnage` also stands for `tonnes`, `pickup date` for `date`, and in the register `name` for `stope` and `firing date` for `fired`.
 - One bad row refuses the whole register, as does a name or an alias that two stopes share, in any case.
 - The tables are sorted by name, and have only the stopes and contractors that have accepted rows. A contractor is spelled as in its first counted return.
+- With `--reconcile`, a deleted or damaged message is for another week if its subject says so, like any other. A contractor is still spelled as in its first counted return in the whole mailbox, but the lists of what was left out spell it as each message does.
+- A period is written with no spaces, and its weeks as in a subject, so `2026-w10` will do. A tolerance is digits with at most one point, so `0.500`, `+2`, `1e1` and `2%` are refused.
+- A return's sheets are compared as one, and so are its logs. The third table has its headings even if it has no lines.
+- A counted return with no rows isn't missing, and its contractor is expected for the next four weeks. Today's date plays no part, so a week that hasn't ended can be missed.
