@@ -3,28 +3,49 @@ import extra/mbox
 import ./attachment { all_agree }
 import ./ledger { Ledger, Resent, has_counted, key_of }
 import ./mail { Refusal, Return, SkippedFile }
+import ./period { Period }
 import ./register { Register }
-import ./subject { Subject }
+import ./subject { Subject, Week }
 
 // Each `message` is a position in the mailbox, counted from 1.
 pub data ResentReturn { message: Int, subject: Subject, resent: Resent }
 pub data RefusedMessage { message: Int, subject_line: Text, reason: Refusal }
 pub data UnreadFile { message: Int, subject: Subject, file: SkippedFile }
 
+// With no `period`, every week is taken. `readable` has the subject of each return that could be
+// read, in mailbox order, even if it's for another week.
 pub type Intake {
+  pub readonly period: Period?,
   pub readonly messages: Int = 0,
+  pub readonly for_other_weeks: Int = 0,
+  pub readonly readable: List<Subject> = [],
   pub readonly ledger: Ledger,
   pub readonly resent: List<ResentReturn> = [],
   pub readonly refused: List<RefusedMessage> = [],
   pub readonly unread_files: List<UnreadFile> = [],
 }
-  // Every message is counted, or is listed as resent or refused.
-  claim @messages == @ledger.counted.size + @resent.size + @refused.size
+  // Every message is counted, is listed as resent or refused, or is tallied as another week's.
+  claim @messages == @ledger.counted.size + @resent.size + @refused.size + @for_other_weeks
+  claim if @period is none { @for_other_weeks == 0 }
 
-pub fn Intake.new(take stopes: Register) -> Intake {
+  // Only the period's returns are counted.
+  claim every key, _ in @ledger.counted { not is_outside(@period, key.1) }
+
+pub fn Intake.new(take stopes: Register, period: Period? = none) -> Intake {
   claim result.messages == 0 and identical(result.ledger.register, stopes)
+  claim result.period == period and result.readable.is_empty()
 
-  Intake { ledger: Ledger(stopes) }
+  Intake { period, ledger: Ledger(stopes) }
+}
+
+fn is_outside(period: Period?, week: Week) -> Bool { period is some(weeks) and not weeks.has(week) }
+
+spec fn only_tallies(after: Intake, before: Intake) -> Bool {
+  after.for_other_weeks == before.for_other_weeks + 1
+    and identical(after.ledger, before.ledger)
+    and after.resent == before.resent
+    and after.refused == before.refused
+    and after.unread_files == before.unread_files
 }
 
 spec fn lists_as_resent(after: Intake, before: Intake, sent: Return) -> Bool {
@@ -53,43 +74,69 @@ spec fn counts(after: Intake, before: Intake, sent: Return) -> Bool {
 
 pub fn Intake.add(edit self, take email: mbox.Message) {
   claim @messages == old @messages + 1
-  claim identical(@ledger.register, old @ledger.register)
+  claim identical(@ledger.register, old @ledger.register) and @period == old @period
 
   // A refused message adds nothing, and leaves its week free for a good copy.
   claim if @refused.size != old @refused.size { identical(@ledger, old @ledger) }
 
-  // A message is refused only if it can't be read as a return, and it's listed with the reason.
+  // A message is refused only if it can't be read as a return, and it's listed with the reason,
+  // unless its subject names another week.
   claim if mail.read_return(old email) fails why {
-    @refused
-        == old @refused + [
-          RefusedMessage {
-            message: @messages,
-            subject_line: mail.subject_line(old email),
-            reason: why,
-          },
-        ]
-      and @resent == old @resent
-      and @unread_files == old @unread_files
+    if @period is not none
+        and mail.subject_of(old email) is some(named)
+        and is_outside(@period, named.week) {
+      only_tallies(self, old self)
+    } else {
+      @refused
+          == old @refused + [
+            RefusedMessage {
+              message: @messages,
+              subject_line: mail.subject_line(old email),
+              reason: why,
+            },
+          ]
+        and @resent == old @resent
+        and @unread_files == old @unread_files
+    }
   }
 
-  // Any other is counted with all of its rows, unless its contractor and week already were.
+  // Any other in the period is counted with all of its rows, unless its contractor and week
+  // already were.
   claim if mail.read_return(old email) returns sent {
-    if (old @ledger).counted.has(key_of(sent.subject)) {
+    if is_outside(@period, sent.subject.week) {
+      only_tallies(self, old self)
+    } else if (old @ledger).counted.has(key_of(sent.subject)) {
       lists_as_resent(self, old self, sent)
     } else {
       counts(self, old self, sent)
     }
   }
 
+  claim if mail.read_return(old email) returns sent {
+    @readable == old @readable + [sent.subject]
+  } else {
+    @readable == old @readable
+  }
+
   @messages += 1
   message = @messages
   subject_line = mail.subject_line(email)
+  names_other_week =
+    @period is some(period) and mail.subject_of(email) is some(named) and not period.has(named.week)
   found = mail.read_return(email) catch reason {
-    @refused.push(RefusedMessage { message, subject_line, reason })
+    if names_other_week {
+      @for_other_weeks += 1
+    } else {
+      @refused.push(RefusedMessage { message, subject_line, reason })
+    }
+
     return
   }
 
-  if @ledger.add(message, found.subject, found.rows) is some(resent) {
+  @readable.push(found.subject)
+  if is_outside(@period, found.subject.week) {
+    @for_other_weeks += 1
+  } else if @ledger.add(message, found.subject, found.rows) is some(resent) {
     @resent.push(ResentReturn { message, subject: found.subject, resent })
   } else {
     for file in found.skipped {
@@ -99,9 +146,10 @@ pub fn Intake.add(edit self, take email: mbox.Message) {
 }
 
 pub fn Intake.left_nothing_out(self) -> Bool {
-  // Every message was counted, every row of them was accepted, and every file was read.
+  // Every message of the period was counted, every row of them was accepted, and every file was
+  // read.
   claim result
-    == (@ledger.counted.size == @messages
+    == (@ledger.counted.size == @messages - @for_other_weeks
       and @ledger.accepted.size == @ledger.counted.values().sum(counted => counted.contents.size)
       and @unread_files.is_empty())
 

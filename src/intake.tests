@@ -4,8 +4,8 @@ import ./samples { file, message }
 const title = "Survey return: Acme, 2026-W10"
 const sheet = file("tonnage.csv", "stope,tonnes\nA,10\n")
 
-fn intake_of(messages: [Text]) -> Intake {
-  var intake = Intake(register.parse("stope,aliases,fired\nA,,2026-03-04\n"))
+fn intake_of(messages: [Text], period: Period? = none) -> Intake {
+  var intake = Intake(register.parse("stope,aliases,fired\nA,,2026-03-04\n"), period)
   for text in messages { intake.add(mbox.Message { bytes: copy text.bytes }) }
   intake
 }
@@ -34,4 +34,42 @@ test "a resent return has the same rows, even if an ignored column has other dat
     message(title, [sheet]),
     message(title, [dated]),
   ]).resent[0].resent.has_same_rows
+}
+
+test "a message for another week is only tallied, whatever is wrong with it" {
+  good = message(title, [sheet])
+  intake = intake_of(
+    [
+      message(title, [file("tonnage.csv", "stope,tonnes\nA,1\nB,1"), file("invoice.pdf", "%PDF")]),
+      good,
+      "X-Status: D\n{good}",
+      good.trim_suffix("--cut--\n"),
+      message(title, []),
+    ],
+    Period.read(each("2026-W09", "2026-W11..2027-W10")),
+  )
+  expect intake.for_other_weeks == 5 and intake.left_nothing_out()
+  expect intake.ledger.counted.is_empty() and intake.readable.size == 2
+}
+
+test "a refused message is listed if it's for the period, or its subject can't be read" {
+  intake = intake_of(
+    [
+      message("Survey return: Acme, 2026-W11", [sheet]),
+      message(title, []),
+      message("Survey return: Acme, 2026-W11/12", [sheet]),
+      message("Lunch, 2026-W11", []),
+    ],
+    Period.read("2026-W10"),
+  )
+  expect intake.for_other_weeks == 1
+  expect intake.refused.map(refused => refused.message) == [2, 3, 4]
+}
+
+test "a refused message's week is read in the message's own charset" {
+  text = message("Survey return: Acme,@2026-W11", []).replace("plain", "plain; charset=koi8-r")
+  no_break_space: List<u8> = [0x9a]
+  var intake = intake_of([], Period.read("2026-W10"))
+  intake.add(mbox.Message { bytes: text.bytes.replace("@", no_break_space) })
+  expect intake.for_other_weeks == 1
 }

@@ -33,6 +33,13 @@ pub fn subject_line(message: mbox.Message) -> Text {
   typed.tidy(mime.Headers.parse(message.bytes).get_text("subject") else "")
 }
 
+// The contractor and week that a message names, whether or not the rest of it can be read. Like
+// `read_return`, this knows the message's charset.
+pub fn subject_of(message: mbox.Message) -> Subject? {
+  (root, _) = mime.parse(message.bytes, mime.Limits {})
+  subject.parse(root.headers.get_text("subject") else "")
+}
+
 // Some mail programs keep their own data in a mailbox's first message. A sender can write the
 // field that marks it, so a return's subject overrules that.
 pub fn is_folder_data(message: mbox.Message) -> Bool {

@@ -1,10 +1,11 @@
-// survey-returns MAILBOX REGISTER
+// survey-returns [--reconcile PERIOD] MAILBOX REGISTER
 import cli
 import io
 import system
 import extra/mbox
 import ./intake { Intake }
 import ./mail
+import ./period { Period }
 import ./register { Register }
 import ./report
 import ./run_on
@@ -15,9 +16,12 @@ import ./spreadsheet
 data Options {
   mailbox: cli.File,   // the saved mailbox, in mbox format
   register: cli.File,  // the stope register, a CSV file with the columns stope, aliases and fired
+  reconcile: Period?,  // do a month end for these weeks, such as 2026-W10..2026-W13
 }
 
-Options is cli.Cli { mailbox as "MAILBOX", register as "REGISTER" }
+Options is cli.Cli {
+  mailbox as "MAILBOX", register as "REGISTER", reconcile as "--reconcile PERIOD"
+}
 
 type BadInput { message: Text }
 
@@ -33,8 +37,8 @@ fn read_register(path: Path) -> Register {
   }
 }
 
-fn read_mailbox(path: Path, take stopes: Register) -> Intake {
-  var mailbox = Intake(stopes), reader = mbox.Reader.new()
+fn read_mailbox(path: Path, take stopes: Register, period: Period?) -> Intake {
+  var mailbox = Intake(stopes, period), reader = mbox.Reader.new()
   reader.max_message_bytes = system.no_limit
   {
     var file = io.reader(path), is_first = true
@@ -57,6 +61,7 @@ fn main() -> u8 {
   mailbox = read_mailbox(
     options.mailbox.path(),
     read_register(options.register.path()),
+    options.reconcile,
   ) catch input {
     return io.report(2, "survey-returns: {system.unquoted_line(input.message)}")
   }

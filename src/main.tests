@@ -541,3 +541,28 @@ test "a PDF with no CSV file of its kind, or a workbook, refuses the return" wit
     """
   expect run_on_three_stopes(messages) == CommandResult { exit_code: 1, stdout: report }
 }
+
+test "a period keeps the numbers and the spellings of the whole mailbox" with scenarios {
+  sheet = file("tonnage.csv", "stope,tonnes\nN12,9\n")
+  later = message("Survey return: BOYD, 2026-W11", [sheet])
+  with_mail([message("Survey return: boyd, 2026-W09", []), boyd, later, later], () => {
+    printed = run_command("--reconcile 2026-W11 inbox stopes").stdout
+    expect printed.starts_with("""
+      Weeks: 2026-W11 to 2026-W11
+      Messages: 1 counted, 1 resent, 0 refused, 2 for other weeks
+      Rows: 1 accepted, 0 rejected
+      """)
+    expect printed.contains("\nBoyd         9.000    0.000")
+    expect printed.contains("  message 4 (BOYD, 2026-W11): already counted from message 3,")
+  })
+}
+
+test "a miswritten or backward period gives no report" with scenarios {
+  with_mail([acme], () => {
+    run = run_command(
+      "--reconcile {each("2026-W13..2026-W10", "2026-W10..", "March")} inbox stopes"
+    )
+    expect run.exit_code == 2 and run.stdout == ""
+    expect run.stderr.contains("--reconcile") and run.stderr.contains("the earlier week first")
+  })
+}

@@ -7,12 +7,11 @@ import ./mail { FileProblem, Refusal }
 import ./subject { Subject }
 import ./verdict { Rejection }
 import ./intake { Intake, ResentReturn, UnreadFile }
-import ./ledger { Ledger }
 import ./totals { Total, Totals }
 
 pub fn render(mailbox: Intake) -> Text {
   totals = Totals.of(mailbox.ledger.accepted)
-  names = contractor_names(mailbox.ledger)
+  names = contractor_names(mailbox)
   var sections: List<Text> = [
     summary(mailbox),
     stope_table(totals, names),
@@ -24,18 +23,22 @@ pub fn render(mailbox: Intake) -> Text {
 
 fn summary(mailbox: Intake) -> Text {
   ledger = mailbox.ledger
+  messages = "Messages: {ledger.counted.size} counted, {mailbox.resent.size} resent, {mailbox.refused.size} refused"
+  rows = "Rows: {ledger.accepted.size} accepted, {ledger.rejected.size} rejected"
+  period = mailbox.period else return "{messages}\n{rows}\n"
   """
-    Messages: {ledger.counted.size} counted, {mailbox.resent.size} resent, {mailbox.refused.size} refused
-    Rows: {ledger.accepted.size} accepted, {ledger.rejected.size} rejected
+    Weeks: {period.first} to {period.last}
+    {messages}, {mailbox.for_other_weeks} for other weeks
+    {rows}
 
     """
 }
 
-// Maps each contractor's key to its name as its first counted return spelled it.
-fn contractor_names(ledger: Ledger) -> Map<Text, Text> {
+// Maps each contractor's key to its name as its first counted return spelled it, in any week.
+fn contractor_names(mailbox: Intake) -> Map<Text, Text> {
   var names = Map<Text, Text>()
-  for (key, _), counted in ledger.counted {
-    _ = names.get_or_insert(key, counted.subject.contractor)
+  for named in mailbox.readable {
+    _ = names.get_or_insert(named.contractor_key(), named.contractor)
   }
 
   names
