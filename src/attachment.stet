@@ -14,7 +14,7 @@ pub data Haul { kind: Kind, stope: Text, date: Date?, weight: Kilograms, other_d
 
 pub type Flaw = wrong_cell_count | bad_tonnes(Text) | bad_date(Text)
 pub type Content = haul(Haul) | unreadable(Flaw)
-pub data Row { file: Text, number: Int, content: Content }
+pub data Row { file: Text, kind: Kind, number: Int, content: Content }
 
 spec fn without_other_date(content: Content) -> Content {
   if content is :haul(haul) { :haul(Haul { ..haul, other_date: none }) } else { content }
@@ -151,6 +151,7 @@ pub fn parse_rows(file: Str, kind: Kind, sheet: Spreadsheet) -> List<Row> {
     result.size == sheet.rows.size and every at, row in result {
       line = sheet.rows[at]
       row.file == file
+        and row.kind == kind
         and row.number == line.number
         and is_read_from(row.content, kind, sheet, line)
     }
@@ -177,6 +178,6 @@ pub fn parse_rows(file: Str, kind: Kind, sheet: Spreadsheet) -> List<Row> {
       :unreadable(:wrong_cell_count)
     }
 
-    Row { file, number: row.number, content }
+    Row { file, kind, number: row.number, content }
   })
 }

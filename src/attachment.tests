@@ -15,7 +15,7 @@ test "a file's name says what it is" {
 test "columns may come in any order, among others" {
   haul = Haul { kind: :pickup_log, stope: "N12", date: Date.of(2026, 3, 4), weight: 41_500 }
   expect rows_in("p.csv", :pickup_log, "Pickup date,Truck,Tonnes,Stope\n2026-03-04,7,41.5, N12")
-    == [Row { file: "p.csv", number: 2, content: :haul(haul) }]
+    == [Row { file: "p.csv", kind: :pickup_log, number: 2, content: :haul(haul) }]
 }
 
 test "only a tonnage sheet may do without dates" {

@@ -1,5 +1,5 @@
 // The returns that have been counted, and what became of each of their rows.
-import ./attachment { Content, Haul, Row, all_agree }
+import ./attachment { Content, Haul, Kind, Row, all_agree }
 import ./register { Register }
 import ./subject { Subject, Week }
 import ./verdict { Rejection, judge, may_count }
@@ -9,7 +9,14 @@ pub data AcceptedRow { stope: Text, contractor: Text, week: Week, haul: Haul }
 
 // `message` is a position in the mailbox, counted from 1.
 pub data RejectedRow { message: Int, subject: Subject, file: Text, number: Int, reason: Rejection }
-pub data CountedReturn { message: Int, subject: Subject, contents: List<Content> }
+
+// `kinds` has each kind of file that gave the return a row, even a rejected or unreadable one.
+pub data CountedReturn {
+  message: Int,
+  subject: Subject,
+  contents: List<Content>,
+  kinds: List<Kind>,
+}
 
 // `original` is the message that was counted instead.
 pub data Resent { original: Int, has_same_rows: Bool }
@@ -46,8 +53,14 @@ pub spec fn has_counted(
 ) -> Bool {
   stopes = before.register
   after.counted.values()
-      == before.counted.values()
-        + [CountedReturn { message, subject: named, contents: contents_of(rows) }]
+      == before.counted.values() + [
+        CountedReturn {
+          message,
+          subject: named,
+          contents: contents_of(rows),
+          kinds: kinds_of(rows),
+        },
+      ]
     and after.accepted == before.accepted + accepted_from(stopes, named, contents_of(rows))
     and after.rejected
       == before.rejected + rows.filter_map(row => if_rejected(stopes, message, named, row))
@@ -83,13 +96,21 @@ pub fn Ledger.add(edit self, message: Int, named: Subject, rows: [Row]) -> Resen
   }
 
   (accepted, rejected) = judge_rows(@register, message, named, rows)
-  @counted[key] = CountedReturn { message, subject: named, contents }
+  @counted[key] = CountedReturn { message, subject: named, contents, kinds: kinds_of(rows) }
   prove @counted.values() == (old @counted).values() + [@counted[key]]
   prove all_accepted(@register, @counted.values())
     == all_accepted(@register, (old @counted).values()) + accepted
   @accepted.append(accepted)
   @rejected.append(rejected)
   none
+}
+
+fn kinds_of(rows: [Row]) -> List<Kind> {
+  claim every kind: Kind {
+    result.has(kind) == any row in rows { row.kind == kind }
+  }
+
+  Kind.all.filter(kind => rows.any(row => row.kind == kind))
 }
 
 spec fn contents_of(rows: [Row]) -> List<Content> { rows.map(row => row.content) }

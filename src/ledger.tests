@@ -51,3 +51,11 @@ test "a return with no rows still counts for its week" {
   expect ledger.send(1, "Acme, 2026-W10", "") is none
   expect ledger.send(2, "Acme, 2026-W10", "A,2026-03-04,1") is not none
 }
+
+test "a return has log rows even if they're all rejected, but not if it only has headings" {
+  var ledger = new_ledger()
+  lines = each("A,2026-03-04,1", "B,2026-03-04,1", "A,4/3/26,1", "A")
+  expect ledger.send(1, "Acme, 2026-W10", lines) is none
+  expect ledger.send(2, "Boyd, 2026-W10", ",,\n") is none
+  expect ledger.counted.values().map(counted => counted.kinds) == [[:pickup_log], []]
+}
