@@ -1,10 +1,12 @@
-// survey-returns [--reconcile PERIOD] MAILBOX REGISTER
+// survey-returns [--reconcile PERIOD [--tolerance PERCENT]] MAILBOX REGISTER
 import cli
 import io
 import system
 import extra/mbox
+import ./comparison { Tolerance, usual_tolerance }
 import ./intake { Intake }
 import ./mail
+import ./month_end { MonthEnd }
 import ./period { Period }
 import ./register { Register }
 import ./report
@@ -14,13 +16,17 @@ import ./spreadsheet
 // Totals the tonnage in contractors' survey returns by stope and contractor, and lists what it
 // leaves out.
 data Options {
-  mailbox: cli.File,   // the saved mailbox, in mbox format
+  mailbox: cli.File,  // the saved mailbox, in mbox format
   register: cli.File,  // the stope register, a CSV file with the columns stope, aliases and fired
   reconcile: Period?,  // do a month end for these weeks, such as 2026-W10..2026-W13
-}
+  tolerance: Tolerance?,  // how far pickups may be from sheets (2 if not given)
+} where tolerance is none or reconcile is not none, "--tolerance needs --reconcile"
 
 Options is cli.Cli {
-  mailbox as "MAILBOX", register as "REGISTER", reconcile as "--reconcile PERIOD"
+  mailbox as "MAILBOX"
+  register as "REGISTER"
+  reconcile as "--reconcile PERIOD"
+  tolerance as "--tolerance PERCENT"
 }
 
 type BadInput { message: Text }
@@ -66,9 +72,11 @@ fn main() -> u8 {
     return io.report(2, "survey-returns: {system.unquoted_line(input.message)}")
   }
 
-  io.with_stdout(add => add(report.render(mailbox))) catch error {
+  tolerance = options.tolerance else usual_tolerance
+  month: MonthEnd? = if mailbox.period is none { none } else { MonthEnd.of(mailbox, tolerance) }
+  io.with_stdout(add => add(report.render(mailbox, month))) catch error {
     return io.report(3, "survey-returns: the report is incomplete: {error}")
   }
 
-  if mailbox.left_nothing_out() { 0 } else { 1 }
+  if mailbox.left_nothing_out() and (month?.is_settled() else true) { 0 } else { 1 }
 }

@@ -566,3 +566,34 @@ test "a miswritten or backward period gives no report" with scenarios {
     expect run.stderr.contains("--reconcile") and run.stderr.contains("the earlier week first")
   })
 }
+
+test "a line that differs gives 1, and the tolerance can be set" with scenarios {
+  close = message("Survey return: Acme, 2026-W10", [
+    file("tonnage.csv", "stope,tonnes\nN12,100\n"),
+    file("pickups.csv", "stope,date,tonnes\nN12,2026-03-05,99.499\n"),
+  ])
+  with_mail([boyd, close], () => {
+    expect run_command("--reconcile 2026-W10 inbox stopes").exit_code == 0
+    run = run_command("--reconcile 2026-W10 --tolerance 0.5 inbox stopes")
+    expect run.exit_code == 1 and run.stdout.ends_with("""
+      Sheets against pickups
+      Week      Contractor  Stope     Check        Sheets  Pickups  Difference  Booked
+      2026-W10  Acme        North 12  differs     100.000   99.499      -0.501  99.499
+      2026-W10  Boyd        North 12  sheet only    7.000    0.000           -   7.000
+
+      """)
+  })
+}
+
+test "a bad tolerance, or one with no period, gives no report" with scenarios {
+  options = each(
+    "--reconcile 2026-W10 --tolerance -1",
+    "--reconcile 2026-W10 --tolerance 100.01",
+    "--reconcile 2026-W10 --tolerance 0.125",
+    "--tolerance 2",
+  )
+  with_mail([acme], () => {
+    run = run_command("{options} inbox stopes")
+    expect run.exit_code == 2 and run.stdout == "" and run.stderr.contains("--tolerance")
+  })
+}

@@ -7,9 +7,10 @@ import ./mail { FileProblem, Refusal }
 import ./subject { Subject }
 import ./verdict { Rejection }
 import ./intake { Intake, ResentReturn, UnreadFile }
+import ./month_end { Line, MonthEnd }
 import ./totals { Total, Totals }
 
-pub fn render(mailbox: Intake) -> Text {
+pub fn render(mailbox: Intake, month_end: read MonthEnd? = none) -> Text {
   totals = Totals.of(mailbox.ledger.accepted)
   names = contractor_names(mailbox)
   var sections: List<Text> = [
@@ -17,6 +18,7 @@ pub fn render(mailbox: Intake) -> Text {
     stope_table(totals, names),
     contractor_table(totals, names),
   ]
+  if month_end is some(month) { sections.push(comparison_table(month.lines, names)) }
   sections.append(omissions(mailbox))
   sections.join("\n")
 }
@@ -69,10 +71,42 @@ fn contractor_table(totals: Totals, names: Map<Text, Text>) -> Text {
   "Tonnes by contractor\n" + unicode.format_table(rows, [:left, :right, :right, :right])
 }
 
+fn comparison_table(lines: [Line], names: Map<Text, Text>) -> Text {
+  var rows: List<List<Text>> = [
+    ["Week", "Contractor", "Stope", "Check", "Sheets", "Pickups", "Difference", "Booked"],
+  ]
+  in_order =
+    lines.sorted_by(line => (line.key.week.last_day, line.key.contractor[..], line.key.stope[..]))
+  for line in in_order {
+    difference: Text = match line.check {
+      :sheet_only | :log_only => "-"
+      :agrees | :differs => tonnes(line.total.pickups - line.total.sheets)
+    }
+
+    rows.push([
+      "{line.key.week}",
+      names[line.key.contractor],
+      line.key.stope,
+      line.check.words,
+      tonnes(line.total.sheets),
+      tonnes(line.total.pickups),
+      difference,
+      tonnes(line.booked),
+    ])
+  }
+
+  "Sheets against pickups\n"
+    + unicode.format_table(rows, [:left, :left, :left, :left, :right, :right, :right, :right])
+}
+
 fn figures(total: Total) -> List<Text> {
   [tonnes(total.sheets), tonnes(total.pickups), tonnes(total.sheets + total.pickups)]
 }
 
-fn tonnes(kilograms: i128) -> Text { "{kilograms / 1000}.{Int(kilograms % 1000).zero_pad(3)}" }
+fn tonnes(kilograms: i128) -> Text {
+  if kilograms < 0 { return "-{tonnes(-kilograms)}" }
+  "{kilograms / 1000}.{Int(kilograms % 1000).zero_pad(3)}"
+}
 
 expect tonnes(0) == "0.000" and tonnes(41_050) == "41.050"
+expect tonnes(-1) == "-0.001" and tonnes(-41_050) == "-41.050"

@@ -1,6 +1,7 @@
 // Adds up the accepted rows.
 import ./attachment { Haul, Kind }
 import ./ledger { AcceptedRow }
+import ./subject { Week }
 
 // In kilograms. These are wide enough for any number of rows of any weight.
 pub data Total { sheets: i128 = 0, pickups: i128 = 0 }
@@ -77,3 +78,12 @@ pub fn Totals.of(rows: [AcceptedRow]) -> Totals {
     overall,
   }
 }
+
+// One return and one stope.
+pub data LineKey { week: Week, contractor: Text, stope: Text }
+
+pub fn line_key(row: AcceptedRow) -> LineKey {
+  LineKey { week: row.week, contractor: row.contractor, stope: row.stope }
+}
+
+pub fn by_line(rows: [AcceptedRow]) -> Map<LineKey, Total> { total_by(rows, row => line_key(row)) }
