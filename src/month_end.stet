@@ -7,10 +7,19 @@ import ./totals { LineKey, Total }
 // `booked` is in kilograms.
 pub data Line { key: LineKey, total: Total, check: Check, booked: i128 }
 
-pub data MonthEnd { lines: List<Line> }
+// What the lines book, in kilograms.
+pub data Booked {
+  by_stope: Map<Text, i128>,
+  by_contractor: Map<Text, i128>,
+  by_stope_and_contractor: Map<(Text, Text), i128>,
+  overall: i128,
+}
+
+pub data MonthEnd { lines: List<Line>, booked: Booked }
 
 pub fn MonthEnd.of(mailbox: Intake, tolerance: Tolerance) -> MonthEnd {
-  MonthEnd { lines: lines_of(mailbox.ledger, tolerance) }
+  lines = lines_of(mailbox.ledger, tolerance)
+  MonthEnd { booked: Booked.of(lines), lines }
 }
 
 pub fn MonthEnd.is_settled(self) -> Bool { @lines.all(line => line.check != :differs) }
@@ -47,4 +56,29 @@ fn lines_of(ledger: Ledger, tolerance: Tolerance) -> List<Line> {
     check = compare(total, ledger.counted[(key.contractor, key.week)].kinds, allowed)
     Line { key, total, check, booked: check.booked(total) }
   })
+}
+
+// Each key has the sum of its own lines.
+spec fn is_summed<K: Key>(sums: Map<K, i128>, lines: [Line], key_of: fn(LineKey) -> K) -> Bool {
+  every key: K {
+    (sums.get(key) else 0)
+      == lines.sum(line => if key_of(line.key) == key { line.booked } else { 0 })
+  }
+}
+
+fn booked_by<K: Key + Copy>(lines: [Line], key_of: fn(LineKey) -> K) -> Map<K, i128> {
+  claim is_summed(result, lines, key_of)
+
+  var sums = Map<K, i128>()
+  for line in lines { sums.get_or_insert(key_of(line.key), 0) += line.booked }
+  sums
+}
+
+fn Booked.of(lines: [Line]) -> Booked {
+  Booked {
+    by_stope: booked_by(lines, key => copy key.stope),
+    by_contractor: booked_by(lines, key => copy key.contractor),
+    by_stope_and_contractor: booked_by(lines, key => (copy key.stope, copy key.contractor)),
+    overall: lines.sum(line => line.booked),
+  }
 }

@@ -7,7 +7,7 @@ import ./mail { FileProblem, Refusal }
 import ./subject { Subject }
 import ./verdict { Rejection }
 import ./intake { Intake, ResentReturn, UnreadFile }
-import ./month_end { Line, MonthEnd }
+import ./month_end { Booked, Line, MonthEnd }
 import ./totals { Total, Totals }
 
 pub fn render(mailbox: Intake, month_end: read MonthEnd? = none) -> Text {
@@ -15,8 +15,8 @@ pub fn render(mailbox: Intake, month_end: read MonthEnd? = none) -> Text {
   names = contractor_names(mailbox)
   var sections: List<Text> = [
     summary(mailbox),
-    stope_table(totals, names),
-    contractor_table(totals, names),
+    stope_table(totals, month_end?.booked, names),
+    contractor_table(totals, month_end?.booked, names),
   ]
   if month_end is some(month) { sections.push(comparison_table(month.lines, names)) }
   sections.append(omissions(mailbox))
@@ -46,26 +46,27 @@ fn contractor_names(mailbox: Intake) -> Map<Text, Text> {
   names
 }
 
-fn stope_table(totals: Totals, names: Map<Text, Text>) -> Text {
-  var rows: List<List<Text>> = [["Stope", "Contractor", "Sheets", "Pickups", "Total"]]
+fn stope_table(totals: Totals, booked: read Booked?, names: Map<Text, Text>) -> Text {
+  var rows: List<List<Text>> = [["Stope", "Contractor", "Sheets", "Pickups", last_heading(booked)]]
   pairs = totals.by_stope_and_contractor.keys().sorted()
   for group in pairs.chunks_by(((stope, _)) => stope[..]) {
     stope = group[0].0
     for pair in group {
-      rows.push([stope, names[pair.1]] + figures(totals.by_stope_and_contractor[pair]))
+      total = totals.by_stope_and_contractor[pair]
+      rows.push([stope, names[pair.1]] + figures(total, booked?.by_stope_and_contractor[pair]))
     }
 
-    rows.push([stope, "(all)"] + figures(totals.by_stope[stope]))
+    rows.push([stope, "(all)"] + figures(totals.by_stope[stope], booked?.by_stope[stope]))
   }
 
-  rows.push(["(all)", "(all)"] + figures(totals.overall))
+  rows.push(["(all)", "(all)"] + figures(totals.overall, booked?.overall))
   "Tonnes by stope\n" + unicode.format_table(rows, [:left, :left, :right, :right, :right])
 }
 
-fn contractor_table(totals: Totals, names: Map<Text, Text>) -> Text {
-  var rows: List<List<Text>> = [["Contractor", "Sheets", "Pickups", "Total"]]
+fn contractor_table(totals: Totals, booked: read Booked?, names: Map<Text, Text>) -> Text {
+  var rows: List<List<Text>> = [["Contractor", "Sheets", "Pickups", last_heading(booked)]]
   for key in totals.by_contractor.keys().sorted() {
-    rows.push([names[key]] + figures(totals.by_contractor[key]))
+    rows.push([names[key]] + figures(totals.by_contractor[key], booked?.by_contractor[key]))
   }
 
   "Tonnes by contractor\n" + unicode.format_table(rows, [:left, :right, :right, :right])
@@ -99,8 +100,12 @@ fn comparison_table(lines: [Line], names: Map<Text, Text>) -> Text {
     + unicode.format_table(rows, [:left, :left, :left, :left, :right, :right, :right, :right])
 }
 
-fn figures(total: Total) -> List<Text> {
-  [tonnes(total.sheets), tonnes(total.pickups), tonnes(total.sheets + total.pickups)]
+fn last_heading(booked: read Booked?) -> Text {
+  if booked is none { "Total" } else { "Booked" }
+}
+
+fn figures(total: Total, booked: i128?) -> List<Text> {
+  [tonnes(total.sheets), tonnes(total.pickups), tonnes(booked else (total.sheets + total.pickups))]
 }
 
 fn tonnes(kilograms: i128) -> Text {
