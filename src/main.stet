@@ -72,8 +72,7 @@ fn main() -> u8 {
     return io.report(2, "survey-returns: {system.unquoted_line(input.message)}")
   }
 
-  tolerance = options.tolerance else usual_tolerance
-  month: MonthEnd? = if mailbox.period is none { none } else { MonthEnd.of(mailbox, tolerance) }
+  month = MonthEnd.of(mailbox, options.tolerance else usual_tolerance)
   io.with_stdout(add => add(report.render(mailbox, month))) catch error {
     return io.report(3, "survey-returns: the report is incomplete: {error}")
   }

@@ -817,3 +817,93 @@ test "nothing in another week's messages is totalled or listed" with scenarios {
     """
   expect reconcile("2026-W11 --tolerance 4.5", messages) == CommandResult { stdout: report }
 }
+
+test "missing returns are listed first, by week and then contractor" with scenarios {
+  messages = [
+    message("Survey return: Boyd, 2026-W10", [sheet_of("S3,80")]),
+    message("Survey return: Acme, 2026-W11", [sheet_of("N12,100")]),
+    message("Survey return: Acme, 2026-W11", [log_of("N12,2026-03-10,90")]),
+    message("Survey return: Boyd, 2026-W11", [sheet_of("S3,70"), file("tonnage.xlsx", "PK")]),
+    message("Survey return: Cole, last week", [sheet_of("S3,60")]),
+    message("Survey return: Dunn, 2026-W13", [sheet_of("S3,50")]),
+  ]
+  report = """
+    Weeks: 2026-W11 to 2026-W12
+    Messages: 1 counted, 1 resent, 2 refused, 2 for other weeks
+    Rows: 1 accepted, 0 rejected
+
+    Tonnes by stope
+    Stope     Contractor   Sheets  Pickups   Booked
+    North 12  Acme        100.000    0.000  100.000
+    North 12  (all)       100.000    0.000  100.000
+    (all)     (all)       100.000    0.000  100.000
+
+    Tonnes by contractor
+    Contractor   Sheets  Pickups   Booked
+    Acme        100.000    0.000  100.000
+
+    Sheets against pickups
+    Week      Contractor  Stope     Check        Sheets  Pickups  Difference   Booked
+    2026-W11  Acme        North 12  sheet only  100.000    0.000           -  100.000
+
+    Missing returns
+      Boyd, 2026-W11
+      Acme, 2026-W12
+      Boyd, 2026-W12
+
+    Resent returns
+      message 3 (Acme, 2026-W11): already counted from message 2, but the rows differ
+
+    Refused messages
+      message 4 "Survey return: Boyd, 2026-W11": tonnage.xlsx: it isn't a CSV file
+      message 5 "Survey return: Cole, last week": the subject isn't like "Survey return: Acme Haulage, 2026-W10"
+
+    """
+  expect reconcile("2026-W11..2026-W12", messages) == CommandResult { exit_code: 1, stdout: report }
+}
+
+test "a period may cross the end of a year with 53 weeks" with scenarios {
+  messages = [
+    message("Survey return: Acme, 2027-W01", [sheet_of("S3,20")]),
+    message("Survey return: Acme, 2026-W52", [sheet_of("S3,10")]),
+    message("Survey return: Acme, 2027-W02", [sheet_of("")]),
+    message("Survey return: Boyd, 2026-W50", [sheet_of("S3,30")]),
+    message("Survey return: Cole, 2026-W47", [sheet_of("S3,40")]),
+  ]
+  report = """
+    Weeks: 2026-W52 to 2027-W02
+    Messages: 3 counted, 0 resent, 0 refused, 2 for other weeks
+    Rows: 2 accepted, 0 rejected
+
+    Tonnes by stope
+    Stope    Contractor  Sheets  Pickups  Booked
+    South 3  Acme        30.000    0.000  30.000
+    South 3  (all)       30.000    0.000  30.000
+    (all)    (all)       30.000    0.000  30.000
+
+    Tonnes by contractor
+    Contractor  Sheets  Pickups  Booked
+    Acme        30.000    0.000  30.000
+
+    Sheets against pickups
+    Week      Contractor  Stope    Check       Sheets  Pickups  Difference  Booked
+    2026-W52  Acme        South 3  sheet only  10.000    0.000           -  10.000
+    2027-W01  Acme        South 3  sheet only  20.000    0.000           -  20.000
+
+    Missing returns
+      Boyd, 2026-W52
+      Acme, 2026-W53
+      Boyd, 2026-W53
+      Boyd, 2027-W01
+
+    """
+  expect reconcile("2026-W52..2027-W02", messages) == CommandResult { exit_code: 1, stdout: report }
+}
+
+test "a period with no returns has empty tables, and a missing name can't drive the terminal"
+    with scenarios {
+  earlier = message("Survey return: =?utf-8?Q?A=1B[2J?=, 2026-W09", [sheet_of("S3,1")])
+  run = reconcile("2026-W10", [earlier])
+  expect run.exit_code == 1 and not run.stdout.contains("\u{1b}")
+  expect run.stdout.contains("  Difference  Booked\n\nMissing returns\n  A")
+}

@@ -2,6 +2,8 @@
 import ./comparison { Check, Tolerance, compare, no_tolerance }
 import ./intake { Intake }
 import ./ledger { Ledger, RejectedRow }
+import ./missing
+import ./subject { Week }
 import ./totals { LineKey, Total }
 
 // `booked` is in kilograms.
@@ -15,14 +17,19 @@ pub data Booked {
   overall: i128,
 }
 
-pub data MonthEnd { lines: List<Line>, booked: Booked }
+// `missing` has the contractor's key and the week of each return that's missing.
+pub data MonthEnd { lines: List<Line>, booked: Booked, missing: Set<(Text, Week)> }
 
-pub fn MonthEnd.of(mailbox: Intake, tolerance: Tolerance) -> MonthEnd {
+// This is none if the mailbox wasn't read for a period.
+pub fn MonthEnd.of(mailbox: Intake, tolerance: Tolerance) -> MonthEnd? {
+  period = try mailbox.period
   lines = lines_of(mailbox.ledger, tolerance)
-  MonthEnd { booked: Booked.of(lines), lines }
+  MonthEnd { booked: Booked.of(lines), lines, missing: missing.find(mailbox.readable, period) }
 }
 
-pub fn MonthEnd.is_settled(self) -> Bool { @lines.all(line => line.check != :differs) }
+pub fn MonthEnd.is_settled(self) -> Bool {
+  @missing.is_empty() and @lines.all(line => line.check != :differs)
+}
 
 // The return's log has a pickup from the stope that's listed as from before the firing.
 spec fn has_early_pickup(rejected: [RejectedRow], key: LineKey) -> Bool {

@@ -15,7 +15,7 @@ fn month_end_of(messages: [Text], weeks: Str = "2026-W09..2026-W11") -> MonthEnd
   stopes = register.parse("stope,aliases,fired\nA,A1,2026-03-04\nB,,2026-03-04\n")
   var mailbox = Intake(stopes, Period.read(weeks))
   for text in messages { mailbox.add(mbox.Message { bytes: copy text.bytes }) }
-  MonthEnd.of(mailbox, usual_tolerance)
+  MonthEnd.of(mailbox, usual_tolerance) else panic("that's a period")
 }
 
 fn checks(messages: [Text]) -> List<(Text, Check, i128)> {
@@ -50,4 +50,17 @@ test "an early sheet row, or another return's early pickup, leaves the tolerance
     sent("Acme, 2026-W10", "A,,100\nA,2026-03-03,1", "A,2026-03-04,99"),
     sent("Acme, 2026-W10", "", "A,2026-03-03,1"),
   ]) == [("A", :agrees, 100)]
+}
+
+test "a refused return neither fills a week nor makes one expected" {
+  month = month_end_of(
+    [
+      sent("Acme, 2026-W09", "", ""),
+      message("Survey return: Acme, 2026-W10", []),
+      message("Survey return: Boyd, 2026-W09", []),
+    ],
+    "2026-W10",
+  )
+  expect month.missing.map(((contractor, week)) => "{contractor} {week}") == ["acme 2026-W10"]
+  expect not month.is_settled()
 }

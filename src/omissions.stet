@@ -2,6 +2,7 @@
 part of report
 
 table Section   | title: Str {
+  missing       | "Missing returns"
   unknown_stope | "Rows that name no known stope"
   before_firing | "Rows from before the stope was fired"
   outside_week  | "Rows dated outside the return's week"
@@ -11,8 +12,13 @@ table Section   | title: Str {
   unread_files  | "Attachments that weren't read"
 }
 
-fn omissions(mailbox: Intake) -> List<Text> {
+fn omissions(mailbox: Intake, month_end: read MonthEnd?, names: Map<Text, Text>) -> List<Text> {
   var lines = List<(Section, Text)>()
+  if month_end is some(month) {
+    in_order = month.missing.keys().sorted_by(((key, week)) => (week.last_day, key[..]))
+    for (key, week) in in_order { lines.push((:missing, "{names[key]}, {week}")) }
+  }
+
   for row in mailbox.ledger.rejected {
     (section, reason) = describe_rejection(row.reason)
     lines.push(

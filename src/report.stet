@@ -19,7 +19,7 @@ pub fn render(mailbox: Intake, month_end: read MonthEnd? = none) -> Text {
     contractor_table(totals, month_end?.booked, names),
   ]
   if month_end is some(month) { sections.push(comparison_table(month.lines, names)) }
-  sections.append(omissions(mailbox))
+  sections.append(omissions(mailbox, month_end, names))
   sections.join("\n")
 }
 

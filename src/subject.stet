@@ -63,6 +63,11 @@ pub fn Week.has(self, date: Date) -> Bool {
   date <= @last_day and date.day_number() + 7 > @last_day.day_number()
 }
 
+// This is none beyond the ends of the calendar.
+pub fn Week.plus_weeks(self, count: Int) -> Week? {
+  Week { last_day: try @last_day.plus_days(7 * count) }
+}
+
 pub Week is Shown {
   fn text(self) -> Text {
     (year, number) = @last_day.iso_week()
