@@ -213,3 +213,31 @@ pub fn mailbox(letters: [Letter]) -> List<u8> {
     concat(["From office@example.com Mon Mar  9 08:00:00 2026\n", letter.mail(), "\n"])
   })
 }
+
+// Loads seldom come near each other by chance, so this is a stope's ore as both a sheet and a log
+// give it. The log is out by `gap` kilograms, and may have another pickup on `other_day`.
+type Gap = Int where -25 <= it <= 25
+pub data Drawing { name: Name, gap: Gap, other_day: Day? }
+
+// The letter with a sheet and a log of this ore, picked up on the last day of its week.
+pub fn Letter.with_drawings(self, drawings: [Drawing]) -> Letter {
+  sunday: Day = match @period {
+    :first => :march(8)
+    :second => :march(15)
+    :before => :march(1)
+    :year_end => :next_january(3)
+    :new_year => :next_january(10)
+    :next_year => return self
+  }
+
+  var drawn = List<Load>(), picked = List<Load>()
+  for drawing in drawings {
+    name = drawing.name
+    drawn.push(Load { name, day: none, kilograms: 1000 })
+    picked.push(Load { name, day: sunday, kilograms: u16(1000 + drawing.gap) })
+    if drawing.other_day is some(day) { picked.push(Load { name, day, kilograms: 1 }) }
+  }
+
+  sheet = Sheet { form: :undated_sheet, other_headings: [], lines: [:loads(drawn)], shift: 0 }
+  Letter { ..self, sheets: [sheet, Sheet { ..sheet, form: :log, lines: [:loads(picked)] }] }
+}

@@ -907,3 +907,33 @@ test "a period with no returns has empty tables, and a missing name can't drive 
   expect run.exit_code == 1 and not run.stdout.contains("\u{1b}")
   expect run.stdout.contains("  Difference  Booked\n\nMissing returns\n  A")
 }
+
+type Margin = Int where 0 <= it <= 5
+type Hundredths = Int where 0 <= it <= 10_000
+
+// The period runs between two weeks that letters have, each moved later by its margin.
+test "a month end is the model's" (
+  steps: List<letters.Step>,
+  paired: List<(letters.Letter, List<letters.Drawing>)>,
+  ends: [(letters.Period, Margin); 2],
+  tolerance: Hundredths?,
+) with scenarios {
+  sent =
+    paired.map(((letter, drawings)) => letter.with_drawings(drawings)) + letters.from_steps(steps)
+  weeks = ends.map(((week, margin)) => model.position(week) + margin).sorted()
+  month = model.Month { first: weeks[0], last: weeks[1], tolerance: tolerance else 200 }
+  var options = "--reconcile {model.calendar[month.first]}..{model.calendar[month.last]}"
+  if tolerance is some(given) {
+    options += " --tolerance {given / 100}.{(given % 100).zero_pad(2)}"
+  }
+
+  expected = model.report(sent, month)
+  needs_attention = expected.any(line => line.starts_with("  ") or line.contains(" differs "))
+  with_mail([], () => {
+    write_file("inbox", letters.mailbox(sent))
+    write_file("stopes", letters.stope_register)
+    run = run_command("{options} inbox stopes")
+    expect model.unpadded(run.stdout) == expected
+    expect run.exit_code == (if needs_attention { 1 } else { 0 }) and run.stderr == ""
+  })
+}

@@ -1,13 +1,29 @@
 // A plain model of the rules in SPEC.md and NOTES.md, which works out the whole report.
 import extra/mime
-import ./letters { Contractor, Fault, Form, Letter, Load, Sheet, decimal }
+import ./letters { Contractor, Fault, Form, Letter, Load, Period, Sheet, decimal }
 
 // What a row says, or the words for why it can't be read.
 type Reading = load(Load) | unreadable(Text)
 
-data Counted { stope: Text, contractor: Contractor, is_pickup: Bool, kilograms: Int }
+data Counted { stope: Text, contractor: Contractor, week: Period, is_pickup: Bool, kilograms: Int }
+
+// A month end. The weeks are positions in `calendar`, and the tolerance is in hundredths of a
+// percent.
+pub data Month { first: Int, last: Int, tolerance: Int }
+
+pub const calendar: List<Text> = List.filled_by(53, at => "2026-W{(at + 1).zero_pad(2)}")
+  + List.filled_by(52, at => "2027-W{(at + 1).zero_pad(2)}")
+
+pub fn position(week: Period) -> Int { calendar.find(week.written) else panic("it has that week") }
+
+// `first_spellings` and `reported` are of the whole mailbox, and the rest is of the month's weeks.
 
 type Model {
+  month: Month? = none,
+  for_other_weeks: Int = 0,
+  first_spellings: Map<Contractor, Text> = Map(),
+  reported: List<(Contractor, Int)> = [],
+  early_pickups: List<(Period, Contractor, Text)> = [],
   returns: List<(Int, Letter)> = [],
   loads: List<Counted> = [],
   unknown: List<Text> = [],
@@ -84,6 +100,10 @@ fn Model.add_load(edit self, place: Str, letter: Letter, sheet: Sheet, load: Loa
   date = if sheet.form.has_dates { load.day?.written() } else { early_date(sheet, load) }
   drawn: Text = if date is some(day) { "on {day}" } else { "that week" }
   latest: Text = date else letter.period.sunday
+  if sheet.form == :log and not (load.name.fired is some(fired) and fired <= latest) {
+    @early_pickups.push((letter.period, letter.contractor, stope))
+  }
+
   match load.name.fired {
     none => @early.push("{amount} {stope} {drawn}, not fired yet")
     some(fired) if latest < fired => @early.push("{amount} {stope} {drawn}, fired {fired}")
@@ -92,6 +112,7 @@ fn Model.add_load(edit self, place: Str, letter: Letter, sheet: Sheet, load: Loa
     some(_) => @loads.push(Counted {
       stope,
       contractor: letter.contractor,
+      week: letter.period,
       is_pickup: sheet.form == :log,
       kilograms: load.kilograms,
     })
@@ -109,6 +130,19 @@ fn refusal(fault: Fault) -> Text {
 }
 
 fn Model.add(edit self, number: Int, letter: Letter) {
+  week = position(letter.period)
+  if letter.fault is none {
+    _ = @first_spellings.get_or_insert(letter.contractor, letter.name())
+    @reported.push((letter.contractor, week))
+  }
+
+  if @month is some(month)
+      and letter.fault != :no_week
+      and not (month.first <= week <= month.last) {
+    @for_other_weeks += 1
+    return
+  }
+
   if letter.fault is some(fault) {
     @refused.push("message {number} \"{letter.subject()}\": {refusal(fault)}")
     return
@@ -152,38 +186,112 @@ fn Model.add(edit self, number: Int, letter: Letter) {
   }
 }
 
-fn figures(loads: [Counted]) -> Text {
+fn sheets_and_pickups(loads: [Counted]) -> (Int, Int) {
   pickups = loads.filter(load => load.is_pickup).sum(load => load.kilograms)
-  total = loads.sum(load => load.kilograms)
-  "{decimal(total - pickups)} {decimal(pickups)} {decimal(total)}"
+  (loads.sum(load => load.kilograms) - pickups, pickups)
+}
+
+fn has_rows(letter: Letter, is_log: Bool) -> Bool {
+  letter.sheets.any(sheet => (sheet.form == :log) == is_log and filled_lines(sheet).size > 1)
+}
+
+// The Check and what's booked, for the loads of one return and stope.
+fn Model.compare(self, month: Month, loads: [Counted]) -> (Text, Int) {
+  load = loads[0]
+  (_, letter) = @returns.first_where(
+    ((_, sent)) => sent.period == load.week and sent.contractor == load.contractor
+  ) else panic("each load is from a counted return")
+  (sheets, pickups) = sheets_and_pickups(loads)
+  if not has_rows(letter, is_log: true) { return ("sheet only", sheets) }
+  if not has_rows(letter, is_log: false) { return ("log only", pickups) }
+  is_strict = @early_pickups.has((load.week, load.contractor, load.stope))
+
+  // Differences are whole kilograms, so a part of one is of no use.
+  allowed = if is_strict { 0 } else { sheets * month.tolerance / 10_000 }
+  if (pickups - sheets).abs() <= allowed {
+    ("agrees", sheets)
+  } else {
+    ("differs", min(sheets, pickups))
+  }
+}
+
+// The loads of each return and stope, in the third table's order.
+fn by_line(loads: [Counted]) -> List<List<Counted>> {
+  groups = loads.group_by(load => (position(load.week), Int(load.contractor), copy load.stope))
+  groups.keys().sorted().map(key => copy groups[key])
+}
+
+fn Model.figures(self, loads: [Counted]) -> Text {
+  (sheets, pickups) = sheets_and_pickups(loads)
+  last = if @month is some(month) {
+    by_line(loads).sum(own => @compare(month, own).1)
+  } else {
+    sheets + pickups
+  }
+
+  "{decimal(sheets)} {decimal(pickups)} {decimal(last)}"
+}
+
+fn Model.comparison_lines(self, month: Month) -> List<Text> {
+  by_line(@loads).map(own => {
+    (check, booked) = @compare(month, own)
+    (sheets, pickups) = sheets_and_pickups(own)
+    sign = if pickups < sheets { "-" } else { "" }
+    gap: Text = if check.ends_with("only") { "-" } else { sign + decimal((pickups - sheets).abs()) }
+    label = "{own[0].week.written} {@first_spellings[own[0].contractor]} {own[0].stope}"
+    "{label} {check} {decimal(sheets)} {decimal(pickups)} {gap} {decimal(booked)}"
+  })
+}
+
+fn Model.missing(self, month: Month) -> List<Text> {
+  var lines = List<Text>()
+  for week in month.first..=month.last {
+    for contractor in Contractor.all {
+      is_expected = [1, 2, 3, 4].any(back => @reported.has((contractor, week - back)))
+      if is_expected and not @reported.has((contractor, week)) {
+        lines.push("{@first_spellings[contractor]}, {calendar[week]}")
+      }
+    }
+  }
+
+  lines
 }
 
 fn Model.contractor_lines(self, label: Str, loads: [Counted]) -> List<Text> {
   Contractor.all.filter_map(contractor => {
     own = loads.filter(load => load.contractor == contractor)
-    (_, first) = try @returns.first_where(((_, letter)) => letter.contractor == contractor)
-    if own.is_empty() { none } else { "{label}{first.name()} {figures(own)}" }
+    if own.is_empty() { none } else { "{label}{@first_spellings[contractor]} {@figures(own)}" }
   })
 }
 
 fn Model.report(self) -> List<Text> {
   rejected = @unknown.size + @early.size + @outside.size + @unreadable.size
+  last_column = if @month is none { "Total" } else { "Booked" }
   var lines: List<Text> = [
     "Messages: {@returns.size} counted, {@resent.size} resent, {@refused.size} refused",
     "Rows: {@loads.size} accepted, {rejected} rejected",
     "",
     "Tonnes by stope",
-    "Stope Contractor Sheets Pickups Total",
+    "Stope Contractor Sheets Pickups {last_column}",
   ]
   for stope in ["Côte", "East", "West"] {
     drawn = @loads.filter(load => load.stope == stope)
     lines.append(@contractor_lines("{stope} ", drawn))
-    if not drawn.is_empty() { lines.push("{stope} (all) {figures(drawn)}") }
+    if not drawn.is_empty() { lines.push("{stope} (all) {@figures(drawn)}") }
   }
 
-  lines.push("(all) (all) {figures(@loads)}")
-  lines.append(["", "Tonnes by contractor", "Contractor Sheets Pickups Total"])
+  lines.push("(all) (all) {@figures(@loads)}")
+  lines.append(["", "Tonnes by contractor", "Contractor Sheets Pickups {last_column}"])
   lines.append(@contractor_lines("", @loads))
+  if @month is some(month) {
+    lines[0] += ", {@for_other_weeks} for other weeks"
+    lines.insert(0, "Weeks: {calendar[month.first]} to {calendar[month.last]}")
+    lines.append(["", "Sheets against pickups"])
+    lines.push("Week Contractor Stope Check Sheets Pickups Difference Booked")
+    lines.append(@comparison_lines(month))
+    add_section(edit lines, "Missing returns", @missing(month))
+  }
+
   add_section(edit lines, "Rows that name no known stope", @unknown)
   add_section(edit lines, "Rows from before the stope was fired", @early)
   add_section(edit lines, "Rows dated outside the return's week", @outside)
@@ -201,8 +309,8 @@ fn add_section(edit lines: List<Text>, title: Str, listed: [Text]) {
 }
 
 // The report's lines, with one space between a table's columns.
-pub fn report(letters: [Letter]) -> List<Text> {
-  var model = Model {}
+pub fn report(letters: [Letter], month: Month? = none) -> List<Text> {
+  var model = Model { month }
   for at, letter in letters { model.add(at + 1, letter) }
   model.report()
 }
