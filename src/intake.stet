@@ -139,9 +139,11 @@ pub fn Intake.add(edit self, take email: mbox.Message) {
   } else if @ledger.add(message, found.subject, found.rows) is some(resent) {
     @resent.push(ResentReturn { message, subject: found.subject, resent })
   } else {
-    for file in found.skipped {
-      @unread_files.push(UnreadFile { message, subject: found.subject, file })
-    }
+    @unread_files.append(found.skipped.map(file => UnreadFile {
+      message,
+      subject: found.subject,
+      file,
+    }))
   }
 }
 

@@ -4,17 +4,21 @@ import ./ledger { key_of }
 import ./period { Period }
 import ./subject { Subject, Week }
 
-// A return makes its contractor expected for this many weeks after it.
-const weeks_expected = 4
+spec fn is_in_four_weeks_before(earlier: Week, week: Week) -> Bool {
+  0 < time.epoch_day(week.last_day) - time.epoch_day(earlier.last_day) <= 28
+}
+
+spec fn is_expected(subjects: [Subject], contractor: Text, week: Week) -> Bool {
+  any named in subjects {
+    named.contractor_key() == contractor and is_in_four_weeks_before(named.week, week)
+  }
+}
 
 // The contractor has no return for that week of the period, but has one for any of the four before.
 pub spec fn misses(subjects: [Subject], period: Period, contractor: Text, week: Week) -> Bool {
   period.has(week)
     and not subjects.any(named => key_of(named) == (contractor, week))
-    and any named in subjects {
-      named.contractor_key() == contractor
-        and 0 < time.epoch_day(week.last_day) - time.epoch_day(named.week.last_day) <= 28
-    }
+    and is_expected(subjects, contractor, week)
 }
 
 // `subjects` are of the returns that could be read, in any week. This gives contractors by their
@@ -25,13 +29,21 @@ pub fn find(subjects: [Subject], period: Period) -> Set<(Text, Week)> {
   }
 
   sent = Set.of(subjects.map(named => key_of(named)))
-  var missed = Set<(Text, Week)>()
-  for (contractor, week) in sent {
-    for ahead in 1..=weeks_expected {
-      due = week.plus_weeks(ahead) else continue
-      if period.has(due) and not sent.has((contractor, due)) { missed.add((contractor, due)) }
-    }
+  Set.of(expected_after(subjects).filter(key => period.has(key.1) and not sent.has(key)))
+}
+
+fn expected_after(subjects: [Subject]) -> List<(Text, Week)> {
+  claim every contractor: Text, week: Week {
+    result.has((contractor, week)) == is_expected(subjects, contractor, week)
   }
 
-  missed
+  subjects.flat_map(
+    named => weeks_due_after(named.week).map(week => (named.contractor_key(), week))
+  )
+}
+
+fn weeks_due_after(week: Week) -> List<Week> {
+  claim every due: Week { result.has(due) == is_in_four_weeks_before(week, due) }
+
+  [1, 2, 3, 4].filter_map(ahead => week.plus_weeks(ahead))
 }

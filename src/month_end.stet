@@ -1,10 +1,11 @@
 // Books one tonnage for each return and stope in a period.
+import ./attachment { Kind }
 import ./comparison { Check, Tolerance, compare, no_tolerance }
 import ./intake { Intake }
-import ./ledger { Ledger, RejectedRow }
+import ./ledger { AcceptedRow, Ledger, RejectedRow }
 import ./missing
 import ./subject { Week }
-import ./totals { LineKey, Total }
+import ./totals { LineKey, Total, line_key, weight_as }
 
 // `booked` is in kilograms.
 pub data Line { key: LineKey, total: Total, check: Check, booked: i128 }
@@ -22,6 +23,13 @@ pub data MonthEnd { lines: List<Line>, booked: Booked, missing: Set<(Text, Week)
 
 // This is none if the mailbox wasn't read for a period.
 pub fn MonthEnd.of(mailbox: Intake, tolerance: Tolerance) -> MonthEnd? {
+  claim (result is none) == (mailbox.period is none)
+  claim if result is some(month) and mailbox.period is some(period) {
+    month.lines == lines_of(mailbox.ledger, tolerance)
+      and is_sum_of(month.booked, month.lines)
+      and month.missing == missing.find(mailbox.readable, period)
+  }
+
   period = try mailbox.period
   lines = lines_of(mailbox.ledger, tolerance)
   MonthEnd { booked: Booked.of(lines), lines, missing: missing.find(mailbox.readable, period) }
@@ -55,7 +63,60 @@ fn with_early_pickups(rejected: [RejectedRow]) -> Set<LineKey> {
   keys
 }
 
+spec fn line_weight(rows: [AcceptedRow], kind: Kind, key: LineKey) -> Int {
+  rows.sum(row => if line_key(row) == key { weight_as(kind, row) } else { 0 })
+}
+
+spec fn sum_for_return(
+  lines: [Line],
+  contractor: Text,
+  week: Week,
+  figure: fn(Line) -> i128,
+) -> Int {
+  lines.sum(line => if line.key.contractor == contractor and line.key.week == week {
+    figure(line)
+  } else {
+    0
+  })
+}
+
 fn lines_of(ledger: Ledger, tolerance: Tolerance) -> List<Line> {
+  // There's one line for each return and stope that has an accepted row, with those rows' sums.
+  claim every key: LineKey {
+    (any line in result { line.key == key }) == any row in ledger.accepted { line_key(row) == key }
+  }
+
+  claim every later in 0..result.size {
+    every earlier in 0..later { result[earlier].key != result[later].key }
+  }
+
+  claim every line in result {
+    line.total.sheets == line_weight(ledger.accepted, :tonnage_sheet, line.key)
+      and line.total.pickups == line_weight(ledger.accepted, :pickup_log, line.key)
+  }
+
+  claim every line in result {
+    kinds = ledger.counted[(line.key.contractor, line.key.week)].kinds
+    allowed = if has_early_pickup(ledger.rejected, line.key) { no_tolerance } else { tolerance }
+    line.check == compare(line.total, kinds, allowed)
+      and line.booked == line.check.booked(line.total)
+  }
+
+  // No ore is booked twice.
+  claim every contractor: Text, week: Week {
+    sum_for_return(result, contractor, week, line => line.booked) <= max(
+      sum_for_return(result, contractor, week, line => line.total.sheets),
+      sum_for_return(result, contractor, week, line => line.total.pickups),
+    )
+  }
+
+  // Ore that a log shows to be from before the firing can't get into the books by way of the sheet.
+  claim every line in result {
+    if has_early_pickup(ledger.rejected, line.key) and line.check != :sheet_only {
+      line.booked <= line.total.pickups
+    }
+  }
+
   early = with_early_pickups(ledger.rejected)
   totals.by_line(ledger.accepted).map((key, total) => {
     // The sheet may include ore from before the firing, which a tolerance would let through.
@@ -81,7 +142,16 @@ fn booked_by<K: Key + Copy>(lines: [Line], key_of: fn(LineKey) -> K) -> Map<K, i
   sums
 }
 
+spec fn is_sum_of(booked: Booked, lines: [Line]) -> Bool {
+  is_summed(booked.by_stope, lines, key => key.stope)
+    and is_summed(booked.by_contractor, lines, key => key.contractor)
+    and is_summed(booked.by_stope_and_contractor, lines, key => (key.stope, key.contractor))
+    and booked.overall == lines.sum(line => line.booked)
+}
+
 fn Booked.of(lines: [Line]) -> Booked {
+  claim is_sum_of(result, lines)
+
   Booked {
     by_stope: booked_by(lines, key => copy key.stope),
     by_contractor: booked_by(lines, key => copy key.contractor),

@@ -1,4 +1,5 @@
 // The weeks that a month end covers.
+import time
 import ./subject { Week }
 
 // It includes both ends.
@@ -19,4 +20,11 @@ pub Period is FromText {
   }
 }
 
-pub fn Period.has(self, week: Week) -> Bool { @first.last_day <= week.last_day <= @last.last_day }
+pub fn Period.has(self, week: Week) -> Bool {
+  claim result
+    == (time.epoch_day(@first.last_day)
+      <= time.epoch_day(week.last_day)
+      <= time.epoch_day(@last.last_day))
+
+  @first.last_day <= week.last_day <= @last.last_day
+}

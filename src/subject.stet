@@ -65,6 +65,10 @@ pub fn Week.has(self, date: Date) -> Bool {
 
 // This is none beyond the ends of the calendar.
 pub fn Week.plus_weeks(self, count: Int) -> Week? {
+  claim every other: Week {
+    (result == other) == (time.epoch_day(other.last_day) == time.epoch_day(@last_day) + 7 * count)
+  }
+
   Week { last_day: try @last_day.plus_days(7 * count) }
 }
 

@@ -20,12 +20,12 @@ fn Total.plus(self, haul: Haul) -> Total {
   }
 }
 
-spec fn weight_as(kind: Kind, row: AcceptedRow) -> Int {
+pub spec fn weight_as(kind: Kind, row: AcceptedRow) -> Int {
   if row.haul.kind == kind { row.haul.weight } else { 0 }
 }
 
 // Each key has the total of its own rows.
-spec fn is_grouped<K: Key>(
+pub spec fn is_grouped<K: Key>(
   totals: Map<K, Total>,
   rows: [AcceptedRow],
   key_of: fn(AcceptedRow) -> K,
@@ -45,6 +45,9 @@ spec fn adds_up<K: Key>(totals: Map<K, Total>, rows: [AcceptedRow]) -> Bool {
 
 fn total_by<K: Key + Copy>(rows: [AcceptedRow], key_of: fn(AcceptedRow) -> K) -> Map<K, Total> {
   claim is_grouped(result, rows, key_of) and adds_up(result, rows)
+  claim every key: K {
+    result.has(key) == any row in rows { key_of(row) == key }
+  }
 
   var totals = Map<K, Total>()
   for at, row in rows {
@@ -86,4 +89,11 @@ pub fn line_key(row: AcceptedRow) -> LineKey {
   LineKey { week: row.week, contractor: row.contractor, stope: row.stope }
 }
 
-pub fn by_line(rows: [AcceptedRow]) -> Map<LineKey, Total> { total_by(rows, row => line_key(row)) }
+pub fn by_line(rows: [AcceptedRow]) -> Map<LineKey, Total> {
+  claim is_grouped(result, rows, row => line_key(row))
+  claim every key: LineKey {
+    result.has(key) == any row in rows { line_key(row) == key }
+  }
+
+  total_by(rows, row => line_key(row))
+}
