@@ -1,6 +1,6 @@
 # survey-returns
 
-Reads haulage contractors' weekly survey returns from a saved mailbox, matches each attached row to a stope in the register, and totals the tonnage by stope and contractor. It lists what it leaves out: resent returns, rows that name no known stope, pickups from before the stope was fired, rows dated outside their return's week, and anything that it couldn't read.
+Reads haulage contractors' weekly survey returns from a saved mailbox, matches each attached row to a stope in the register, and totals the tonnage by stope and contractor. It lists what it leaves out: resent returns, rows that name no known stope, pickups from before the stope was fired, rows dated outside their return's week, and anything that it couldn't read. At month end, it compares the sheets with the pickups, and books one tonnage for each stope.
 
     stet build -o tmp/survey-returns
     tmp/survey-returns example/returns.mbox example/stopes.csv
@@ -35,6 +35,57 @@ Resent returns
 
 It exits with 0 if everything was counted, 1 if the report lists something that was left out, 2 if the command line, the mailbox or the register is wrong, and 3 if the report couldn't be written. It changes no files.
 
+## Month end
+
+    tmp/survey-returns --reconcile 2026-W10..2026-W11 example/month-end.mbox example/stopes.csv
+
+```
+Weeks: 2026-W10 to 2026-W11
+Messages: 3 counted, 0 resent, 0 refused, 1 for other weeks
+Rows: 7 accepted, 0 rejected
+
+Tonnes by stope
+Stope     Contractor     Sheets  Pickups   Booked
+North 12  Acme Haulage  300.000  279.500  280.000
+North 12  (all)         300.000  279.500  280.000
+South 3   Boyd & Sons   300.000    0.000  300.000
+South 3   (all)         300.000    0.000  300.000
+(all)     (all)         600.000  279.500  580.000
+
+Tonnes by contractor
+Contractor     Sheets  Pickups   Booked
+Acme Haulage  300.000  279.500  280.000
+Boyd & Sons   300.000    0.000  300.000
+
+Sheets against pickups
+Week      Contractor    Stope     Check        Sheets  Pickups  Difference   Booked
+2026-W10  Acme Haulage  North 12  agrees      100.000   99.500      -0.500  100.000
+2026-W10  Boyd & Sons   South 3   sheet only  300.000    0.000           -  300.000
+2026-W11  Acme Haulage  North 12  differs     200.000  180.000     -20.000  180.000
+
+Missing returns
+  Boyd & Sons, 2026-W11
+```
+
+**The period** includes both ends, may cross years, and may be one week, such as `2026-W10`. A message whose subject names another week is only tallied, even if it would have been resent or refused. One whose subject can't be read is still refused. Messages keep their numbers, and contractors their spellings, from the whole mailbox.
+
+**The third table** has a line for each counted return and stope that has an accepted row. Difference is Pickups less Sheets.
+
+| Check | When | Booked |
+|-|-|-|
+| `sheet only` | The whole return has no log rows | Sheets |
+| `log only` | The whole return has no sheet rows | Pickups |
+| `agrees` | The Difference, either way, is at most the tolerance, with no rounding | Sheets |
+| `differs` | Otherwise | The lower figure |
+
+**A `sheet only` figure is checked against nothing.** Nor is a `log only` one. A rejected or unreadable row is still a row here, but a file with only headings has none. If a return has both kinds of row, a stope that's absent from one side is 0 there, so a line that differs may book nothing.
+
+**The tolerance** is 2 percent of the line's Sheets. `--tolerance 0.5` sets another, from 0 to 100, with two decimals at most. A line has none if the return's log has a pickup from that stope that's listed as from before the firing, since the sheet may include that ore.
+
+**A return is missing** if its contractor has no counted return for a week of the period, but has one for any of the four weeks before, inside the period or not. So a contractor who's been silent for longer is no longer listed.
+
+It exits with 1 if a line differs, a return is missing or the report lists something that was left out, and otherwise with 0. A miswritten or backward period, a bad tolerance, or `--tolerance` without `--reconcile` gives 2 and no report.
+
 ## The inputs
 
 - **The register** is a UTF-8 CSV file with the columns `stope`, `aliases` and `fired`. Aliases are separated by semicolons. Leave `fired` empty for a stope that hasn't been fired.
@@ -56,7 +107,7 @@ Dates are like `2026-03-04`, and tonnes like `1250.125`. Columns may come in any
 
 **Signed copies.** A sheet or log whose name ends in `.pdf` is listed as not read if the return has a readable CSV file of the same kind. Nothing checks that the two agree. Without such a file, or in another format such as `.xlsx`, it refuses the whole return.
 
-**Sheets and logs are both added to the total.** If yours describe the same ore, read the Sheets or the Pickups column alone. NOTES.md has the other rules, and the open questions.
+**Without `--reconcile`, sheets and logs are both added to the total.** If yours describe the same ore, use that option, or read the Sheets or the Pickups column alone. NOTES.md has the other rules, and the open questions.
 
 ## What's proved, and what's tested
 
@@ -66,8 +117,9 @@ These are proved, for any register once it's been read, and any attachments once
 - **Copies.** No two files that count in a return have the same kind, headings and cells, or the same name and the same stopes, dates and tonnes. A readable file is only left out if it's such a copy of one that counts.
 - **Rows.** A row is accepted exactly if it gives a stope's name (trimmed and case folded) or one of its aliases, that stope was fired by the row's date, and that date is in the return's week. So no dated row can count in two different weeks. A row with no date needs the stope to have been fired by the end of the week and, on a sheet with no date column, by every date in its ignored cells. No name matches two stopes. Any other row is recorded once, with its own message, file and row number, and a reason that's true of it.
 - **Weeks.** A week such as `2026-W10` is read as that ISO week, and two are the same only if their years and numbers are.
-- **Messages.** A message that can't be read as a return is recorded with the reason, and neither adds anything nor uses up its week. One whose contractor and week were already counted changes no total, and is recorded against the message that was. Any other is counted with all of its rows.
-- **Totals.** Each total is the sum of its own accepted rows, so the stope totals add up to all the accepted rows.
+- **Messages.** At month end, a message for another week is tallied, and nothing in it is totalled or recorded as left out. Apart from those, a message that can't be read as a return is recorded with the reason, and neither adds anything nor uses up its week. One whose contractor and week were already counted changes no total, and is recorded against the message that was. Any other is counted with all of its rows.
+- **Totals.** Each Sheets and Pickups total is the sum of its own accepted rows, so the stope totals add up to all the accepted rows. At month end, those are only the period's.
+- **Month end.** There's exactly one line for each return and stope that has an accepted row, with the sums of those rows. It has the Check that's described above, and books one of its two figures as that table says. A return never books more than the larger of its Sheets and its Pickups, and each Booked total is the sum of its lines. A compared line with a pickup that's listed as from before the firing never books more than its accepted pickups. A return is recorded as missing exactly if the rule above says so.
 
 The proofs take the libraries' own claims about CSV, dates and decimals as given, and don't rule out a crash. These are only tested:
 
@@ -76,8 +128,9 @@ The proofs take the libraries' own claims about CSV, dates and decimals as given
 - Which of two copies is the one that counts, which file a refusal names, and the order in which files are listed.
 - Finding the contractor and the week in a subject, and telling that two names are the same contractor's.
 - Reading the register's names, aliases and dates from its cells.
-- Printing the report, and the exit code.
+- Reading the period and the tolerance from the command line, and that the usual tolerance is 2 percent.
+- Printing the report, with its Total and Difference columns, its order and its contractors' spellings, and the exit code.
 
-The tests compare every line of the report with a plain model's, on generated mail that's forwarded, wrapped, nested and encoded in many ways. They also cut messages and mailboxes short and change their bytes, to see what that adds, and run the built program on 520,000 rows.
+The tests compare every line of the report with a plain model's, with and without `--reconcile`, on generated mail that's forwarded, wrapped, nested and encoded in many ways. They also cut messages and mailboxes short and change their bytes, to see what that adds, and run the built program on 520,000 rows, and on a month end of 247,000 lines.
 
 Some damage leaves well-formed mail, and can't be noticed: a changed digit, name or heading, a message that's just one file and is cut short at the end of a line, a file that was sent as inline text and loses its name, or a pair of stray quotes that makes several lines of a file into one cell.
