@@ -5,7 +5,7 @@ import ./intake { Intake }
 import ./ledger { AcceptedRow, Ledger, RejectedRow }
 import ./missing
 import ./subject { Week }
-import ./totals { LineKey, Total, line_key, weight_as }
+import ./totals { LineKey, Total, weight_as }
 
 // `booked` is in kilograms.
 pub data Line { key: LineKey, total: Total, check: Check, booked: i128 }
@@ -63,8 +63,12 @@ fn with_early_pickups(rejected: [RejectedRow]) -> Set<LineKey> {
   keys
 }
 
+spec fn is_on_line(row: AcceptedRow, key: LineKey) -> Bool {
+  row.week == key.week and row.contractor == key.contractor and row.stope == key.stope
+}
+
 spec fn line_weight(rows: [AcceptedRow], kind: Kind, key: LineKey) -> Int {
-  rows.sum(row => if line_key(row) == key { weight_as(kind, row) } else { 0 })
+  rows.sum(row => if is_on_line(row, key) { weight_as(kind, row) } else { 0 })
 }
 
 spec fn sum_for_return(
@@ -83,7 +87,7 @@ spec fn sum_for_return(
 fn lines_of(ledger: Ledger, tolerance: Tolerance) -> List<Line> {
   // There's one line for each return and stope that has an accepted row, with those rows' sums.
   claim every key: LineKey {
-    (any line in result { line.key == key }) == any row in ledger.accepted { line_key(row) == key }
+    (any line in result { line.key == key }) == any row in ledger.accepted { is_on_line(row, key) }
   }
 
   claim every later in 0..result.size {
