@@ -1,21 +1,22 @@
 # Notes
 
 ## Open questions for the owner
-1. **Should a sheet's early row also take away a line's tolerance?** It doesn't, since only the log's pickups are named. That row is already left out of Sheets.
-2. **Should a log's early pickup take away the tolerance if its row can't be read, or if it names the stope wrongly?** It doesn't, since such a row isn't listed as from before the firing. It's listed for its other fault, so the exit code is still 1.
+1. **If two spellings that `--same` joins each have a return for one week, should both count?** Only the first does. The ticket says that their figures are added, but they're now one contractor, so rule 3 makes the second a resent return. Adding it could book the same ore twice. It's listed under its own spelling, with whether its rows differ, and the exit code is 1. So `--same` can lower a total.
 
 ## Rules that must always hold
 1. A pickup dated before its stope was fired is never added to any total.
 2. A row goes to a stope only if it gives that stope's name, apart from case and surrounding spaces, or one of its aliases.
-3. A return with the same contractor and week as one that was already counted adds nothing.
+3. A return with the same contractor and week as one that was already counted adds nothing. Spellings that `--same` joins are one contractor.
 4. The stope totals add up to exactly the accepted rows. With `--reconcile`, that's so of the Sheets and Pickups columns, and the period's accepted rows.
 5. No tonnage goes missing unnoticed: each row of a counted return is either accepted or listed, and so is each of its sheets and logs. Each message that isn't counted is listed, except that with `--reconcile` one for another week is only tallied.
 6. A return that can't be read adds nothing, and doesn't stop a good copy from being counted later.
 7. A row whose date column is outside its return's week never counts, even as a late report.
 8. With `--reconcile`, no ore is booked twice: a return never books more than the larger of its Sheets and its Pickups, and each Booked total is the sum of its lines.
+9. A name that's on the left of a `--same` appears in no table, and is never listed as missing.
+10. A contractor that no `--same` names keeps its figures, and without the option nothing changes.
 
 ## Other rules that a user would notice
-- The subject names the contractor and the week, and the sender's address plays no part. Two spellings, even `Acme` and `Acme (resent)`, are two contractors, unless they differ only in case, in how an accent is encoded, in invisible characters, or in the spacing between words and beside commas.
+- The subject names the contractor and the week, and the sender's address plays no part. Two spellings, even `Acme` and `Acme (resent)`, are two contractors, unless `--same` joins them or they differ only in case, in how an accent is encoded, in invisible characters, or in the spacing between words and beside commas.
 - An alias has to be written in the case that the register has.
 - A corrected return adds nothing, and the report says that its rows differ. To count it, delete the first from the mailbox.
 - Of several returns for one contractor and week, the first readable one in the mailbox is counted, even if it has no rows or all of them are rejected.
@@ -33,8 +34,10 @@
 - A pickup on the day of firing counts. No row counts for a stope that hasn't been fired.
 - Spaces around a cell aren't part of it, and blank rows are skipped. In headings and file names, case doesn't matter, and nor do spaces, hyphens or `_`, so `Pick-up` is `pickup`. A heading may end with a colon. `tonnage` also stands for `tonnes`, `pickup date` for `date`, and in the register `name` for `stope` and `firing date` for `fired`.
 - One bad row refuses the whole register, as does a name or an alias that two stopes share, in any case.
-- The tables are sorted by name, and have only the stopes and contractors that have accepted rows. A contractor is spelled as in its first counted return.
-- With `--reconcile`, a deleted or damaged message is for another week if its subject says so, like any other. A contractor is still spelled as in its first counted return in the whole mailbox, but the lists of what was left out spell it as each message does.
+- The tables are sorted by name, and have only the stopes and contractors that have accepted rows. A contractor that no `--same` names is spelled as in its first counted return.
+- With `--reconcile`, a deleted or damaged message is for another week if its subject says so, like any other. A contractor's first counted return is still its first in the whole mailbox, and the lists of what was left out spell it as each message does.
 - A period is written with no spaces, and its weeks as in a subject, so `2026-w10` will do. A tolerance is digits with at most one point, so `0.500`, `+2`, `1e1` and `2%` are refused.
 - A return's sheets are compared as one, and so are its logs. The third table has its headings even if it has no lines.
+- A line keeps its tolerance if it's only a sheet's row that's from before the firing, or if the log's early row is unreadable or names no known stope. Those rows are still listed.
 - A counted return with no rows isn't missing, and its contractor is expected for the next four weeks. Today's date plays no part, so a week that hasn't ended can be missed.
+- A name in a `--same` is tidied as one in a subject is: it's shown with one space between words, and without invisible characters or commas at its ends. If nothing is left, it isn't a name. The same `--same` given twice is refused, like any name that's on the left twice. One that starts with a dash is written as `--same=-Acme=Acme`.
