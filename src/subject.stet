@@ -83,11 +83,13 @@ pub data Subject { contractor: Text, week: Week }
 
 // Names with the same key are the same contractor's. It ignores case, whether an accent is a
 // character of its own, and a space beside a comma.
-pub fn Subject.contractor_key(self) -> Text {
-  claim if not @contractor.has(',') { result == unicode.name_key(@contractor) }
+pub fn name_key(name: Str) -> Text {
+  claim if not name.has(',') { result == unicode.name_key(name) }
 
-  unicode.name_key(@contractor.replace(" ,", ",").replace(", ", ","))
+  unicode.name_key(name.replace(" ,", ",").replace(", ", ","))
 }
+
+pub fn Subject.contractor_key(self) -> Text { name_key(@contractor) }
 
 const marker = "survey return:"
 const name_padding = ascii_set(" ,")
@@ -105,9 +107,14 @@ pub fn parse(line: Str) -> Subject? {
   week_start = try find_week(lower, try lower.find_bytes(marker))
   (before, _) = lower[..week_start].cut_last_text(marker)
   name = try text[before.size + marker.size..week_start].trim().strip_suffix(",")
-  contractor: Text = name.trim_chars(name_padding)
   week = try Week.parse(text[week_start..].cut_in(week_endings).0)
-  if contractor.is_empty() { none } else { Subject { contractor, week } }
+  Subject { contractor: try read_name(name), week }
+}
+
+// A contractor's name as it's shown, without the spaces and commas around it.
+pub fn read_name(text: Str) -> Text? {
+  name: Text = typed.tidy(text).trim_chars(name_padding)
+  if name.is_empty() { none } else { name }
 }
 
 // Finds what begins like a week, with a year, "-w" and a digit.
