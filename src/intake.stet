@@ -5,6 +5,7 @@ import ./ledger { Ledger, Resent, has_counted, key_of }
 import ./mail { Refusal, Return, SkippedFile }
 import ./period { Period }
 import ./register { Register }
+import ./spellings { Spellings, no_spellings }
 import ./subject { Subject, Week }
 
 // Each `message` is a position in the mailbox, counted from 1.
@@ -13,9 +14,11 @@ pub data RefusedMessage { message: Int, subject_line: Text, reason: Refusal }
 pub data UnreadFile { message: Int, subject: Subject, file: SkippedFile }
 
 // With no `period`, every week is taken. `readable` has the subject of each return that could be
-// read, in mailbox order, even if it's for another week.
+// read, in mailbox order, even if it's for another week. Every subject that's kept has been renamed
+// by `spellings`, so those that it joins are one contractor from here on.
 pub type Intake {
   pub readonly period: Period?,
+  pub readonly spellings: Spellings,
   pub readonly messages: Int = 0,
   pub readonly for_other_weeks: Int = 0,
   pub readonly readable: List<Subject> = [],
@@ -31,11 +34,16 @@ pub type Intake {
   // Only the period's returns are counted.
   claim every key, _ in @ledger.counted { not is_outside(@period, key.1) }
 
-pub fn Intake.new(take stopes: Register, period: Period? = none) -> Intake {
+pub fn Intake.new(
+  take stopes: Register,
+  period: Period? = none,
+  take spellings: Spellings = no_spellings,
+) -> Intake {
   claim result.messages == 0 and identical(result.ledger.register, stopes)
   claim result.period == period and result.readable.is_empty()
+  claim identical(result.spellings, spellings)
 
-  Intake { period, ledger: Ledger(stopes) }
+  Intake { period, spellings, ledger: Ledger(stopes) }
 }
 
 fn is_outside(period: Period?, week: Week) -> Bool { period is some(weeks) and not weeks.has(week) }
@@ -49,14 +57,14 @@ spec fn only_tallies(after: Intake, before: Intake) -> Bool {
 }
 
 spec fn lists_as_resent(after: Intake, before: Intake, sent: Return) -> Bool {
-  first = before.ledger.counted.get(key_of(sent.subject)) else return false
+  named = before.spellings.rename(sent.subject)
+  first = before.ledger.counted.get(key_of(named)) else return false
   resent = Resent {
     original: first.message,
     has_same_rows: all_agree(first.contents, sent.rows.map(row => row.content)),
   }
 
-  after.resent
-      == before.resent + [ResentReturn { message: after.messages, subject: sent.subject, resent }]
+  after.resent == before.resent + [ResentReturn { message: after.messages, subject: named, resent }]
     and identical(after.ledger, before.ledger)
     and after.refused == before.refused
     and after.unread_files == before.unread_files
@@ -64,10 +72,11 @@ spec fn lists_as_resent(after: Intake, before: Intake, sent: Return) -> Bool {
 
 spec fn counts(after: Intake, before: Intake, sent: Return) -> Bool {
   message = after.messages
-  has_counted(after.ledger, before.ledger, message, sent.subject, sent.rows)
+  named = before.spellings.rename(sent.subject)
+  has_counted(after.ledger, before.ledger, message, named, sent.rows)
     and after.unread_files
       == before.unread_files
-        + sent.skipped.map(file => UnreadFile { message, subject: sent.subject, file })
+        + sent.skipped.map(file => UnreadFile { message, subject: named, file })
     and after.resent == before.resent
     and after.refused == before.refused
 }
@@ -75,6 +84,7 @@ spec fn counts(after: Intake, before: Intake, sent: Return) -> Bool {
 pub fn Intake.add(edit self, take email: mbox.Message) {
   claim @messages == old @messages + 1
   claim identical(@ledger.register, old @ledger.register) and @period == old @period
+  claim identical(@spellings, old @spellings)
 
   // A refused message adds nothing, and leaves its week free for a good copy.
   claim if @refused.size != old @refused.size { identical(@ledger, old @ledger) }
@@ -101,11 +111,11 @@ pub fn Intake.add(edit self, take email: mbox.Message) {
   }
 
   // Any other in the period is counted with all of its rows, unless its contractor and week
-  // already were.
+  // already were, under any of its spellings.
   claim if mail.read_return(old email) returns sent {
     if is_outside(@period, sent.subject.week) {
       only_tallies(self, old self)
-    } else if (old @ledger).counted.has(key_of(sent.subject)) {
+    } else if (old @ledger).counted.has(key_of(@spellings.rename(sent.subject))) {
       lists_as_resent(self, old self, sent)
     } else {
       counts(self, old self, sent)
@@ -113,7 +123,7 @@ pub fn Intake.add(edit self, take email: mbox.Message) {
   }
 
   claim if mail.read_return(old email) returns sent {
-    @readable == old @readable + [sent.subject]
+    @readable == old @readable + [@spellings.rename(sent.subject)]
   } else {
     @readable == old @readable
   }
@@ -133,17 +143,14 @@ pub fn Intake.add(edit self, take email: mbox.Message) {
     return
   }
 
-  @readable.push(found.subject)
-  if is_outside(@period, found.subject.week) {
+  named = @spellings.rename(found.subject)
+  @readable.push(named)
+  if is_outside(@period, named.week) {
     @for_other_weeks += 1
-  } else if @ledger.add(message, found.subject, found.rows) is some(resent) {
-    @resent.push(ResentReturn { message, subject: found.subject, resent })
+  } else if @ledger.add(message, named, found.rows) is some(resent) {
+    @resent.push(ResentReturn { message, subject: named, resent })
   } else {
-    @unread_files.append(found.skipped.map(file => UnreadFile {
-      message,
-      subject: found.subject,
-      file,
-    }))
+    @unread_files.append(found.skipped.map(file => UnreadFile { message, subject: named, file }))
   }
 }
 

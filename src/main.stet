@@ -1,4 +1,4 @@
-// survey-returns [--reconcile PERIOD [--tolerance PERCENT]] MAILBOX REGISTER
+// survey-returns [--reconcile PERIOD [--tolerance PERCENT]] [--same OTHER=NAME]... MAILBOX REGISTER
 import cli
 import io
 import system
@@ -11,6 +11,7 @@ import ./period { Period }
 import ./register { Register }
 import ./report
 import ./run_on
+import ./spellings { Same, Spellings }
 import ./spreadsheet
 
 // Totals the tonnage in contractors' survey returns by stope and contractor, and lists what it
@@ -20,6 +21,7 @@ data Options {
   register: cli.File,  // the stope register, a CSV file with the columns stope, aliases and fired
   reconcile: Period?,  // do a month end for these weeks, such as 2026-W10..2026-W13
   tolerance: Tolerance?,  // how far pickups may be from sheets (2 if not given)
+  same: List<Same>,  // show a contractor's other spelling under this name, as in "Acme Ltd=Acme"
 } where tolerance is none or reconcile is not none, "--tolerance needs --reconcile"
 
 Options is cli.Cli {
@@ -27,6 +29,7 @@ Options is cli.Cli {
   register as "REGISTER"
   reconcile as "--reconcile PERIOD"
   tolerance as "--tolerance PERCENT"
+  same as "--same OTHER=NAME"
 }
 
 type BadInput { message: Text }
@@ -43,8 +46,13 @@ fn read_register(path: Path) -> Register {
   }
 }
 
-fn read_mailbox(path: Path, take stopes: Register, period: Period?) -> Intake {
-  var mailbox = Intake(stopes, period), reader = mbox.Reader.new()
+fn read_mailbox(
+  path: Path,
+  take stopes: Register,
+  period: Period?,
+  take names: Spellings,
+) -> Intake {
+  var mailbox = Intake(stopes, period, names), reader = mbox.Reader.new()
   reader.max_message_bytes = system.no_limit
   {
     var file = io.reader(path), is_first = true
@@ -62,12 +70,32 @@ fn read_mailbox(path: Path, take stopes: Register, period: Period?) -> Intake {
   mailbox
 }
 
+// cli counts the operands before it reads any value. So a `--same` that has lost its value, or the
+// quotes around it, would be blamed on them.
+fn report_usage(error: cli.Error) -> u8 {
+  words = Env.args()
+  has_bad_same = any at in 1..words.size {
+    words[at - 1] == "--same" and Same.read(words[at]) is none
+  }
+
+  if error.reason is :too_few | :too_many and has_bad_same {
+    return cli.report(cli.invalid("survey-returns", "--same {system.unquoted_line(Same.misfit)}"))
+  }
+
+  cli.report(error)
+}
+
 fn main() -> u8 {
-  options = cli.read<Options>("survey-returns") catch error { return cli.report(error) }
+  options = cli.read<Options>("survey-returns") catch error { return report_usage(error) }
+  names = Spellings.of(options.same) catch clash {
+    return cli.report(cli.invalid("survey-returns", clash.message()))
+  }
+
   mailbox = read_mailbox(
     options.mailbox.path(),
     read_register(options.register.path()),
     options.reconcile,
+    names,
   ) catch input {
     return io.report(2, "survey-returns: {system.unquoted_line(input.message)}")
   }

@@ -47,7 +47,7 @@ fn omissions(mailbox: Intake, month_end: read MonthEnd?, names: Map<Text, Text>)
 }
 
 fn origin(message: Int, named: Subject) -> Text {
-  "message {message} ({named.contractor}, {named.week})"
+  "message {message} ({named.own_spelling()}, {named.week})"
 }
 
 fn describe_rejection(reason: Rejection) -> (Section, Text) {

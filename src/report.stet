@@ -36,7 +36,8 @@ fn summary(mailbox: Intake) -> Text {
     """
 }
 
-// Maps each contractor's key to its name as its first counted return spelled it, in any week.
+// Maps each contractor's key to its name as a `--same` spells it, or else as its first counted
+// return did, in any week.
 fn contractor_names(mailbox: Intake) -> Map<Text, Text> {
   var names = Map<Text, Text>()
   for named in mailbox.readable {

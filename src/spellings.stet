@@ -1,5 +1,5 @@
 // What `--same` says about contractors' names.
-import ./subject { name_key, read_name }
+import ./subject { Subject, name_key, read_name }
 
 // The name on the left is another spelling of the one on the right.
 pub data Same { left: Text, right: Text }
@@ -52,4 +52,9 @@ pub fn Spellings.of(given: [Same]) -> Spellings {
 pub fn Spellings.name_for(self, name: Str) -> Text? {
   key = name_key(name)
   @shown.get(@joined.get(key) else key)
+}
+
+pub fn Spellings.rename(self, named: Subject) -> Subject {
+  name = @name_for(named.contractor) else return named
+  Subject { contractor: name, week: named.week, written_as: named.own_spelling() }
 }

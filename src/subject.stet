@@ -79,7 +79,11 @@ pub Week is Shown {
   }
 }
 
-pub data Subject { contractor: Text, week: Week }
+// If a `--same` names the contractor, `contractor` is the name on its right, and `written_as` is
+// the message's own spelling.
+pub data Subject { contractor: Text, week: Week, written_as: Text? = none }
+
+pub fn Subject.own_spelling(self) -> Text { @written_as else @contractor }
 
 // Names with the same key are the same contractor's. It ignores case, whether an accent is a
 // character of its own, and a space beside a comma.
