@@ -241,3 +241,25 @@ pub fn Letter.with_drawings(self, drawings: [Drawing]) -> Letter {
   sheet = Sheet { form: :undated_sheet, other_headings: [], lines: [:loads(drawn)], shift: 0 }
   Letter { ..self, sheets: [sheet, Sheet { ..sheet, form: :log, lines: [:loads(picked)] }] }
 }
+
+// One `--same`, with each name in any of its spellings.
+pub data Pair { left: Contractor, right: Contractor, spellings: [Spelling; 2] }
+
+pub fn Pair.right_name(self) -> Text { @right.spellings[@spellings[1]] }
+
+pub fn Pair.option(self) -> Text { "--same '{@left.spellings[@spellings[0]]}={@right_name()}'" }
+
+// Leaves out each pair that would have the command line refused.
+pub fn without_clashes(pairs: [Pair]) -> List<Pair> {
+  var kept = List<Pair>()
+  for pair in pairs {
+    clashes = kept.any(
+      earlier => pair.left == earlier.left
+        or pair.left == earlier.right
+        or pair.right == earlier.left
+    )
+    if pair.left != pair.right and not clashes { kept.push(pair) }
+  }
+
+  kept
+}

@@ -1169,3 +1169,85 @@ test "a good --same isn't blamed for an extra operand" with scenarios {
   expect run_on_four_stopes("--same 'Acme Ltd=Acme' extra", [acme])
     == run_on_four_stopes("extra", [acme])
 }
+
+// From 2026-W10 to 2027-W09, which leaves some letters on each side of it.
+const long_month = model.Month { first: 9, last: 61, tolerance: 200 }
+
+fn run_on_letters(
+  sent: [letters.Letter],
+  month: model.Month?,
+  pairs: [letters.Pair],
+) -> CommandResult {
+  var options = pairs.map(pair => pair.option())
+  if month is some(weeks) {
+    options.push("--reconcile {model.calendar[weeks.first]}..{model.calendar[weeks.last]}")
+  }
+
+  var run = CommandResult {}
+  with_mail([], () => {
+    write_file("inbox", letters.mailbox(sent))
+    write_file("stopes", letters.stope_register)
+    run = run_command("{options.join(" ")} inbox stopes")
+  })
+
+  run
+}
+
+test "a report with --same is the model's" (
+  steps: List<letters.Step>,
+  paired: List<(letters.Letter, List<letters.Drawing>)>,
+  drawn: [letters.Pair; 3],
+  is_month_end: Bool,
+) with scenarios {
+  sent =
+    paired.map(((letter, drawings)) => letter.with_drawings(drawings)) + letters.from_steps(steps)
+  pairs = letters.without_clashes(drawn)
+  month: model.Month? = if is_month_end { long_month } else { none }
+  expected = model.report(sent, month, pairs)
+  needs_attention = expected.any(line => line.starts_with("  ") or line.contains(" differs "))
+  run = run_on_letters(sent, month, pairs)
+  expect model.unpadded(run.stdout) == expected
+  expect run.exit_code == (if needs_attention { 1 } else { 0 }) and run.stderr == ""
+}
+
+// The table rows and missing returns that are the contractor's, in any spelling. It goes by the
+// column, since a stope may have a contractor's name.
+fn lines_for(contractor: letters.Contractor, printed: Str) -> List<List<Text>> {
+  var found = List<List<Text>>()
+  for section in printed.split_text("\n\n") {
+    lines = section.lines()
+    column = match lines[0] {
+      "Tonnes by stope" | "Sheets against pickups" => 1
+      "Tonnes by contractor" | "Missing returns" => 0
+      else => continue
+    }
+
+    for line in lines[1..] {
+      spaced = line.replace(", 20", "  20")  // This gives a missing return's week its own cell.
+      cells: List<Text> =
+        spaced.split_text("  ").map(cell => copy cell.trim()).filter(cell => cell != "")
+      if contractor.spellings.has(cells[column]) { found.push(cells) }
+    }
+  }
+
+  found
+}
+
+test "a name on the left is never shown, and other contractors' lines don't change" (
+  paired: List<(letters.Letter, List<letters.Drawing>)>,
+  drawn: [letters.Pair; 2],
+  is_month_end: Bool,
+) with scenarios {
+  sent = paired.map(((letter, drawings)) => letter.with_drawings(drawings))
+  pairs = letters.without_clashes(drawn)
+  month: model.Month? = if is_month_end { long_month } else { none }
+  before = run_on_letters(sent, month, []).stdout
+  after = run_on_letters(sent, month, pairs).stdout
+  for contractor in letters.Contractor.all {
+    if pairs.any(pair => pair.left == contractor) {
+      expect lines_for(contractor, after) == []
+    } else if not pairs.any(pair => pair.right == contractor) {
+      expect lines_for(contractor, after) == lines_for(contractor, before)
+    }
+  }
+}

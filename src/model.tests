@@ -1,6 +1,6 @@
 // A plain model of the rules in SPEC.md and NOTES.md, which works out the whole report.
 import extra/mime
-import ./letters { Contractor, Fault, Form, Letter, Load, Period, Sheet, decimal }
+import ./letters { Contractor, Fault, Form, Letter, Load, Pair, Period, Sheet, decimal }
 
 // What a row says, or the words for why it can't be read.
 type Reading = load(Load) | unreadable(Text)
@@ -20,6 +20,7 @@ pub fn position(week: Period) -> Int { calendar.find(week.written) else panic("i
 
 type Model {
   month: Month? = none,
+  pairs: List<Pair> = [],
   for_other_weeks: Int = 0,
   first_spellings: Map<Contractor, Text> = Map(),
   reported: List<(Contractor, Int)> = [],
@@ -90,6 +91,11 @@ fn early_date(sheet: Sheet, load: Load) -> Text? {
   dates.filter(date => date < fired).min()
 }
 
+// Whose return it is, once `--same` has had its say.
+fn Model.sender(self, letter: Letter) -> Contractor {
+  @pairs.first_where(pair => pair.left == letter.contractor)?.right else letter.contractor
+}
+
 fn Model.add_load(edit self, place: Str, letter: Letter, sheet: Sheet, load: Load) {
   amount = "{place}: {decimal(load.kilograms)} t from"
   stope = load.name.stope else {
@@ -101,7 +107,7 @@ fn Model.add_load(edit self, place: Str, letter: Letter, sheet: Sheet, load: Loa
   drawn: Text = if date is some(day) { "on {day}" } else { "that week" }
   latest: Text = date else letter.period.sunday
   if sheet.form == :log and not (load.name.fired is some(fired) and fired <= latest) {
-    @early_pickups.push((letter.period, letter.contractor, stope))
+    @early_pickups.push((letter.period, @sender(letter), stope))
   }
 
   match load.name.fired {
@@ -111,7 +117,7 @@ fn Model.add_load(edit self, place: Str, letter: Letter, sheet: Sheet, load: Loa
       @outside.push("{amount} {stope} {drawn}")
     some(_) => @loads.push(Counted {
       stope,
-      contractor: letter.contractor,
+      contractor: @sender(letter),
       week: letter.period,
       is_pickup: sheet.form == :log,
       kilograms: load.kilograms,
@@ -132,8 +138,8 @@ fn refusal(fault: Fault) -> Text {
 fn Model.add(edit self, number: Int, letter: Letter) {
   week = position(letter.period)
   if letter.fault is none {
-    _ = @first_spellings.get_or_insert(letter.contractor, letter.name())
-    @reported.push((letter.contractor, week))
+    _ = @first_spellings.get_or_insert(@sender(letter), letter.name())
+    @reported.push((@sender(letter), week))
   }
 
   if @month is some(month)
@@ -150,7 +156,7 @@ fn Model.add(edit self, number: Int, letter: Letter) {
 
   origin = "message {number} ({letter.name()}, {letter.period.written})"
   for (earlier, first) in @returns {
-    if first.contractor != letter.contractor or first.period != letter.period { continue }
+    if @sender(first) != @sender(letter) or first.period != letter.period { continue }
     is_same = contents(first) == contents(letter)
     rows = if is_same { "with the same rows" } else { "but the rows differ" }
     @resent.push("{origin}: already counted from message {earlier}, {rows}")
@@ -199,7 +205,7 @@ fn has_rows(letter: Letter, is_log: Bool) -> Bool {
 fn Model.compare(self, month: Month, loads: [Counted]) -> (Text, Int) {
   load = loads[0]
   (_, letter) = @returns.first_where(
-    ((_, sent)) => sent.period == load.week and sent.contractor == load.contractor
+    ((_, sent)) => sent.period == load.week and @sender(sent) == load.contractor
   ) else panic("each load is from a counted return")
   (sheets, pickups) = sheets_and_pickups(loads)
   if not has_rows(letter, is_log: true) { return ("sheet only", sheets) }
@@ -309,8 +315,12 @@ fn add_section(edit lines: List<Text>, title: Str, listed: [Text]) {
 }
 
 // The report's lines, with one space between a table's columns.
-pub fn report(letters: [Letter], month: Month? = none) -> List<Text> {
-  var model = Model { month }
+pub fn report(letters: [Letter], month: Month? = none, pairs: [Pair] = []) -> List<Text> {
+  var model = Model { month, pairs }
+  for pair in pairs {
+    _ = model.first_spellings.get_or_insert(pair.right, pair.right_name())
+  }
+
   for at, letter in letters { model.add(at + 1, letter) }
   model.report()
 }
