@@ -2,6 +2,7 @@
 """Runs the built program's month end over ten years of returns, with 247,000 lines."""
 import datetime
 import os
+import re
 import subprocess
 
 STOPES, CONTRACTORS, WEEKS, LINES = 5000, 10, 520, 50
@@ -62,3 +63,15 @@ assert by_stope.split()[-3:] == [tonnes(sheets), tonnes(pickups), tonnes(booked)
 assert len(compared.splitlines()) == 2 + serial
 assert compared.count(" differs ") == differing
 assert not_sent.splitlines() == ["Missing returns"] + missing
+
+# The report is the same if each week has its own spelling of each name, and --same joins them.
+with open("returns.mbox") as box:
+    respelled = re.sub(r"(Haulier \d), (\d{4})-W(\d\d)", r"\1 Ltd \2/\3, \2-W\3", box.read())
+with open("returns.mbox", "w") as box:
+    box.write(respelled)
+others = re.findall(r"((Haulier \d) Ltd [\d/]+)", respelled)
+assert len(others) == serial // LINES
+command += [f"--same={other}={name}" for other, name in others]
+joined = subprocess.run(command, capture_output=True, encoding="utf-8", timeout=120)
+assert (joined.returncode, joined.stderr) == (1, ""), joined.stderr
+assert joined.stdout == run.stdout
