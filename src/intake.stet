@@ -34,6 +34,10 @@ pub type Intake {
   // Only the period's returns are counted.
   claim every key, _ in @ledger.counted { not is_outside(@period, key.1) }
 
+  // No ore, and no return, is kept under a name that's on the left of a `--same`.
+  claim every row in @ledger.accepted { not @spellings.has_on_left(row.contractor) }
+  claim every named in @readable { not @spellings.has_on_left(named.contractor_key()) }
+
 pub fn Intake.new(
   take stopes: Register,
   period: Period? = none,
@@ -144,6 +148,7 @@ pub fn Intake.add(edit self, take email: mbox.Message) {
   }
 
   named = @spellings.rename(found.subject)
+  prove named.week == found.subject.week
   @readable.push(named)
   if is_outside(@period, named.week) {
     @for_other_weeks += 1

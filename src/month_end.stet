@@ -30,6 +30,14 @@ pub fn MonthEnd.of(mailbox: Intake, tolerance: Tolerance) -> MonthEnd? {
       and month.missing == missing.find(mailbox.readable, period)
   }
 
+  // A name that's on the left of a `--same` has no line, and is never missing.
+  claim if result is some(month) {
+    (every line in month.lines { not mailbox.spellings.has_on_left(line.key.contractor) })
+      and every contractor: Text, week: Week {
+        if month.missing.has((contractor, week)) { not mailbox.spellings.has_on_left(contractor) }
+      }
+  }
+
   period = try mailbox.period
   lines = lines_of(mailbox.ledger, tolerance)
   MonthEnd { booked: Booked.of(lines), lines, missing: missing.find(mailbox.readable, period) }
