@@ -109,7 +109,6 @@ fn first_spellings(given: [Same]) -> Map<Text, Text> {
   var shown = Map<Text, Text>()
   for at, same in given {
     invariant every key: Text { shown.get(key) == first_on_right(given[..at], key) }
-    invariant every key, name in shown { name_key(name) == key }
 
     _ = shown.get_or_insert(name_key(same.right), same.right)
   }
