@@ -86,6 +86,36 @@ Missing returns
 
 It exits with 1 if a line differs, a return is missing or the report lists something that was left out, and otherwise with 0. A miswritten or backward period, a bad tolerance, or `--tolerance` without `--reconcile` gives 2 and no report.
 
+## One contractor, several spellings
+
+    tmp/survey-returns --same "Acme Ltd=Acme" example/spellings.mbox example/stopes.csv
+
+```
+Messages: 2 counted, 0 resent, 0 refused
+Rows: 2 accepted, 1 rejected
+
+Tonnes by stope
+Stope    Contractor   Sheets  Pickups    Total
+South 3  Acme        150.500    0.000  150.500
+South 3  (all)       150.500    0.000  150.500
+(all)    (all)       150.500    0.000  150.500
+
+Tonnes by contractor
+Contractor   Sheets  Pickups    Total
+Acme        150.500    0.000  150.500
+
+Rows that name no known stope
+  message 1 (Acme Ltd, 2026-W10), tonnage.csv row 3: 20.000 t from "East 9"
+```
+
+`--same` says that the name on the left is another spelling of the one on the right. It may be repeated, and works with or without `--reconcile`. Both names are matched whole, and case and spacing don't matter. A name that no message uses isn't an error.
+
+- **The tables and `Missing returns`** show and sort both spellings as the name on the right, spelled as in the first `--same` that has it. A counted return under either spelling covers its week, and makes the next four expected.
+- **The lists of what was left out** keep each message's own spelling.
+- **If both spellings have a return for the same week, only the first counts.** The other is listed as resent, so the option can lower a total.
+
+Each `--same` needs exactly one `=`, with a name on each side. A name may be on the left only once, and never on both a left and a right. Anything else gives 2 and no report.
+
 ## The inputs
 
 - **The register** is a UTF-8 CSV file with the columns `stope`, `aliases` and `fired`. Aliases are separated by semicolons. Leave `fired` empty for a stope that hasn't been fired.
@@ -120,6 +150,7 @@ These are proved, for any register once it's been read, and any attachments once
 - **Messages.** At month end, a message for another week is tallied, and nothing in it is totalled or recorded as left out. Apart from those, a message that can't be read as a return is recorded with the reason, and neither adds anything nor uses up its week. One whose contractor and week were already counted changes no total, and is recorded against the message that was. Any other is counted with all of its rows.
 - **Totals.** Each Sheets and Pickups total is the sum of its own accepted rows, so the stope totals add up to all the accepted rows. At month end, those are only the period's.
 - **Month end.** There's exactly one line for each return and stope that has an accepted row, with the sums of those rows. It has the Check that's described above, and books one of its two figures as that table says. A return never books more than the larger of its Sheets and its Pickups, and each Booked total is the sum of its lines. A compared line with a pickup that's listed as from before the firing never books more than its accepted pickups. A return is recorded as missing exactly if the rule above says so.
+- **Spellings.** Once each `--same` has been read as two names, they're refused exactly if a name is on the left twice, or on both a left and a right. A return under either name is taken as the right-hand name's, spelled as in the first `--same` that has it, and its own spelling is kept. So the rules above treat the two as one contractor. No accepted row, month-end line or missing return is recorded under a name that's on a left. A contractor that no `--same` names neither loses a return to another nor gains one.
 
 The proofs take the libraries' own claims about CSV, dates and decimals as given, and don't rule out a crash. These are only tested:
 
@@ -128,9 +159,9 @@ The proofs take the libraries' own claims about CSV, dates and decimals as given
 - Which of two copies is the one that counts, which file a refusal names, and the order in which files are listed.
 - Finding the contractor and the week in a subject, and telling that two names are the same contractor's.
 - Reading the register's names, aliases and dates from its cells.
-- Reading the period and the tolerance from the command line, and that the usual tolerance is 2 percent.
+- Reading the period, the tolerance and each `--same` from the command line, and that the usual tolerance is 2 percent.
 - Printing the report, with its Total and Difference columns, its order and its contractors' spellings, and the exit code.
 
-The tests compare every line of the report with a plain model's, with and without `--reconcile`, on generated mail that's forwarded, wrapped, nested and encoded in many ways. They also cut messages and mailboxes short and change their bytes, to see what that adds, and run the built program on 520,000 rows, and on a month end of 247,000 lines.
+The tests compare every line of the report with a plain model's, with and without `--reconcile` and `--same`, on generated mail that's forwarded, wrapped, nested and encoded in many ways. They also cut messages and mailboxes short and change their bytes, to see what that adds, and run the built program on 520,000 rows, and on a month end of 247,000 lines and 4,940 spellings. On generated mail, they check that `--same` leaves other contractors' lines as they were.
 
 Some damage leaves well-formed mail, and can't be noticed: a changed digit, name or heading, a message that's just one file and is cut short at the end of a line, a file that was sent as inline text and loses its name, or a pair of stray quotes that makes several lines of a file into one cell.
