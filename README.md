@@ -143,14 +143,15 @@ Dates are like `2026-03-04`, and tonnes like `1250.125`. Columns may come in any
 
 These are proved, for any register once it's been read, and any attachments once they've been decoded to text:
 
-- **Files.** Each row that a spreadsheet would show below a file's headings is read exactly once, unless it's blank, with the stope, tonnes and date that are in its own cells. If its sheet has no date column, it also has the earliest date in its ignored cells. A row is unreadable only if it has the wrong number of cells or the cell that's blamed is bad. A return is refused whole if one of its sheets or logs can't be read, unless that's a `.pdf` beside a readable file of its kind. A sheet or log whose name ends in `.csv` refuses it only if it can't be decoded, isn't valid CSV, or lacks or repeats a column. A counted return has all the rows of the files that count. Its other attachments, apart from pictures that its text can show, are each recorded by name, with the reason.
-- **Copies.** No two files that count in a return have the same kind, headings and cells, or the same name and the same stopes, dates and tonnes. A readable file is only left out if it's such a copy of one that counts.
-- **Rows.** A row is accepted exactly if it gives a stope's name (trimmed and case folded) or one of its aliases, that stope was fired by the row's date, and that date is in the return's week. So no dated row can count in two different weeks. A row with no date needs the stope to have been fired by the end of the week and, on a sheet with no date column, by every date in its ignored cells. No name matches two stopes. Any other row is recorded once, with its own message, file and row number, and a reason that's true of it.
+- **Cells.** Each row below a file's headings is read exactly once, unless it's blank, with the stope, tonnes and date that are in its own cells. If its sheet has no date column, the earliest date in its ignored cells is read too. A row is unreadable only if it has the wrong number of cells, or bad tonnes or a bad date.
+- **Files.** A return is refused whole if one of its sheets or logs can't be read, unless that's a `.pdf` beside a readable file of its kind. A sheet or log whose name ends in `.csv` can be read unless it can't be decoded, isn't valid CSV, or lacks or repeats a column. A counted return has all the rows of the files that count. Its other attachments are each recorded by name, with the reason, except for those that are taken to be pictures in the message's text.
+- **Copies.** A readable file is left out only if it's a copy of one that counts in that return, and no two that count are copies. Copies have the same kind, headings and cells, or else the same name and the same stopes, dates and tonnes. That last test is only proved for rows that can be read: two unreadable rows with the same fault pass for the same row, even if the rest of them differs.
+- **Rows.** A readable row is accepted exactly if it gives a stope's name (trimmed and case folded) or one of its aliases, that stope was fired by the row's date, and that date is in the return's week. So no dated row can count in two different weeks. A row with no date needs the stope to have been fired by the end of the week and, on a sheet with no date column, by every date in its ignored cells. No name matches two stopes. A row that isn't accepted is recorded once, with its own message, file and row number, and a reason that's true of it.
 - **Weeks.** A week such as `2026-W10` is read as that ISO week, and two are the same only if their years and numbers are.
-- **Messages.** At month end, a message for another week is tallied, and nothing in it is totalled or recorded as left out. Apart from those, a message that can't be read as a return is recorded with the reason, and neither adds anything nor uses up its week. One whose contractor and week were already counted changes no total, and is recorded against the message that was. Any other is counted with all of its rows.
+- **Messages.** At month end, a message for another week is tallied, and nothing in it is totalled or recorded as left out. Apart from those, a message that can't be read as a return is recorded with the reason, and neither adds anything nor uses up its week. One whose contractor and week were already counted changes no total, and is recorded as a resent copy of the counted one. Any other is counted, and each of its rows is accepted or rejected as above.
 - **Totals.** Each Sheets and Pickups total is the sum of its own accepted rows, so the stope totals add up to all the accepted rows. At month end, those are only the period's.
-- **Month end.** There's exactly one line for each return and stope that has an accepted row, with the sums of those rows. It has the Check that's described above, and books one of its two figures as that table says. A return never books more than the larger of its Sheets and its Pickups, and each Booked total is the sum of its lines. A compared line with a pickup that's listed as from before the firing never books more than its accepted pickups. A return is recorded as missing exactly if the rule above says so.
-- **Spellings.** Once each `--same` has been read as two names, they're refused exactly if a name is on the left twice, or on both a left and a right. A return under either name is taken as the right-hand name's, spelled as in the first `--same` that has it, and its own spelling is kept. So the rules above treat the two as one contractor. No accepted row, month-end line or missing return is recorded under a name that's on a left. A contractor that no `--same` names neither loses a return to another nor gains one.
+- **Month end.** There's exactly one line for each return and stope that has an accepted row, with the sums of those rows. It has the Check that's described above, and books one of its two figures as that table says. A return never books more than the larger of its Sheets and its Pickups, and each Booked total is the sum of its lines. Where a sheet is compared with a log that has a pickup listed as from before that stope's firing, the line never books more than its accepted pickups. A return is recorded as missing exactly if the rule above says so.
+- **Spellings.** Well-formed `--same` options are refused exactly if a name is on the left twice, or on both a left and a right. A return under either name is taken as the right-hand name's, spelled as in the first `--same` that has it, and its own spelling is kept. So the rules above treat the two as one contractor. No accepted row, month-end line or missing return is recorded under a name that's on a left. A contractor that no `--same` names neither loses a return to another nor gains one.
 
 The proofs take the libraries' own claims about CSV, dates and decimals as given, and don't rule out a crash. These are only tested:
 
@@ -159,9 +160,11 @@ The proofs take the libraries' own claims about CSV, dates and decimals as given
 - Which of two copies is the one that counts, which file a refusal names, and the order in which files are listed.
 - Finding the contractor and the week in a subject, and telling that two names are the same contractor's.
 - Reading the register's names, aliases and dates from its cells.
-- Reading the period, the tolerance and each `--same` from the command line, and that the usual tolerance is 2 percent.
+- Reading the period, the tolerance and each `--same` from the command line, passing them to the proved code, and that the usual tolerance is 2 percent.
 - Printing the report, with its Total and Difference columns, its order and its contractors' spellings, and the exit code.
 
 The tests compare every line of the report with a plain model's, with and without `--reconcile` and `--same`, on generated mail that's forwarded, wrapped, nested and encoded in many ways. They also cut messages and mailboxes short and change their bytes, to see what that adds, and run the built program on 520,000 rows, and on a month end of 247,000 lines and 4,940 spellings. On generated mail, they check that `--same` leaves other contractors' lines as they were.
+
+REVIEWS.md has the known bugs. Most are in splitting the mailbox and finding a subject's week, where unusual mail can lose a return or put its ore under the wrong contractor or week.
 
 Some damage leaves well-formed mail, and can't be noticed: a changed digit, name or heading, a message that's just one file and is cut short at the end of a line, a file that was sent as inline text and loses its name, or a pair of stray quotes that makes several lines of a file into one cell.
