@@ -55,3 +55,74 @@ These are listed, with exit 1, but the totals are still wrong:
 - **Two trucks' logs count once** if the files have the same name and differ only in the truck.
 - **Without `--reconcile`, an undated sheet still counts ore that its own log shows to be early.** The log's 100 t is rejected, and the sheet's 100 t is in the total.
 - **A logo named pickup-truck.png refuses the whole return.** NOTES.md says both that a logo is ignored and that such a name refuses it.
+
+## 2027-01-07, of 15ab71f
+
+The code hasn't changed since the review above, so its bugs are still open, and I looked elsewhere. I tried odd file names, wrong charsets and byte-order marks, signed mail, the headers that mail programs add, a save that's cut at each byte and then repeated, links and pipes, repeated options, and the ends of the calendar. I also compared 1,500 month ends, on mail from Python's `email` and `mailbox`, with a model of my own. All their lines and missing returns agreed. Sheets with 16,384 columns or a million blank rows took under 1 s, and nothing panicked.
+
+### Bugs, worst first
+They're numbered on from those above. Bug 5 is the likeliest, and 6, 7, 8 and 10 need unusual mail. The register is example/stopes.csv, and the inputs are made from these:
+
+    m=example/spellings.mbox
+    with() { sed -n 1,14p $m; printf -- '--cut\n'; cat; printf -- '--cut--\n'; }
+    log() { printf 'stope,date,tonnes\nSouth 3,2026-03-05,%s\n' $1; }
+
+`with` adds one part to Acme Ltd's W10 return, whose sheet has 100 t from South 3. The sheet also has a row for the unknown East 9. `sed /East/d` takes that out, so that the exit code can be 0.
+
+**5. A file's name loses everything before a `/`, so a good return is refused, or its ore is booked twice.**
+
+    sed 's|tonnage.csv|Tonnage 09/03/2026.csv|' $m > a.mbox
+    { printf 'Content-Type: text/csv; name="Pickup/tonnage log.csv"\n\n'; log 100; } | with | sed /East/d > b.mbox
+
+- **Right:** a.mbox has two sheets and 150.500 t, since README.md says that a sheet is a CSV attachment "with `tonnage` in its name". In b.mbox, "a name with both words is a pickup log's" (NOTES.md), so `--reconcile 2026-W10` says `agrees`, and books 100 t. It does that if the `/` is a space.
+- **Seen:** both returns in a.mbox are refused, with `2026.csv: its name has neither "tonnage" nor "pickup"`. `Pickups w/e 8 March.csv` is refused too. In b.mbox the log is read as a second sheet, so **200 t is booked** as `sheet only`, with nothing listed and exit 0, against rule 8.
+- `Pickups 09/03/2026.xlsx` should refuse its return. It's listed as unrelated, and the sheet is booked unchecked and uses up the week.
+- `T1/pickups.csv` and `T2/pickups.csv`, which differ only in the truck, count once, though README.md says that different names keep them apart.
+
+**6. A wrong `Content-Length` header can hide the returns that follow it.** It has to reach just to the end of a later message, by chance or because the sender guessed that one's size.
+
+    sed "4a Content-Length: $(sed -n '8,$p' $m | wc -c)" $m > c.mbox
+
+- **Right:** message 2 is whole, and has its own From line, so `--reconcile 2026-W11` books Acme's 50.500 t. At the least, it's listed (rule 5).
+- **Seen:** `0 counted, 0 resent, 0 refused, 1 for other weeks`, with nothing listed and exit 0. Without the option, message 1 is refused as damaged, and message 2 is never mentioned.
+
+**7. A uuencoded log is neither read nor listed if the text around it is encoded.**
+
+    { printf 'Content-Transfer-Encoding: base64\n\n'
+      log 40 | python3 -c 'import sys, binascii; print("begin 644 pickups.csv\n" + binascii.b2a_uu(sys.stdin.buffer.read()).decode() + "`\nend")' | base64
+    } | with | sed /East/d > d.mbox
+
+- **Right:** `--reconcile 2026-W10` says `differs`, and books 40 t, as it does if the same text isn't encoded. At the least, the log is listed (rule 5).
+- **Seen:** 100 t is booked as `sheet only`, with nothing listed and exit 0. Quoted-printable text does the same.
+
+**8. A return that nobody deleted is refused as deleted.**
+
+    sed '4a X-Status: Delivered' $m > e.mbox
+
+- **Right:** both returns count, for 150.500 t. That header is a word from a sender or a gateway, and not a mail program's `X-Status: D`.
+- **Seen:** message 1 is refused because "it's marked as deleted", and the total is 50.500 t. `X-Status: SCANNED` does the same.
+
+**9. Much punctuation after the week gets a return refused.** Take the subject `Fwd: “Survey return: Acme, 2026-W10”`.
+- **Right:** it's counted, as it is with straight quotes. NOTES.md says that "punctuation may follow" the week, except for `/` and `-`.
+- **Seen:** it's refused because "the subject isn't like" a return's. So is a week that's followed by `’`, `…`, `*`, `>` or `。`.
+
+**10. A sheet that's sent from a Mac as AppleDouble gets its return refused.** That's a `multipart/appledouble` (RFC 1740) with an `application/applefile` part of Finder data and then a good `text/csv` part, both named tonnage.csv.
+- **Right:** the sheet is counted. The sender attached one file, and it has its columns.
+- **Seen:** the return is refused, with `tonnage.csv: there's no "stope" column`.
+
+### For the owner to decide
+These aren't in the list above. I tried them all. README.md or NOTES.md names or allows each, except the repeated option.
+
+These give no warning, and exit 0:
+- **A log with only headings leaves its sheet unchecked.** The sheet's 100 t is booked as `sheet only`, though the log shows no pickups.
+- **A subject with two weeks is booked in the first.** `2026-W10 / 2026-W11`, `2026-W10 & 2026-W11` and `2026-W10..2026-W11` put all of an undated sheet in W10, though `2026-W10/11` is refused.
+- **A contractor who's been silent for five weeks isn't missed.** With only a W05 return, `--reconcile 2026-W10` is clean.
+- **Only the last `--reconcile` is used.** `--reconcile 2026-W10 --reconcile 2026-W11` leaves W10 out, though `--same` may be repeated. The first line does show the weeks.
+
+These are listed, with exit 1, but the totals may be wrong:
+- **A log that's mailed separately never counts.** It's listed as resent, and the sheet is booked unchecked. So it is if the log first came in loads.zip, and the whole return is then sent again.
+- **Which return counts depends on how the mailbox was saved.** If the newest is first, the later return counts, and the original is called resent. A return that Thunderbird has marked as deleted on IMAP also beats its correction: 900 t was booked for 100 t.
+- **Deleting a signed PDF in Thunderbird refuses a good return as damaged,** so a month end that's run again loses that ore. The note that's left in place of tonnage.pdf quotes its MIME header. I wrote that note by hand. An unencoded old return that's attached as `application/octet-stream` does the same.
+- **A PDF needn't be a copy of anything.** With `tonnage north.csv` and `tonnage south.pdf`, only the north counts, and the week is used up.
+- **Early ore is booked if the log writes its alias in another case.** A sheet with 5,000 t, and a log with 4,900 t and an early 100 t from `n12`, `agrees` and books 5,000 t.
+- **A `Drilled` column rejects an undated sheet's good rows,** since a stope is drilled before it's fired.
