@@ -1251,3 +1251,102 @@ test "a name on the left is never shown, and other contractors' lines don't chan
     }
   }
 }
+
+fn run_on_two_stopes(options: Str, inbox: Str) -> CommandResult {
+  var run = CommandResult {}
+  with_mail([], () => {
+    write_file("inbox", inbox)
+    write_file("stopes", "stope,aliases,fired\nNorth 12,N12,2026-03-04\nSouth 3,S3,2026-02-01\n")
+    run = run_command("{options} inbox stopes")
+  })
+
+  run
+}
+
+test "a file's name may have slashes" with scenarios {
+  inbox = mailbox([
+    message("Survey return: Acme, 2026-W10", [
+      file("Tonnage 09/03/2026.csv", "stope,tonnes\nSouth 3,100\nEast 9,20"),
+      file("Pickups w/e 8 March.csv", "stope,date,tonnes\nS3,2026-03-05,99"),
+    ]),
+    message("Survey return: Boyd, 2026-W10", [
+      file("T1/pickups.csv", "stope,date,tonnes,truck\nN12,2026-03-05,40,T1"),
+      file("T2/pickups.csv", "stope,date,tonnes,truck\nN12,2026-03-05,40,T2"),
+    ]),
+    message("Survey return: Cole, 2026-W10", [
+      sheet_of("S3,70"),
+      file("Pickups 09/03/2026.xlsx", "PK"),
+    ]),
+  ])
+  report = """
+    Weeks: 2026-W10 to 2026-W10
+    Messages: 2 counted, 0 resent, 1 refused, 0 for other weeks
+    Rows: 4 accepted, 1 rejected
+
+    Tonnes by stope
+    Stope     Contractor   Sheets  Pickups   Booked
+    North 12  Boyd          0.000   80.000   80.000
+    North 12  (all)         0.000   80.000   80.000
+    South 3   Acme        100.000   99.000  100.000
+    South 3   (all)       100.000   99.000  100.000
+    (all)     (all)       100.000  179.000  180.000
+
+    Tonnes by contractor
+    Contractor   Sheets  Pickups   Booked
+    Acme        100.000   99.000  100.000
+    Boyd          0.000   80.000   80.000
+
+    Sheets against pickups
+    Week      Contractor  Stope     Check      Sheets  Pickups  Difference   Booked
+    2026-W10  Acme        South 3   agrees    100.000   99.000      -1.000  100.000
+    2026-W10  Boyd        North 12  log only    0.000   80.000           -   80.000
+
+    Rows that name no known stope
+      message 1 (Acme, 2026-W10), Tonnage 09/03/2026.csv row 3: 20.000 t from "East 9"
+
+    Refused messages
+      message 3 "Survey return: Cole, 2026-W10": Pickups 09/03/2026.xlsx: it isn't a CSV file
+
+    """
+  expect run_on_two_stopes("--reconcile 2026-W10", inbox)
+    == CommandResult { exit_code: 1, stdout: report }
+}
+
+test "a name that could be a sheet's in a folder of pickups refuses the return" with scenarios {
+  log = "stope,date,tonnes\nS3,2026-03-05,100"
+  inbox = mailbox([
+    message("Survey return: Acme, 2026-W10", [
+      sheet_of("S3,100"),
+      file("Pickup/tonnage log.csv", log),
+    ]),
+    message("Survey return: Acme, 2026-W10", [
+      file("out/tonnage.csv", "stope,tonnes\nS3,100"),
+      file("tonnage/pickups.csv", log),
+    ]),
+  ])
+  report = """
+    Weeks: 2026-W10 to 2026-W10
+    Messages: 1 counted, 0 resent, 1 refused, 0 for other weeks
+    Rows: 2 accepted, 0 rejected
+
+    Tonnes by stope
+    Stope    Contractor   Sheets  Pickups   Booked
+    South 3  Acme        100.000  100.000  100.000
+    South 3  (all)       100.000  100.000  100.000
+    (all)    (all)       100.000  100.000  100.000
+
+    Tonnes by contractor
+    Contractor   Sheets  Pickups   Booked
+    Acme        100.000  100.000  100.000
+
+    Sheets against pickups
+    Week      Contractor  Stope    Check    Sheets  Pickups  Difference   Booked
+    2026-W10  Acme        South 3  agrees  100.000  100.000       0.000  100.000
+
+    Refused messages
+      message 1 "Survey return: Acme, 2026-W10": Pickup/tonnage log.csv: its name could be a sheet's or a log's
+
+    """
+  expect run_on_two_stopes("--reconcile 2026-W10", inbox)
+    == CommandResult { exit_code: 1, stdout: report }
+}
