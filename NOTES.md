@@ -23,7 +23,7 @@
 - A return's week is the first one after `Survey return:`, and if that's miswritten the return is refused. Punctuation may follow it, but not a `/` or a `-`, as in `2026-W10/11`.
 - Messages are numbered from 1 in mailbox order, and rows as a spreadsheet numbers them. A message that's marked as deleted is refused, but Gmail's Trash label and Thunderbird's mark for IMAP aren't read. A mail program's own data in the first message is passed over, and has no number.
 - If a save stopped in mid-line and more mail was saved after it, the later messages are read as usual.
-- A whole return is refused if its mail is damaged, if a file with `tonnage` or `pickup` in its name isn't CSV or lacks a column, or if a CSV file's name has neither word. The exception is a `.pdf` beside a readable CSV file of its kind, even if the mail marks the PDF as CSV. A name with both words is a pickup log's.
+- A whole return is refused if its mail is damaged, if a file with `tonnage` or `pickup` in its name isn't CSV or lacks a column, or if a CSV file's name has neither word. The exception is a `.pdf` beside a readable CSV file of its kind, even if the mail marks the PDF as CSV. A name with both words is a pickup log's, except as README.md says of slashes.
 - Mail is also damaged if a nested part has no closing boundary, if a message that's just one file stops in mid-line, or if a sheet's or a log's MIME header turns up inside the text or another file.
 - Other attachments are listed as not read, and so is one with no name unless it's marked as CSV. The rest of that return is counted, and uses up its week. A picture in the message's text is ignored, whether it's a logo or a pasted photo. That's one with a Content-ID that isn't marked as an attachment. A return that's forwarded as an attached message isn't opened.
 - A file that's attached twice to one return, with the same name and the same stopes, dates and tonnes in the same order, counts once, whatever is in its ignored columns, even a date. The first is the one that's judged. A resent return has "the same rows" by that rule too. Under another name, a file is a copy only if every cell is the same, as README.md says. There `Truck no` and `truck_no` are one heading, but `tonnes` and `tonnage` are two, and so are `date` and `pickup date`. Equal rows are otherwise separate loads, and all count.

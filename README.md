@@ -125,6 +125,11 @@ Each `--same` needs exactly one `=`, with a name on each side. A name may be on 
 
 Dates are like `2026-03-04`, and tonnes like `1250.125`. Columns may come in any order, and others are ignored. A row with a date in its date column only counts if that's in its return's week, from Monday to Sunday.
 
+**A file's name** is all that the sender wrote, with any `/` or `\`, in every rule and list. So `Tonnage 09/03/2026.csv` is a sheet, and `T1/pickups.csv` and `T2/pickups.csv` have different names. A CSV file with `pickup` only before its last slash of either kind, and `tonnage` after it, refuses its return, since `Pickup/tonnage log.csv` might be a log or a sheet in a folder. That has limits:
+- Any other name with both words is a log's, even `Pickup/tonnage 09/03.csv`.
+- A folder's name counts, so `Tonnage/invoice.docx` refuses its return as a sheet that isn't CSV.
+- One file that's attached from two folders has two names, so it's only a copy if every cell is the same.
+
 **Dates under other headings.** On a sheet with no `date` or `pickup date` column, a row is from before the firing if any ignored cell is a date that's earlier than its stope's firing date. Otherwise the row is undated. That has limits:
 - The whole cell has to be a date like `2026-03-02`, so an early row that says `2/3/26` or `2026-03-02 08:00` still counts.
 - Headings aren't looked at, so an early date of something else, such as `Drilled`, rejects a good row. It's listed.
@@ -144,7 +149,7 @@ Dates are like `2026-03-04`, and tonnes like `1250.125`. Columns may come in any
 These are proved, for any register once it's been read, and any attachments once they've been decoded to text:
 
 - **Cells.** Each row below a file's headings is read exactly once, unless it's blank, with the stope, tonnes and date that are in its own cells. If its sheet has no date column, the earliest date in its ignored cells is read too. A row is unreadable only if it has the wrong number of cells, or bad tonnes or a bad date.
-- **Files.** A return is refused whole if one of its sheets or logs can't be read, unless that's a `.pdf` beside a readable file of its kind. A sheet or log whose name ends in `.csv` can be read unless it can't be decoded, isn't valid CSV, or lacks or repeats a column. A counted return has all the rows of the files that count. Its other attachments are each recorded by name, with the reason, except for those that are taken to be pictures in the message's text.
+- **Files.** A return is refused whole if one of its sheets or logs can't be read, unless that's a `.pdf` beside a readable file of its kind. A sheet or log whose name ends in `.csv` can be read unless its name could be either kind's, or it can't be decoded, isn't valid CSV, or lacks or repeats a column. A counted return has all the rows of the files that count. Its other attachments are each recorded by name, with the reason, except for those that are taken to be pictures in the message's text.
 - **Copies.** A readable file is left out only if it's a copy of one that counts in that return, and no two that count are copies. Copies have the same kind, headings and cells, or else the same name and the same stopes, dates and tonnes. That last test is only proved for rows that can be read: two unreadable rows with the same fault pass for the same row, even if the rest of them differs.
 - **Rows.** A readable row is accepted exactly if it gives a stope's name (trimmed and case folded) or one of its aliases, that stope was fired by the row's date, and that date is in the return's week. So no dated row can count in two different weeks. A row with no date needs the stope to have been fired by the end of the week and, on a sheet with no date column, by every date in its ignored cells. No name matches two stopes. A row that isn't accepted is recorded once, with its own message, file and row number, and a reason that's true of it.
 - **Weeks.** A week such as `2026-W10` is read as that ISO week, and two are the same only if their years and numbers are.
@@ -156,7 +161,7 @@ These are proved, for any register once it's been read, and any attachments once
 The proofs take the libraries' own claims about CSV, dates and decimals as given, and don't rule out a crash. These are only tested:
 
 - Splitting the mailbox into messages, finding each one's subject and attachments and passing them to the proved code, decoding them, and noticing that a message is deleted or damaged.
-- Telling from a file's name and type whether it's a sheet, a log or a logo, tidying its headings, and numbering its rows.
+- Telling from a file's name and type whether it's a sheet, a log, a logo or could be either kind, tidying its headings, and numbering its rows.
 - Which of two copies is the one that counts, which file a refusal names, and the order in which files are listed.
 - Finding the contractor and the week in a subject, and telling that two names are the same contractor's.
 - Reading the register's names, aliases and dates from its cells.

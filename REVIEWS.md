@@ -61,23 +61,13 @@ These are listed, with exit 1, but the totals are still wrong:
 The code hasn't changed since the review above, so its bugs are still open, and I looked elsewhere. I tried odd file names, wrong charsets and byte-order marks, signed mail, the headers that mail programs add, a save that's cut at each byte and then repeated, links and pipes, repeated options, and the ends of the calendar. I also compared 1,500 month ends, on mail from Python's `email` and `mailbox`, with a model of my own. All their lines and missing returns agreed. Sheets with 16,384 columns or a million blank rows took under 1 s, and nothing panicked.
 
 ### Bugs, worst first
-They're numbered on from those above. Bug 5 is the likeliest, and 6, 7, 8 and 10 need unusual mail. The register is example/stopes.csv, and the inputs are made from these:
+They're numbered on from those above. Bugs 6, 7, 8 and 10 need unusual mail. The register is example/stopes.csv, and the inputs are made from these:
 
     m=example/spellings.mbox
     with() { sed -n 1,14p $m; printf -- '--cut\n'; cat; printf -- '--cut--\n'; }
     log() { printf 'stope,date,tonnes\nSouth 3,2026-03-05,%s\n' $1; }
 
 `with` adds one part to Acme Ltd's W10 return, whose sheet has 100 t from South 3. The sheet also has a row for the unknown East 9. `sed /East/d` takes that out, so that the exit code can be 0.
-
-**5. A file's name loses everything before a `/`, so a good return is refused, or its ore is booked twice.**
-
-    sed 's|tonnage.csv|Tonnage 09/03/2026.csv|' $m > a.mbox
-    { printf 'Content-Type: text/csv; name="Pickup/tonnage log.csv"\n\n'; log 100; } | with | sed /East/d > b.mbox
-
-- **Right:** a.mbox has two sheets and 150.500 t, since README.md says that a sheet is a CSV attachment "with `tonnage` in its name". In b.mbox, "a name with both words is a pickup log's" (NOTES.md), so `--reconcile 2026-W10` says `agrees`, and books 100 t. It does that if the `/` is a space.
-- **Seen:** both returns in a.mbox are refused, with `2026.csv: its name has neither "tonnage" nor "pickup"`. `Pickups w/e 8 March.csv` is refused too. In b.mbox the log is read as a second sheet, so **200 t is booked** as `sheet only`, with nothing listed and exit 0, against rule 8.
-- `Pickups 09/03/2026.xlsx` should refuse its return. It's listed as unrelated, and the sheet is booked unchecked and uses up the week.
-- `T1/pickups.csv` and `T2/pickups.csv`, which differ only in the truck, count once, though README.md says that different names keep them apart.
 
 **6. A wrong `Content-Length` header can hide the returns that follow it.** It has to reach just to the end of a later message, by chance or because the sender guessed that one's size.
 

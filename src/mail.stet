@@ -24,6 +24,7 @@ pub type Refusal =
 
 pub type FileProblem =
   | unknown_kind
+  | unclear_kind
   | not_csv
   | undecodable(mime.DecodeError)
   | bad_layout(spreadsheet.Error)
@@ -107,7 +108,7 @@ fn count_file_fields(bytes: [u8]) -> Int {
     // A boundary that has a colon in it would be read as one more field.
     (fields, _) = bytes[at..].first_items(max_file_header_bytes).cut_bytes("\n--")
     header = mime.Headers.parse(fields)
-    if header.file_name() is some(name) and Kind.of_file(name) is not none { count += 1 }
+    if written_name(header) is some(name) and Kind.of_file(name) is not none { count += 1 }
     at += 1
   }
 
@@ -133,7 +134,15 @@ fn return_from(title: Str, problems: [mime.RecoverableError], parts: [mime.Part]
   Return { subject: named, rows: files.flat_map(file => file.rows), skipped }
 }
 
-fn name_of(part: mime.Part) -> Text { part.headers.file_name() else "(unnamed)" }
+fn name_of(part: mime.Part) -> Text { written_name(part.headers) else "(unnamed)" }
+
+// All that the sender wrote, apart from tabs that wrapping may have left. `Headers.file_name` is
+// for saving a file, so it drops whatever looks like a folder.
+fn written_name(header: mime.Headers) -> Text? {
+  name = try (header.param_lossy("content-disposition", "filename")
+    else header.param_lossy("content-type", "name"))
+  if name.is_empty() { none } else { name.replace("\t", " ") }
+}
 
 fn read_files(parts: [mime.Part]) -> (List<File>, List<SkippedFile>) {
   // One file that can't be read refuses them all, unless it's a PDF beside a good file of its kind.
@@ -324,7 +333,8 @@ fn read_file(part: mime.Part, name: Str) -> File? {
   // A good file is never turned away.
   claim if Kind.of_file(name) is some(named_kind) and name.lower_ascii().ends_with(".csv") {
     succeeds
-      == (part.decoded_body_strict() succeeds
+      == (not attachment.could_be_either_kind(name)
+        and part.decoded_body_strict() succeeds
         and spreadsheet.parse(part.text_lossy()) returns parsed
         and attachment.parse_rows(name, named_kind, parsed) succeeds)
   }
@@ -336,6 +346,7 @@ fn read_file(part: mime.Part, name: Str) -> File? {
   }
 
   if not is_csv { fail FileProblem.not_csv }
+  if attachment.could_be_either_kind(name) { fail FileProblem.unclear_kind }
 
   // Damage in transit could change a figure, so it's refused. But spreadsheets seldom say which
   // charset they saved, and a wrong guess at that can only garble a name.

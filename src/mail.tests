@@ -283,7 +283,7 @@ test "a CSV file is judged and listed by all of its name" (
   if not pieces.has(:pickup) and not pieces.has(:tonnage) {
     expect read_beside_sheet(part) fails :bad_file(shown, :unknown_kind) and shown == name
   } else if pieces.has(:pickup) and not ending.has(:pickup) and ending.has(:tonnage) {
-    expect read_beside_sheet(part) fails :bad_file(shown, _) and shown == name
+    expect read_beside_sheet(part) fails :bad_file(shown, :unclear_kind) and shown == name
   } else {
     kind: Kind = if pieces.has(:pickup) { :pickup_log } else { :tonnage_sheet }
     expect read_beside_sheet(part).rows[1..].map(row => (row.file, row.kind)) == [(name, kind)]
@@ -304,4 +304,16 @@ test "so is a file that isn't CSV, or has lost its boundary" (
     expect read_beside_sheet(part).skipped == [SkippedFile { name, reason: :unrelated }]
     expect read_beside_sheet(buried).skipped == []
   }
+}
+
+test "a name may be wrapped, or have backslashes that aren't escaped" {
+  found = read_parts([file("T1\\tonnage\n\tW10.csv", "stope,tonnes\nA,10\n"), file("", "PK")])
+  expect found.rows[0].file == `T1\tonnage W10.csv` and found.skipped[0].name == "(unnamed)"
+}
+
+test "a PDF whose name could be either kind's is a log's" {
+  signed = file("Pickup/tonnage.pdf", "%PDF", each("application/pdf", "text/csv"))
+  expect read_parts([log, signed]).skipped
+    == [SkippedFile { name: "Pickup/tonnage.pdf", reason: :not_csv }]
+  expect read_parts([sheet, signed]) fails :bad_file("Pickup/tonnage.pdf", _)
 }

@@ -86,6 +86,7 @@ fn describe_refusal(reason: Refusal) -> Text {
 fn describe_file_problem(problem: FileProblem) -> Text {
   match problem {
     :unknown_kind => "its name has neither \"tonnage\" nor \"pickup\""
+    :unclear_kind => "its name could be a sheet's or a log's"
     :not_csv => "it isn't a CSV file"
     :undecodable(error) => error.message
     :bad_layout(error) => error.message()
