@@ -1350,3 +1350,71 @@ test "a name that could be a sheet's in a folder of pickups refuses the return" 
   expect run_on_two_stopes("--reconcile 2026-W10", inbox)
     == CommandResult { exit_code: 1, stdout: report }
 }
+
+test "a return is resent even if its apostrophe curls or its dash grows" with scenarios {
+  inbox = mailbox([
+    message("Survey return: O'Brien, 2026-W10", [sheet_of("S3,100")]),
+    message("Survey return: O’Brien, 2026-W10", [sheet_of("S3,100")]),
+    message("Survey return: O‘Brien, 2026-W11", [sheet_of("S3,50")]),
+    message("Survey return: OBrien, 2026-W10", [sheet_of("S3,7")]),
+    message("Survey return: Smith-Lee, 2026-W10", [sheet_of("N12,30")]),
+    message("Survey return: Smith–Lee, 2026-W10", [sheet_of("N12,31")]),
+  ])
+  report = """
+    Messages: 4 counted, 2 resent, 0 refused
+    Rows: 4 accepted, 0 rejected
+
+    Tonnes by stope
+    Stope     Contractor   Sheets  Pickups    Total
+    North 12  Smith-Lee    30.000    0.000   30.000
+    North 12  (all)        30.000    0.000   30.000
+    South 3   O'Brien     150.000    0.000  150.000
+    South 3   OBrien        7.000    0.000    7.000
+    South 3   (all)       157.000    0.000  157.000
+    (all)     (all)       187.000    0.000  187.000
+
+    Tonnes by contractor
+    Contractor   Sheets  Pickups    Total
+    O'Brien     150.000    0.000  150.000
+    OBrien        7.000    0.000    7.000
+    Smith-Lee    30.000    0.000   30.000
+
+    Resent returns
+      message 2 (O’Brien, 2026-W10): already counted from message 1, with the same rows
+      message 6 (Smith–Lee, 2026-W10): already counted from message 5, but the rows differ
+
+    """
+  expect run_on_two_stopes("", inbox) == CommandResult { exit_code: 1, stdout: report }
+}
+
+test "--same matches a curled apostrophe too" with scenarios {
+  inbox = mailbox([
+    message("Survey return: O’Brien Ltd, 2026-W10", [sheet_of("S3,100")]),
+    message("Survey return: O’Brien, 2026-W11", [sheet_of("S3,50")]),
+  ])
+  report = """
+    Weeks: 2026-W10 to 2026-W11
+    Messages: 2 counted, 0 resent, 0 refused, 0 for other weeks
+    Rows: 2 accepted, 0 rejected
+
+    Tonnes by stope
+    Stope    Contractor   Sheets  Pickups   Booked
+    South 3  O'Brien     150.000    0.000  150.000
+    South 3  (all)       150.000    0.000  150.000
+    (all)    (all)       150.000    0.000  150.000
+
+    Tonnes by contractor
+    Contractor   Sheets  Pickups   Booked
+    O'Brien     150.000    0.000  150.000
+
+    Sheets against pickups
+    Week      Contractor  Stope    Check        Sheets  Pickups  Difference   Booked
+    2026-W10  O'Brien     South 3  sheet only  100.000    0.000           -  100.000
+    2026-W11  O'Brien     South 3  sheet only   50.000    0.000           -   50.000
+
+    """
+  options = `--reconcile 2026-W10..2026-W11 --same "O'Brien Ltd=O'Brien"`
+  expect run_on_two_stopes(options, inbox) == CommandResult { stdout: report }
+  run = run_on_two_stopes(`--same "O’Brien=O'Brien"`, inbox)
+  expect run.exit_code == 2 and run.stdout == "" and run.stderr.contains("both a left and a right")
+}
