@@ -28,6 +28,8 @@ pub table Contractor | spellings: [Str; 3] {
   acme_north         | ["Acme North", "ACME NORTH", "Acme north"]
   boyd               | ["Boyd, Roe & Co", "Boyd,Roe & Co", "BOYD , ROE & CO"]
   cote               | ["Côte", "CÔTE", "Co\u{302}te"]
+  obrien             | ["O’Brien–Lee “A”", "O'Brien-Lee \"A\"", "o‘brien—lee ”a“"]
+  obrien_plain       | ["OBrien Lee A", "OBRIEN LEE A", "obrien lee a"]
 }
 
 pub table Period | written: Str | monday: Str  | sunday: Str {
@@ -247,7 +249,10 @@ pub data Pair { left: Contractor, right: Contractor, spellings: [Spelling; 2] }
 
 pub fn Pair.right_name(self) -> Text { @right.spellings[@spellings[1]] }
 
-pub fn Pair.option(self) -> Text { "--same '{@left.spellings[@spellings[0]]}={@right_name()}'" }
+pub fn Pair.option(self) -> Text {
+  value = "{@left.spellings[@spellings[0]]}={@right_name()}"
+  "--same '{value.replace("'", `'"'"'`)}'"
+}
 
 // Leaves out each pair that would have the command line refused.
 pub fn without_clashes(pairs: [Pair]) -> List<Pair> {

@@ -45,3 +45,9 @@ test "a mistake in the register is refused" {
   expect parse("{sample}\nS,S3,S4,2026-03-02") fails InvalidRow { problem: :wrong_cell_count, .. }
   expect parse("stope,aliases\n") fails spreadsheet.Error.missing_column("fired")
 }
+
+test "a curled apostrophe or a longer dash names another stope" {
+  stopes = parse("stope,aliases,fired\nKing's 1-2,K-2,2026-03-04\n")
+  expect stopes.find("king's 1-2") is not none and stopes.find("K-2") is not none
+  expect stopes.find(each("King’s 1-2", "King's 1–2", "K–2")) is none
+}

@@ -187,3 +187,29 @@ test "a week has just the dates that ISO 8601 gives its year and number" {
     expect week.has(date) == (date.iso_week() == week.last_day.iso_week())
   }
 }
+
+// Marks match only if they're of one family.
+table Mark     | written: Str | family: Int {
+  apostrophe   | "'"          | 1
+  left_single  | "‘"          | 1
+  right_single | "’"          | 1
+  quote        | "\""         | 2
+  left_double  | "“"          | 2
+  right_double | "”"          | 2
+  hyphen       | "-"          | 3
+  en_dash      | "–"          | 3
+  em_dash      | "—"          | 3
+  backtick     | "`"          | 4
+  minus        | "−"          | 5
+  space        | " "          | 6
+  nothing      | ""           | 7
+}
+
+test "names that differ in their marks are one contractor's exactly if the marks match" {
+  (a, b) = (each(Mark.all), each(Mark.all))
+  for other in Mark.all {
+    first = key_for("O{a.written}Brien{other.written}Lee{a.written}Roe")
+    second = key_for("o{b.written}BRIEN{other.written}Lee{b.written}Roe")
+    expect (first == second) == (a.family == b.family)
+  }
+}
