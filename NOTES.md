@@ -1,12 +1,12 @@
 # Notes
 
 ## Open questions for the owner
-1. **If two spellings that `--same` joins each have a return for one week, should both count?** Only the first does. The ticket says that their figures are added, but they're now one contractor, so rule 3 makes the second a resent return. Adding it could book the same ore twice. It's listed under its own spelling, with whether its rows differ, and the exit code is 1. So `--same` can lower a total.
+None.
 
 ## Rules that must always hold
 1. A pickup dated before its stope was fired is never added to any total.
 2. A row goes to a stope only if it gives that stope's name, apart from case and surrounding spaces, or one of its aliases.
-3. A return with the same contractor and week as one that was already counted adds nothing. Spellings that `--same` joins are one contractor.
+3. A return with the same contractor and week as one that was already counted adds nothing. Spellings that `--same` joins are one contractor, so if each sends one week, only the first counts.
 4. The stope totals add up to exactly the accepted rows. With `--reconcile`, that's so of the Sheets and Pickups columns, and the period's accepted rows.
 5. No tonnage goes missing unnoticed: each row of a counted return is either accepted or listed, and so is each of its sheets and logs. Each message that isn't counted is listed, except that with `--reconcile` one for another week is only tallied.
 6. A return that can't be read adds nothing, and doesn't stop a good copy from being counted later.
@@ -16,7 +16,7 @@
 10. A contractor that no `--same` names keeps its figures, and without the option nothing changes.
 
 ## Other rules that a user would notice
-- The subject names the contractor and the week, and the sender's address plays no part. Two spellings, even `Acme` and `Acme (resent)`, are two contractors, unless `--same` joins them or they differ only in case, in how an accent is encoded, in invisible characters, or in the spacing between words and beside commas.
+- The subject names the contractor and the week, and the sender's address plays no part. Two spellings, even `Acme` and `Acme (resent)`, are two contractors, unless `--same` joins them or they differ only in case, in how an accent is encoded, in invisible characters, in the quotes and dashes that README.md lists, or in the spacing between words and beside commas.
 - An alias has to be written in the case that the register has.
 - A corrected return adds nothing, and the report says that its rows differ. To count it, delete the first from the mailbox.
 - Of several returns for one contractor and week, the first readable one in the mailbox is counted, even if it has no rows or all of them are rejected.

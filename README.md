@@ -108,7 +108,7 @@ Rows that name no known stope
   message 1 (Acme Ltd, 2026-W10), tonnage.csv row 3: 20.000 t from "East 9"
 ```
 
-`--same` says that the name on the left is another spelling of the one on the right. It may be repeated, and works with or without `--reconcile`. Both names are matched whole, and case and spacing don't matter. A name that no message uses isn't an error.
+`--same` says that the name on the left is another spelling of the one on the right. It may be repeated, and works with or without `--reconcile`. Both names are matched whole, and case, spacing and the style of quotes and dashes don't matter. A name that no message uses isn't an error.
 
 - **The tables and `Missing returns`** show and sort both spellings as the name on the right, spelled as in the first `--same` that has it. A counted return under either spelling covers its week, and makes the next four expected.
 - **The lists of what was left out** keep each message's own spelling.
@@ -124,6 +124,10 @@ Each `--same` needs exactly one `=`, with a name on each side. A name may be on 
 - **A pickup log** is a CSV attachment with `pickup` in its name, and the columns `stope`, `date` and `tonnes`.
 
 Dates are like `2026-03-04`, and tonnes like `1250.125`. Columns may come in any order, and others are ignored. A row with a date in its date column only counts if that's in its return's week, from Monday to Sunday.
+
+**Contractors' names.** `'`, `‘` and `’` match each other, as do `"`, `“` and `”`, and `-`, `–` and `—`. They're treated as differences of case are: `O'Brien` and `O’Brien` are one contractor, who's shown as in its first counted return, and `--same "O’Brien=O'Brien"` gives 2. That has limits:
+- No other mark matches these, such as `´`, `ʼ` or the minus sign `−`. `OBrien` and `Smith - Lee` aren't `O'Brien` and `Smith-Lee` either. A return that's resent under such a name counts twice, with no warning, unless `--same` joins them.
+- Stopes' names and aliases don't get this rule.
 
 **A file's name** is all that the sender wrote, with any `/` or `\`, in every rule and list. So `Tonnage 09/03/2026.csv` is a sheet, and `T1/pickups.csv` and `T2/pickups.csv` have different names. A CSV file with `pickup` only before its last slash of either kind, and `tonnage` after it, refuses its return, since `Pickup/tonnage log.csv` might be a log or a sheet in a folder. That has limits:
 - Any other name with both words is a log's, even `Pickup/tonnage 09/03.csv`.

@@ -42,7 +42,7 @@ README.md or NOTES.md names each of these gaps. I tried them all, and each could
 These give a wrong figure, with no warning and exit 0:
 - **Early ore counts if its date is written another way.** North 12 was fired on 2026-03-04. On a sheet, `2026-03-02 08:00` or `2/3/26` under `Date hauled` is accepted. So is `2026-03-02` there, if the sheet also has a blank `date` column.
 - **Last week's sheet is booked again** if its dates are under a heading such as `Date hauled`, or if it has none. One row of 100 t dated 2026-03-05 was booked in both W10 and W11.
-- **A resent return counts twice under a slightly different name,** such as `O'Brien` and `O’Brien`, or with the subject `Survey return: Acme, week 10, 2026-W10`. `--same` only helps once someone has noticed.
+- **A resent return counts twice under a slightly different name,** as with the subject `Survey return: Acme, week 10, 2026-W10`. `--same` only helps once someone has noticed.
 - **A copy that was saved again counts twice.** tonnage.csv with `100` and `tonnage (1).csv` with `100.0` booked 200 t.
 - **Ditto marks lose rows.** With `"` as the last cell of two rows running, the second row's tonnes vanish.
 - **A message that's just one file can be cut inside a figure,** if the mail program ends the line before it saves more. `1250` was counted as 12 t.
@@ -51,7 +51,6 @@ These give a wrong figure, with no warning and exit 0:
 These are listed, with exit 1, but the totals are still wrong:
 - **A return with no usable row uses up its week.** After a log whose dates are like `05/03/2026`, or a file with only headings, the mended return is resent and adds nothing. A return in Gmail's Trash also beats its correction.
 - **A correction to a date under another heading is reported as having "the same rows",** even where it moves a rejected row to after the firing.
-- **`--same` drops one of two returns for a week,** even for different stopes: 600 t without the option, and 100 t with it. This is the open question in NOTES.md.
 - **Two trucks' logs count once** if the files have the same name and differ only in the truck.
 - **Without `--reconcile`, an undated sheet still counts ore that its own log shows to be early.** The log's 100 t is rejected, and the sheet's 100 t is in the total.
 - **A logo named pickup-truck.png refuses the whole return.** NOTES.md says both that a logo is ignored and that such a name refuses it.

@@ -86,11 +86,26 @@ pub data Subject { contractor: Text, week: Week, written_as: Text? = none }
 pub fn Subject.own_spelling(self) -> Text { @written_as else @contractor }
 
 // Names with the same key are the same contractor's. It ignores case, whether an accent is a
-// character of its own, and a space beside a comma.
+// character of its own, a space beside a comma, the curl of a quote and the length of a dash.
 pub fn name_key(name: Str) -> Text {
-  claim if not name.has(',') { result == unicode.name_key(name) }
+  claim if not name.has(',') { result == unicode.name_key(with_plain_marks(name)) }
 
-  unicode.name_key(name.replace(" ,", ",").replace(", ", ","))
+  unicode.name_key(with_plain_marks(name.replace(" ,", ",").replace(", ", ",")))
+}
+
+// Mail programs change these marks as people type.
+fn with_plain_marks(name: Str) -> Text {
+  var plain = ""
+  for c in name.chars {
+    plain.push_char(match c {
+      '‘' | '’' => '\''
+      '“' | '”' => '"'
+      '–' | '—' => '-'
+      else => c
+    })
+  }
+
+  plain
 }
 
 pub fn Subject.contractor_key(self) -> Text { name_key(@contractor) }
