@@ -1418,3 +1418,94 @@ test "--same matches a curled apostrophe too" with scenarios {
   run = run_on_two_stopes(`--same "O’Brien=O'Brien"`, inbox)
   expect run.exit_code == 2 and run.stdout == "" and run.stderr.contains("both a left and a right")
 }
+
+// A return whose sheet isn't encoded, after a part with this text.
+fn plain_return(title: Str, boundary: Str, text: Str, rows: Str) -> Text {
+  sheet = "Content-Type: text/csv; name=tonnage.csv\n\nstope,tonnes\n{rows}"
+  message("Survey return: {title}", ["\n{text}", sheet]).replace("cut", boundary)
+}
+
+// Saves the message as far as the end of `last`, which is in mid-line.
+fn saved_until(last: Str, text: Str) -> Text { mailbox([copy text]).cut_text(last).0 + last }
+
+test "a save that stops just after a > doesn't take in the next return" with scenarios {
+  older = """
+    As you asked:
+
+    >From planning@mine.example Mon Mar 16 07:00:00 2026
+    From: planning@mine.example
+    Subject: Survey return: Cole, 2026-W11
+
+    Please send it.
+    """
+  inbox = saved_until(">", plain_return("Acme, 2026-W10", "b", "> Please", "S3,100"))
+    + mailbox([
+      plain_return("Boyd, 2026-W11", "b", "", "S3,50.5"),
+      plain_return("Cole, 2026-W11", "b", older, "N12,30"),
+    ])
+    + saved_until(">", plain_return("Dunn, 2026-W10", "d", "> Please", "S3,7"))
+    + mailbox([plain_return("Acme, 2026-W10", "e", "", "S3,100")])
+  report = """
+    Messages: 3 counted, 0 resent, 2 refused
+    Rows: 3 accepted, 0 rejected
+
+    Tonnes by stope
+    Stope     Contractor   Sheets  Pickups    Total
+    North 12  Cole         30.000    0.000   30.000
+    North 12  (all)        30.000    0.000   30.000
+    South 3   Acme        100.000    0.000  100.000
+    South 3   Boyd         50.500    0.000   50.500
+    South 3   (all)       150.500    0.000  150.500
+    (all)     (all)       180.500    0.000  180.500
+
+    Tonnes by contractor
+    Contractor   Sheets  Pickups    Total
+    Acme        100.000    0.000  100.000
+    Boyd         50.500    0.000   50.500
+    Cole         30.000    0.000   30.000
+
+    Refused messages
+      message 1 "Survey return: Acme, 2026-W10": it's damaged: a message ends before its closing boundary, so its last part may be truncated
+      message 4 "Survey return: Dunn, 2026-W10": it's damaged: a message ends before its closing boundary, so its last part may be truncated
+
+    """
+  expect run_on_two_stopes("", inbox) == CommandResult { exit_code: 1, stdout: report }
+}
+
+test "nor does one that stops inside a row, where the From lines have no date" with scenarios {
+  dated = "office@example.com Mon Mar  9 08:00:00 2026"
+  dashed = saved_until("N12,", plain_return("Acme, 2026-W05", "b", "", "S3,100\nN12,5"))
+    + mailbox([plain_return("Boyd, 2026-W10", "c", "", "S3,50.5")])
+  bare = saved_until("N12,", plain_return("Cole, 2026-W10", "b", "", "S3,100\nN12,5"))
+    + mailbox([plain_return("Dunn, 2026-W10", "b", "", "N12,30")])
+  report = """
+    Weeks: 2026-W10 to 2026-W10
+    Messages: 2 counted, 0 resent, 1 refused, 1 for other weeks
+    Rows: 2 accepted, 0 rejected
+
+    Tonnes by stope
+    Stope     Contractor  Sheets  Pickups  Booked
+    North 12  Dunn        30.000    0.000  30.000
+    North 12  (all)       30.000    0.000  30.000
+    South 3   Boyd        50.500    0.000  50.500
+    South 3   (all)       50.500    0.000  50.500
+    (all)     (all)       80.500    0.000  80.500
+
+    Tonnes by contractor
+    Contractor  Sheets  Pickups  Booked
+    Boyd        50.500    0.000  50.500
+    Dunn        30.000    0.000  30.000
+
+    Sheets against pickups
+    Week      Contractor  Stope     Check       Sheets  Pickups  Difference  Booked
+    2026-W10  Boyd        South 3   sheet only  50.500    0.000           -  50.500
+    2026-W10  Dunn        North 12  sheet only  30.000    0.000           -  30.000
+
+    Refused messages
+      message 3 "Survey return: Cole, 2026-W10": it's damaged: a message ends before its closing boundary, so its last part may be truncated
+
+    """
+  inbox = dashed.replace(dated, "- ") + bare.replace(dated, "")
+  expect run_on_two_stopes("--reconcile 2026-W10", inbox)
+    == CommandResult { exit_code: 1, stdout: report }
+}
