@@ -1,3 +1,5 @@
+import ./mail
+
 const from_line = "From office@example.com Mon Mar  9 08:00:00 2026"
 
 fn pieces(text: Str) -> List<Text> {
@@ -31,4 +33,106 @@ test "messages are parted wherever in a line the first one stops" {
   cut = whole[..each(1..whole.size)]
   if cut.ends_with("\n") { return }
   expect pieces("{cut}{from_line}\nTo: e\n") == [copy cut, "To: e\n"]
+}
+
+const separators: [Str] = [
+  from_line,
+  "From - ",
+  "From ",
+  "From office@example.com",
+  "From office@example.com Mon, 9 Mar 2026 08:00:00 +0000",
+]
+
+// Text that a whole message may have, as it's saved.
+fn quotes(separator: Str) -> Text {
+  """
+    >> Any news?
+    Sent From office@example.com
+    Crew: B
+
+    >{separator}
+    From: planning
+    Subject: Survey return: Cole, 2026-W09
+    Content-Type: multipart/alternative; boundary=older
+
+    > Please send it.
+
+    """
+}
+
+type Layout = parts | forwarding | one_file | uuencoded | no_files
+
+// A message as it's saved, with its From line.
+fn Layout.saved(self, sender: Str, boundary: Str, separator: Str) -> Text {
+  sheet = "Content-Type: text/csv; name=tonnage.csv\n\nstope,tonnes\n>{sender},08:00\nS3,1250\n"
+  rest: Text = match self {
+    :parts => multipart(boundary, ["\n{quotes(separator)}", sheet])
+    :forwarding => {
+      older = ">{separator}\nSubject: Survey return: Dunn, 2026-W09\n{multipart("b", [sheet])}"
+      multipart("outer {boundary}", ["Content-Type: message/rfc822\n\n{older}", sheet])
+    }
+    :one_file => sheet
+    :uuencoded => "\n> Any news?\nbegin 644 tonnage.csv\n5<W1O<&4L=&]N;F5S\"E,S+#$R-3`*\n`\nend\n"
+    :no_files => "\n> Any news?\nNot yet.\n"
+  }
+
+  "{separator}\nFrom: {sender}\nSubject: Survey return: {sender}, 2026-W10\nX-Mailbox-Line: {separator}\n{rest}"
+}
+
+fn multipart(boundary: Str, parts: [Text]) -> Text {
+  body = parts.map(part => "--{boundary}\n{part}").join("")
+  "Content-Type: multipart/mixed;\n boundary=\"{boundary}\"\n\n{body}--{boundary}--\n"
+}
+
+// The subject of each message in a mailbox, and its return if it can be read.
+fn readings(inbox: Str, ending: Str = "\n") -> List<(Text, mail.Return?)> {
+  mbox.parse(inbox.replace("\n", ending))
+    .flat_map(saved => split(saved))
+    .map(message => reading(message))
+}
+
+fn reading(message: mbox.Message) -> (Text, mail.Return?) {
+  title = mail.subject_line(message)
+  found = mail.read_return(message) catch _ { return (title, none) }
+  (title, found)
+}
+
+test "a whole message counts as one, whatever it quotes" {
+  (layout, separator) = (each(Layout.all), each(separators))
+  [(title, found)] =
+    readings(layout.saved("Acme", "b", separator), each("\n", "\r\n")) else panic("it was parted")
+  expect title == "Survey return: Acme, 2026-W10"
+  expect (found?.rows.size else 0) > 0 or layout == :no_files
+}
+
+test "wherever a save stops, the cut message adds nothing, and the next is read as usual" (
+  layouts: [Layout; 2],
+  styles: [u8; 2],
+  has_same_boundary: Bool,
+  has_crlf: Bool,
+) {
+  [own_line, next_line] =
+    styles.map(style => separators[Int(style) % separators.size]) else panic("there are two")
+  whole = layouts[0].saved("Acme", "b", own_line)
+  next = layouts[1].saved("Boyd", if has_same_boundary { "b" } else { "c" }, next_line)
+  ending = if has_crlf { "\r\n" } else { "\n" }
+  usual = readings(next, ending)[0]
+
+  // With only its last line break missing, a message may be whole.
+  for size in own_line.size + 2..whole.size - 1 {
+    cut = whole[..size]
+
+    // Plain text that has no files after a > is just what a quote looks like.
+    if cut.ends_with("\n>") and layouts[0] is :uuencoded | :no_files and layouts[1] == :no_files {
+      continue
+    }
+
+    found = readings(cut + next, ending)
+    expect (cut, found.last()) == (cut, usual)
+
+    // A cut at a line's end may not show, and a cut can leave a forwarded message on its own.
+    if cut.ends_with("\n") { continue }
+    expect (cut, found[0].1) == (cut, none)
+    if layouts[0] != :forwarding { expect (cut, found.size) == (cut, 2) }
+  }
 }
