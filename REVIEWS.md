@@ -5,19 +5,7 @@
 I ran the built program on hand-made mail, with example/stopes.csv as the register. I tried the edges of weeks, tonnes, `--reconcile`, `--tolerance` and `--same`; charsets, line endings and nested or uuencoded attachments; text that resembles mail; the same file, return and mailbox twice; a return inside another; and saves that were cut short. 8,000 randomly damaged mailboxes gave no panic. A million rows took about 1 s, a 200 MB attachment 0.6 s, and 100,000 messages and stopes 2 s. I found no wrong sum, and no bug in `--same`.
 
 ### Bugs, worst first
-The first three need unusual mail. Their inputs are made from example/spellings.mbox, which has Acme Ltd's return for W10, and then from line 17 Acme's for W11, with 50.5 t.
-
-**1. After some cut saves, the next return is lost, or its ore goes to another contractor and week.**
-
-    m=example/spellings.mbox
-    { sed -n 1,7p $m; printf -- '--cut\n\n>'; sed -n '17,$p' $m; } > a.mbox
-    { sed -n 1,13p $m; printf 'East 9,'; sed -n '17,$p' $m; } | sed 's/From office@.*/From - /' > b.mbox
-
-In a.mbox, the save stops just after the `>` of a quoted line. In b.mbox it stops inside a row, and the From lines have no date. The program reads such a mailbox properly when it's whole.
-- **Right:** message 1 is refused, and Acme has 50.500 t for W11. NOTES.md says that after a save stops in mid-line, "the later messages are read as usual".
-- **Seen:** both give `1 counted, 0 resent, 0 refused`, with Acme's 50.5 t under Acme Ltd's W10 return. a.mbox lists nothing, and exits with 0.
-- If the two messages have different MIME boundaries, the second is neither counted nor listed, against rule 5. With the first for W05 and the second for W10, `--reconcile 2026-W10` then says `0 counted, 0 resent, 0 refused, 1 for other weeks`, and exits with 0.
-- The same happens if the From lines are a bare `From `, have just an address, or have a date like `Mon, 9 Mar 2026 08:00:00 +0000`.
+Bugs 2 and 3 need unusual mail. Their inputs are made from example/spellings.mbox, which has Acme Ltd's return for W10, and then from line 17 Acme's for W11, with 50.5 t.
 
 **2. A return whose week is miswritten is booked in the week of a quoted subject.** Take the second message alone, with the subject `Survey return: Acme, 2026 W11 (was: Survey return: Acme, 2026-W10)`. An en dash, as in `2026–W11`, does the same.
 - **Right:** it's refused, as it is with `2026-W9` there. NOTES.md says that the week is the first one after `Survey return:`, "and if that's miswritten the return is refused".
@@ -68,12 +56,13 @@ They're numbered on from those above. Bugs 6, 7, 8 and 10 need unusual mail. The
 
 `with` adds one part to Acme Ltd's W10 return, whose sheet has 100 t from South 3. The sheet also has a row for the unknown East 9. `sed /East/d` takes that out, so that the exit code can be 0.
 
-**6. A wrong `Content-Length` header can hide the returns that follow it.** It has to reach just to the end of a later message, by chance or because the sender guessed that one's size.
+**6. A wrong `Content-Length` header can hide a plain-text message that follows it.** It has to reach just to the end of that message, by chance or because the sender guessed its size.
 
-    sed "4a Content-Length: $(sed -n '8,$p' $m | wc -c)" $m > c.mbox
+    { sed -n 1,15p $m; printf '\nFrom - \nSubject: Lunch\n\nToday?\n'; } > two.mbox
+    sed "4a Content-Length: $(sed -n '8,$p' two.mbox | wc -c)" two.mbox > c.mbox
 
-- **Right:** message 2 is whole, and has its own From line, so `--reconcile 2026-W11` books Acme's 50.500 t. At the least, it's listed (rule 5).
-- **Seen:** `0 counted, 0 resent, 0 refused, 1 for other weeks`, with nothing listed and exit 0. Without the option, message 1 is refused as damaged, and message 2 is never mentioned.
+- **Right:** message 2 is listed as refused (rule 5).
+- **Seen:** `1 counted, 0 resent, 0 refused`. A message that has a sheet or a log is no longer hidden.
 
 **7. A uuencoded log is neither read nor listed if the text around it is encoded.**
 

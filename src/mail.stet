@@ -89,7 +89,7 @@ fn has_buried_file(message: [u8], parts: [mime.Part]) -> Bool {
       return count_file_fields(message[part.start..part.end])
     }
 
-    if Kind.of_file(name_of(part)) is none { 0 } else { count_file_fields(part.headers.raw) }
+    if is_sheet_or_log(part) { count_file_fields(part.headers.raw) } else { 0 }
   })
 
   count_file_fields(message) > expected
@@ -133,6 +133,8 @@ fn return_from(title: Str, problems: [mime.RecoverableError], parts: [mime.Part]
   if files.is_empty() { fail Refusal.no_files }
   Return { subject: named, rows: files.flat_map(file => file.rows), skipped }
 }
+
+pub fn is_sheet_or_log(part: mime.Part) -> Bool { Kind.of_file(name_of(part)) is not none }
 
 fn name_of(part: mime.Part) -> Text { written_name(part.headers) else "(unnamed)" }
 

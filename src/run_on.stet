@@ -2,35 +2,141 @@
 // `mbox.Reader` doesn't look for one. The two messages then arrive as one.
 import extra/mbox
 import extra/mime
+import ./mail
+
+// A From line that's at `start..end` of a message, and has a header field after it.
+data FromLine { start: Size, end: Size, form: Form }
+
+// A dated From line always begins a message. A doubtful one has no usual date, or is in the field
+// where Postfix keeps one. A quoted one has only > before it.
+type Form = dated | doubtful | quoted
 
 // Returns the messages that have run together in this one, which is usually just itself.
 pub fn split(message: mbox.Message) -> List<mbox.Message> {
-  lines = message.bytes.split('\n').list()
-  var messages = List<mbox.Message>(), start = 0, line_start = 0
-  for at, line in lines {
-    next_start = line_start + line.size + 1
-    if find_from_line(line) is some(offset) and lines.get(at + 1) is some(next) and is_field(next) {
-      messages.push(mbox.Message { bytes: copy message.bytes[start..line_start + offset] })
-      start = next_start
+  bytes = message.bytes
+  found = above_headers(bytes, outside_headers(bytes, outside_parts(bytes)))
+  var messages = List<mbox.Message>(), start = 0
+  for at, line in found {
+    var ending = ""
+    if line.form == :quoted {
+      // Text is taken for a quote, unless nothing else shows where an unfinished message stopped.
+      is_cut = has_parts(text_after(bytes, found, at))
+        or (at == found.size - 1 and is_unfinished(bytes[start..line.start]))
+      if not is_cut { continue }
+      ending = ">"  // The reader took this for its own, but it shows that the line was cut.
     }
 
-    line_start = next_start
+    messages.push(mbox.Message { bytes: concat([bytes[start..line.start], ending]) })
+    start = line.end
   }
 
-  messages.push(mbox.Message { bytes: copy message.bytes[start..] })
+  messages.push(mbox.Message { bytes: copy bytes[start..] })
   messages
 }
 
-// Finds a From line, complete with its date, at the end of another line.
-fn find_from_line(line: [u8]) -> Int? {
-  var at = try line.find_bytes("From ")
-  while line[at + 1..].find_bytes("From ") is some(offset) { at += 1 + offset }
-
-  // These only quote one. Postfix writes that field.
-  if line[..at].all(byte => byte == '>') or line[..at] == "X-Mailbox-Line: ".bytes { return none }
-
-  found = mbox.parse(concat([line[at..], "\n"])) catch _ { return none }
-  if found.any(message => message.received_at is not none) { at } else { none }
+fn text_after(bytes: [u8], found: [FromLine], at: Int) -> [u8] {
+  bytes[found[at].end..found.get(at + 1)?.start else bytes.size]
 }
 
+// Finds the From lines, except where a later boundary shows that the message went on. A boundary
+// belongs to the last header that named it, since two messages may have the same one.
+fn outside_parts(bytes: [u8]) -> List<FromLine> {
+  lines = bytes.split('\n').list()
+  var found = List<FromLine>(), named_at = Map<List<u8>, Int>(), line_start = 0
+  for at, line in lines {
+    if boundary_named(bytes[line_start..]) is some(boundary) {
+      named_at[boundary.trim_end().bytes] = line_start
+    } else if line.strip_prefix("--")?.trim_end() is some(mark)
+        and (named_at.get(mark) else named_at.get(mark.strip_suffix("--") else mark))
+          is some(opened) {
+      while found.last() is some(last) and last.start > opened { _ = found.pop() }
+    }
+
+    end = line_start + line.size + 1
+    if find_from_line(line) is some((offset, form))
+        and lines.get(at + 1) is some(next)
+        and is_field(next) {
+      found.push(FromLine { start: line_start + offset, end, form })
+      if form == :dated { named_at.clear() }
+    }
+
+    line_start = end
+  }
+
+  found
+}
+
+// This keeps the search linear in a message that's all header fields.
+const max_field_bytes = 4096
+
+// The boundary that's named by a Content-Type field at the start of these bytes.
+fn boundary_named(bytes: [u8]) -> Text? {
+  if not bytes.starts_with_no_case_ascii("content-type") { return none }
+  mime.Headers.parse(bytes.first_items(max_field_bytes)).param_lossy("content-type", "boundary")
+}
+
+// Finds what the reader would take for a From line, at the end of another line.
+fn find_from_line(line: [u8]) -> (Int, Form)? {
+  at = try line.find_last_bytes("From ")
+  found = mbox.parse(concat([line[at..], "\n"])) catch _ { return none }
+  if line[..at].all(byte => byte == '>') { return (at, :quoted) }
+  is_dated = found.any(message => message.received_at is not none)
+  (at, if is_dated and line[..at] != "X-Mailbox-Line: ".bytes { :dated } else { :doubtful })
+}
+
+// A mail's header has some of these, and each only once.
+const mail_fields: [Str] = ["from", "subject", "content-type"]
+
+// Leaves out a doubtful From line inside a header, unless a repeated field shows that the rest is
+// another mail's.
+fn outside_headers(bytes: [u8], found: [FromLine]) -> List<FromLine> {
+  first = found.first() else return []
+  var kept = List<FromLine>(), above = mail_fields_of(bytes[..first.start]), start = 0
+  for at, line in found {
+    below = mail_fields_of(text_after(bytes, found, at))
+    is_in_header = bytes[start..line.end - 1].split('\n').all(text => is_header_line(text))
+    if line.form == :dated or not is_in_header or above.has_any(below) {
+      kept.push(line)
+      above.clear()
+    }
+
+    above.add_all(below)
+    start = line.end
+  }
+
+  kept
+}
+
+// Without its date, a From line may be ordinary words, so it needs a mail's header after it.
+fn above_headers(bytes: [u8], found: [FromLine]) -> List<FromLine> {
+  var kept = List<FromLine>()
+  for at, line in found {
+    if line.form == :dated or not mail_fields_of(text_after(bytes, found, at)).is_empty() {
+      kept.push(line)
+    }
+  }
+
+  kept
+}
+
+fn mail_fields_of(bytes: [u8]) -> Set<Text> {
+  header = mime.Headers.parse(bytes)
+  Set.of(mail_fields.filter_map(name => if header.get(name) is none { none } else { copy name }))
+}
+
+fn is_header_line(line: [u8]) -> Bool { line.first() is some(' ' | '\t') or is_field(line) }
 fn is_field(line: [u8]) -> Bool { not mime.Headers.parse(line).fields().is_empty() }
+
+// Whether these bytes are a mail that may have ore in it.
+fn has_parts(bytes: [u8]) -> Bool {
+  (root, _) = mime.parse(bytes, mime.Limits {})
+  (root.is_multipart and not root.parts.is_empty())
+    or root.attachments().any(part => mail.is_sheet_or_log(part))
+}
+
+// Whether this mail lacks its closing boundary, or is just a file, which wouldn't quote a mail.
+fn is_unfinished(bytes: [u8]) -> Bool {
+  (root, problems) = mime.parse(bytes, mime.Limits {})
+  problems.any(problem => problem is :missing_final_boundary | :boundary_not_found)
+    or mail.is_sheet_or_log(root)
+}

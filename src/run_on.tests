@@ -1,5 +1,3 @@
-import ./mail
-
 const from_line = "From office@example.com Mon Mar  9 08:00:00 2026"
 
 fn pieces(text: Str) -> List<Text> {
@@ -135,4 +133,34 @@ test "wherever a save stops, the cut message adds nothing, and the next is read 
     expect (cut, found[0].1) == (cut, none)
     if layouts[0] != :forwarding { expect (cut, found.size) == (cut, 2) }
   }
+}
+
+test "a cut in a quoted mail's header doesn't make the quote a message" {
+  cut = "To: a\n\nFrom - \nSubject: b\nContent-Type: multipart/a"
+  expect pieces("{cut}{from_line}\nTo: c\n") == [copy cut, "To: c\n"]
+}
+
+test "a field that ends like a From line doesn't part a header" {
+  text = "From: a\nX-Note: Sent {each(separators[1..])}\nSubject: b\nContent-Type: text/plain\n\n"
+  expect pieces(text) == [copy text]
+}
+
+test "a return is read after a save that stops in a From line, or in a whole message's footer" {
+  separator = each(separators)
+  (first, next) =
+    (Layout.parts.saved("Acme", "b", separator), Layout.parts.saved("Boyd", "b", separator))
+  expect readings("{first}\n{each("F", "From", ">", "> Sent by")}{next}")
+    == readings(first) + readings(next)
+}
+
+test "plain text that quotes a whole return is taken for a cut, so that no return is lost" {
+  quoted = Layout.parts.saved("Boyd", "b", from_line)
+  expect readings("{from_line}\nSubject: Look\n\n>{quoted}") == [("Look", none)] + readings(quoted)
+}
+
+test "a cut message's Content-Length doesn't take in the next, even if it reaches just to its end" {
+  next = Layout.one_file.saved("Boyd", "b", from_line)
+  (header, _) = Layout.parts.saved("Acme", "b", from_line).cut_text("\n\n")
+  found = readings("{header}\nContent-Length: {"--b\n{next}".size}\n\n--b\n{next}")
+  expect found == [("Survey return: Acme, 2026-W10", none)] + readings(next)
 }
