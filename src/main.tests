@@ -1509,3 +1509,41 @@ test "nor does one that stops inside a row, where the From lines have no date" w
   expect run_on_two_stopes("--reconcile 2026-W10", inbox)
     == CommandResult { exit_code: 1, stdout: report }
 }
+
+test "a miswritten week doesn't give way to a quoted subject's" with scenarios {
+  was = "(was: Survey return: Acme, 2026-W10)"
+  inbox = mailbox([
+    message("Survey return: Acme, 2026 W11 {was}", [sheet_of("S3,50.5")]),
+    message("Survey return: Acme, 2026–W11 {was}", [sheet_of("S3,50.5")]),
+    message("Survey return: Acme, last week {was}", [sheet_of("S3,50.5")]),
+    message("Re: Survey return: overdue - Survey return: Acme, 2026-W10", [sheet_of("S3,100")]),
+    message("Survey return: Acme, 2026-W11 {was}", [sheet_of("S3,50.5")]),
+  ])
+  report = """
+    Weeks: 2026-W10 to 2026-W10
+    Messages: 1 counted, 0 resent, 3 refused, 1 for other weeks
+    Rows: 1 accepted, 0 rejected
+
+    Tonnes by stope
+    Stope    Contractor   Sheets  Pickups   Booked
+    South 3  Acme        100.000    0.000  100.000
+    South 3  (all)       100.000    0.000  100.000
+    (all)    (all)       100.000    0.000  100.000
+
+    Tonnes by contractor
+    Contractor   Sheets  Pickups   Booked
+    Acme        100.000    0.000  100.000
+
+    Sheets against pickups
+    Week      Contractor  Stope    Check        Sheets  Pickups  Difference   Booked
+    2026-W10  Acme        South 3  sheet only  100.000    0.000           -  100.000
+
+    Refused messages
+      message 1 "Survey return: Acme, 2026 W11 (was: Survey return: Acme, 2026-W10)": the subject isn't like "Survey return: Acme Haulage, 2026-W10"
+      message 2 "Survey return: Acme, 2026–W11 (was: Survey return: Acme, 2026-W10)": the subject isn't like "Survey return: Acme Haulage, 2026-W10"
+      message 3 "Survey return: Acme, last week (was: Survey return: Acme, 2026-W10)": the subject isn't like "Survey return: Acme Haulage, 2026-W10"
+
+    """
+  expect run_on_two_stopes("--reconcile 2026-W10", inbox)
+    == CommandResult { exit_code: 1, stdout: report }
+}
