@@ -142,6 +142,7 @@ table Piece | written: Str {
   name      | "Boyd"
   marker    | "SURVEY RETURN:"
   week      | "2026-W11"
+  digit     | "7"
   space     | " "
   comma     | ","
   stop      | "."
@@ -161,9 +162,11 @@ test "notes around a return's subject change neither the contractor nor the week
 ) {
   // A marker and then a week are an earlier return's subject, and not a note.
   if before.find(:marker) is some(at) and before[at..].has(:week) { return }
-  runs_into_week = after.first() is some(:word | :name | :marker | :week)
+  is_attempt =
+    before.find(:marker) is some(at) and before[at..].any(piece => piece is :digit | :comma)
+  runs_into_week = after.first() is some(:word | :name | :marker | :week | :digit)
   expect summary("{note(before)}Survey return: Dunn, Roe, 2026-W10{note(after)}")
-    == if runs_into_week { none } else { "dunn,roe|2026-W10" }
+    == if is_attempt or runs_into_week { none } else { "dunn,roe|2026-W10" }
 }
 
 test "an invisible character doesn't make a resent return another contractor's" {
@@ -212,4 +215,15 @@ test "names that differ in their marks are one contractor's exactly if the marks
     second = key_for("o{b.written}BRIEN{other.written}Lee{b.written}Roe")
     expect (first == second) == (a.family == b.family)
   }
+}
+
+test "however a week is mistyped, a quoted subject's never stands in for it" (
+  slips: List<(u8, Char?)>,
+  between: List<Piece>,
+) {
+  var typed_week = "2026-W11".char_list().map(c => "{c}")
+  for (at, c) in slips { typed_week[Int(at) % 8] = c.map(wrong => "{wrong}") else "" }
+  own = "Survey return: Acme, {typed_week.join("")} "
+  if between.has(:week) { return }
+  expect summary("{own}{note(between)} Survey return: Boyd, 2025-W30") == summary(own)
 }
