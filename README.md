@@ -125,6 +125,11 @@ Each `--same` needs exactly one `=`, with a name on each side. A name may be on 
 
 Dates are like `2026-03-04`, and tonnes like `1250.125`. Columns may come in any order, and others are ignored. A row with a date in its date column only counts if that's in its return's week, from Monday to Sunday.
 
+**Quoted subjects.** A subject is refused if, before its first well-written week, a digit or a comma stands between one `Survey return:` and another. So `Survey return: Acme, 2026 W11 (was: Survey return: Acme, 2026-W10)` is refused, and `Re: Survey return: overdue - Survey return: Acme, 2026-W10` counts. That has limits:
+- A harmless note such as `overdue, sorry` or `2nd try` in that place refuses a good return. It's listed.
+- With no comma and no digit from 0 to 9 there, as in `Survey return: Acme this week (was: Survey return: Acme, 2026-W10)`, the quoted week is booked, with no warning.
+- So it is if the quote has no `Survey return:` of its own, as in `Survey return: Acme, 2026 W11 (was: Acme, 2026-W10)`. All that's before that week is then the contractor's name.
+
 **Contractors' names.** `'`, `‘` and `’` match each other, as do `"`, `“` and `”`, and `-`, `–` and `—`. They're treated as differences of case are: `O'Brien` and `O’Brien` are one contractor, who's shown as in its first counted return, and `--same "O’Brien=O'Brien"` gives 2. That has limits:
 - No other mark matches these, such as `´`, `ʼ` or the minus sign `−`. `OBrien` and `Smith - Lee` aren't `O'Brien` and `Smith-Lee` either. A return that's resent under such a name counts twice, with no warning, unless `--same` joins them.
 - Stopes' names and aliases don't get this rule.

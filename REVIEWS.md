@@ -5,14 +5,11 @@
 I ran the built program on hand-made mail, with example/stopes.csv as the register. I tried the edges of weeks, tonnes, `--reconcile`, `--tolerance` and `--same`; charsets, line endings and nested or uuencoded attachments; text that resembles mail; the same file, return and mailbox twice; a return inside another; and saves that were cut short. 8,000 randomly damaged mailboxes gave no panic. A million rows took about 1 s, a 200 MB attachment 0.6 s, and 100,000 messages and stopes 2 s. I found no wrong sum, and no bug in `--same`.
 
 ### Bugs, worst first
-Bugs 2 and 3 need unusual mail. Their inputs are made from example/spellings.mbox, which has Acme Ltd's return for W10, and then from line 17 Acme's for W11, with 50.5 t.
-
-**2. A return whose week is miswritten is booked in the week of a quoted subject.** Take the second message alone, with the subject `Survey return: Acme, 2026 W11 (was: Survey return: Acme, 2026-W10)`. An en dash, as in `2026–W11`, does the same.
-- **Right:** it's refused, as it is with `2026-W9` there. NOTES.md says that the week is the first one after `Survey return:`, "and if that's miswritten the return is refused".
-- **Seen:** `--reconcile 2026-W10` books its 50.500 t in W10, and exits with 0. If Acme's real W10 return came first, this one is called resent, and `--reconcile 2026-W11` only tallies it as another week's.
+Those that have been mended are taken out, and the rest keep their numbers. Bug 3 needs unusual mail. Its input is made from example/spellings.mbox, which has Acme Ltd's return for W10, and then from line 17 Acme's for W11, with 50.5 t.
 
 **3. Ordinary text gets a good return refused as damaged.**
 
+    m=example/spellings.mbox
     sed '7a --cut\n\nPeriod: From Mon Mar 2 06:00:00 2026 to Mon Mar 9 06:00:00 2026\nSite: North' example/spellings.mbox > c.mbox
 
 - **Right:** two messages, both counted, and 150.500 t. The mail is whole and well formed.

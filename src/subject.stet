@@ -123,8 +123,12 @@ pub fn parse(line: Str) -> Subject? {
 
   // The name runs from the nearest marker to the first week, even a miswritten one. If a note
   // became part of it, a resent return would be counted as another contractor's.
-  week_start = try find_week(lower, try lower.find_bytes(marker))
+  first_marker = try lower.find_bytes(marker)
+  week_start = try find_week(lower, first_marker)
   (before, _) = lower[..week_start].cut_last_text(marker)
+
+  // An earlier marker with a digit or a comma after it had a week of its own, which is miswritten.
+  if before.bytes[first_marker..].any(byte => byte.is_digit() or byte == ',') { return none }
   name = try text[before.size + marker.size..week_start].trim().strip_suffix(",")
   week = try Week.parse(text[week_start..].cut_in(week_endings).0)
   Subject { contractor: try read_name(name), week }

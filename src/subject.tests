@@ -227,3 +227,9 @@ test "however a week is mistyped, a quoted subject's never stands in for it" (
   if between.has(:week) { return }
   expect summary("{own}{note(between)} Survey return: Boyd, 2025-W30") == summary(own)
 }
+
+test "a digit or a comma before the first marker is only part of a note" {
+  expect summary("Re[2], 2026-W09: Survey return: overdue - Survey return: Acme, 2026-W10")
+    == "acme|2026-W10"
+  expect parse("2026-W09: Survey return: Acme, 2026 W11, Survey return: Acme, 2026-W10") is none
+}
