@@ -1547,3 +1547,38 @@ test "a miswritten week doesn't give way to a quoted subject's" with scenarios {
   expect run_on_two_stopes("--reconcile 2026-W10", inbox)
     == CommandResult { exit_code: 1, stdout: report }
 }
+
+test "a return that's deleted in Gmail, or in Thunderbird on IMAP, gives way to its correction"
+    with scenarios {
+  (from_acme, from_boyd) = ("Survey return: Acme, 2026-W10", "Survey return: Boyd, 2026-W10")
+  was_read = "X-Mozilla-Status: 0001\n"
+  inbox = mailbox([
+    "X-Gmail-Labels: Opened,Trash,Category Personal\n" + message(from_acme, [sheet_of("S3,900")]),
+    "X-Gmail-Labels: Inbox,Trash haulage,Mine/Trash\n" + message(from_acme, [sheet_of("S3,100")]),
+    "{was_read}X-Mozilla-Status2: 10200000\n" + message(from_boyd, [sheet_of("N12,800")]),
+    "{was_read}X-Mozilla-Status2: 10000000\n" + message(from_boyd, [sheet_of("N12,80")]),
+  ])
+  report = """
+    Messages: 2 counted, 0 resent, 2 refused
+    Rows: 2 accepted, 0 rejected
+
+    Tonnes by stope
+    Stope     Contractor   Sheets  Pickups    Total
+    North 12  Boyd         80.000    0.000   80.000
+    North 12  (all)        80.000    0.000   80.000
+    South 3   Acme        100.000    0.000  100.000
+    South 3   (all)       100.000    0.000  100.000
+    (all)     (all)       180.000    0.000  180.000
+
+    Tonnes by contractor
+    Contractor   Sheets  Pickups    Total
+    Acme        100.000    0.000  100.000
+    Boyd         80.000    0.000   80.000
+
+    Refused messages
+      message 1 "Survey return: Acme, 2026-W10": it's marked as deleted
+      message 3 "Survey return: Boyd, 2026-W10": it's marked as deleted
+
+    """
+  expect run_on_two_stopes("", inbox) == CommandResult { exit_code: 1, stdout: report }
+}
