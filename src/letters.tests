@@ -95,6 +95,14 @@ pub type Extra = logo | invoice | first_sheet_again | first_sheet_renamed | firs
 // These make a message unreadable.
 pub type Fault = cut_short | deleted | no_week | workbook | no_date_column
 
+// The field in which a mail program marks a message as deleted, and a near miss that doesn't.
+pub table Mailer   | deleted: Str                   | kept: Str {
+  mutt             | "X-Status: D"                  | "X-Status: AF"
+  thunderbird      | "X-Mozilla-Status: 0009"       | "X-Mozilla-Status: 0001"
+  thunderbird_imap | "X-Mozilla-Status2: 10200000"  | "X-Mozilla-Status2: 10100000"
+  gmail            | "X-Gmail-Labels: Opened,Trash" | "X-Gmail-Labels: Opened,Mine/Trash"
+}
+
 pub data Letter {
   contractor: Contractor,
   spelling: Spelling,
@@ -104,6 +112,7 @@ pub data Letter {
   envelope: Envelope,
   extra: Extra?,
   fault: Fault?,
+  mailer: Mailer,
 }
 
 // Two letters seldom have the same contractor and week by chance, so `repeat`
@@ -205,8 +214,8 @@ pub fn Letter.mail(self) -> List<u8> {
   whole = @envelope.message(@subject(), @parts())
   match @fault {
     some(:cut_short) => copy whole[..whole.size - "--outer--\r\n".size]
-    some(:deleted) => concat(["X-Status: D\n", whole])
-    else => whole
+    some(:deleted) => concat([@mailer.deleted, "\n", whole])
+    else => concat([@mailer.kept, "\n", whole])
   }
 }
 
