@@ -15,6 +15,7 @@ None.
 9. A name that's on the left of a `--same` appears in no table, and is never listed as missing.
 10. A contractor that no `--same` names keeps its figures, and without the option nothing changes.
 11. A return that was cut short never takes in the next one's ore.
+12. A message that's marked as deleted adds nothing, and doesn't use up its week.
 
 ## Other rules that a user would notice
 - The subject names the contractor and the week, and the sender's address plays no part. Two spellings, even `Acme` and `Acme (resent)`, are two contractors, unless `--same` joins them or they differ only in case, in how an accent is encoded, in invisible characters, in the quotes and dashes that README.md lists, or in the spacing between words and beside commas.
@@ -22,7 +23,7 @@ None.
 - A corrected return adds nothing, and the report says that its rows differ. To count it, delete the first from the mailbox.
 - Of several returns for one contractor and week, the first readable one in the mailbox is counted, even if it has no rows or all of them are rejected.
 - A return's week is the first one after `Survey return:`, and if that's miswritten the return is refused, within the limits in README.md. A week before the first `Survey return:` plays no part. Punctuation may follow it, but not a `/` or a `-`, as in `2026-W10/11`.
-- Messages are numbered from 1 in mailbox order, and rows as a spreadsheet numbers them. A message that's marked as deleted is refused, but Gmail's Trash label and Thunderbird's mark for IMAP aren't read. A mail program's own data in the first message is passed over, and has no number.
+- Messages are numbered from 1 in mailbox order, and rows as a spreadsheet numbers them. A mail program's own data in the first message is passed over, and has no number.
 - A whole return is refused if its mail is damaged, if a file with `tonnage` or `pickup` in its name isn't CSV or lacks a column, or if a CSV file's name has neither word. The exception is a `.pdf` beside a readable CSV file of its kind, even if the mail marks the PDF as CSV. A name with both words is a pickup log's, except as README.md says of slashes.
 - Mail is also damaged if a nested part has no closing boundary, if a message that's just one file stops in mid-line, or if a sheet's or a log's MIME header turns up inside the text or another file.
 - Other attachments are listed as not read, and so is one with no name unless it's marked as CSV. The rest of that return is counted, and uses up its week. A picture in the message's text is ignored, whether it's a logo or a pasted photo. That's one with a Content-ID that isn't marked as an attachment. A return that's forwarded as an attached message isn't opened.

@@ -139,6 +139,11 @@ Dates are like `2026-03-04`, and tonnes like `1250.125`. Columns may come in any
 - A folder's name counts, so `Tonnage/invoice.docx` refuses its return as a sheet that isn't CSV.
 - One file that's attached from two folders has two names, so it's only a copy if every cell is the same.
 
+**Deleted messages** are refused, and leave their week free for a correction. A message is marked as deleted by `X-Status` or `X-Mozilla-Status`, by an `X-Gmail-Labels` header with the label `Trash` among its comma-separated ones, or by an `X-Mozilla-Status2` header that's a hexadecimal number with the bit `00200000` set. That has limits:
+- The label has to be exactly `Trash`, apart from surrounding spaces. A return that's labelled `trash`, `Bin`, `Spam` or `Mine/Trash` still counts. Quotes don't protect a comma, so the label `"Old,Trash,Misc"` deletes one.
+- The number has only hexadecimal digits, with no `0x` or sign.
+- The mark has to be in the saved mailbox, so save it again after you delete a return. A sender can write these headers too.
+
 **Cut saves.** If a save stopped in mid-line and more mail was saved after it, the cut message is refused, and the later ones are read as usual. A From line with the usual date, at the end of other words and above a header field, always begins a message. One that follows a `>`, or has no usual date, begins a message if a header with `From`, `Subject` or `Content-Type` follows, unless a later MIME boundary shows that the first message went on. So a whole message that quotes an older mail counts as one. Where the mailbox can't show which happened, these rules decide:
 - After a `>`, mail that has MIME parts, a sheet or a log is the next message. So it is if it's really a quote, in a message that's all plain text, that was cut before its next boundary, or whose own boundary the quoted header repeats. That message is refused, and the files below the quote are read under the quoted subject.
 - After a `>`, mail that's only text is a quote, unless it's the last in a message that lacks its closing boundary or is just one file. So a message with no files can go unlisted after a cut, or a quote can be listed as one.

@@ -34,7 +34,7 @@ These give a wrong figure, with no warning and exit 0:
 - **A pasted photo of a log isn't mentioned,** and the sheet is booked as `sheet only`.
 
 These are listed, with exit 1, but the totals are still wrong:
-- **A return with no usable row uses up its week.** After a log whose dates are like `05/03/2026`, or a file with only headings, the mended return is resent and adds nothing. A return in Gmail's Trash also beats its correction.
+- **A return with no usable row uses up its week.** After a log whose dates are like `05/03/2026`, or a file with only headings, the mended return is resent and adds nothing.
 - **A correction to a date under another heading is reported as having "the same rows",** even where it moves a rejected row to after the firing.
 - **Two trucks' logs count once** if the files have the same name and differ only in the truck.
 - **Without `--reconcile`, an undated sheet still counts ore that its own log shows to be early.** The log's 100 t is rejected, and the sheet's 100 t is in the total.
@@ -96,7 +96,7 @@ These give no warning, and exit 0:
 
 These are listed, with exit 1, but the totals may be wrong:
 - **A log that's mailed separately never counts.** It's listed as resent, and the sheet is booked unchecked. So it is if the log first came in loads.zip, and the whole return is then sent again.
-- **Which return counts depends on how the mailbox was saved.** If the newest is first, the later return counts, and the original is called resent. A return that Thunderbird has marked as deleted on IMAP also beats its correction: 900 t was booked for 100 t.
+- **Which return counts depends on how the mailbox was saved.** If the newest is first, the later return counts, and the original is called resent.
 - **Deleting a signed PDF in Thunderbird refuses a good return as damaged,** so a month end that's run again loses that ore. The note that's left in place of tonnage.pdf quotes its MIME header. I wrote that note by hand. An unencoded old return that's attached as `application/octet-stream` does the same.
 - **A PDF needn't be a copy of anything.** With `tonnage north.csv` and `tonnage south.pdf`, only the north counts, and the week is used up.
 - **Early ore is booked if the log writes its alias in another case.** A sheet with 5,000 t, and a log with 4,900 t and an early 100 t from `n12`, `agrees` and books 5,000 t.
