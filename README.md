@@ -144,10 +144,10 @@ Dates are like `2026-03-04`, and tonnes like `1250.125`. Columns may come in any
 - The number has only hexadecimal digits, with no `0x` or sign.
 - The mark has to be in the saved mailbox, so save it again after you delete a return. A sender can write these headers too.
 
-**Cut saves.** If a save stopped in mid-line and more mail was saved after it, the cut message is refused, and the later ones are read as usual. A From line with the usual date, at the end of other words and above a header field, always begins a message. One that follows a `>`, or has no usual date, begins a message if a header with `From`, `Subject` or `Content-Type` follows, unless a later MIME boundary shows that the first message went on. So a whole message that quotes an older mail counts as one. Where the mailbox can't show which happened, these rules decide:
+**Cut saves.** If a save stopped in mid-line and more mail was saved after it, the cut message is refused, and the later ones are read as usual. A From line with the usual date, at the end of other words and above a header field, always begins a message. One that follows a `>`, or has no usual date, begins a message if a header with `From`, `Subject`, `Content-Type` or `X-Mozilla-Status` follows, unless a later MIME boundary shows that the first message went on. So a whole message that quotes an older mail counts as one. Where the mailbox can't show which happened, these rules decide:
 - After a `>`, mail that has MIME parts, a sheet or a log is the next message. So it is if it's really a quote, in a message that's all plain text, that was cut before its next boundary, or whose own boundary the quoted header repeats. That message is refused, and the files below the quote are read under the quoted subject.
 - After a `>`, mail that's only text is a quote, unless it's the last in a message that lacks its closing boundary or is just one file. So a message with no files can go unlisted after a cut, or a quote can be listed as one.
-- Inside a header, a From line with no usual date, or in `X-Mailbox-Line`, only begins a message if one of those three fields is on both sides of it. A save that stopped before it had any of them isn't listed, and its fields are read as the next message's.
+- Inside a header, a From line with no usual date, or in `X-Mailbox-Line`, only begins a message if one of those four fields is on both sides of it. A save that stopped before it had any of them isn't listed, and its fields are read as the next message's.
 
 **Dates under other headings.** On a sheet with no `date` or `pickup date` column, a row is from before the firing if any ignored cell is a date that's earlier than its stope's firing date. Otherwise the row is undated. That has limits:
 - The whole cell has to be a date like `2026-03-02`, so an early row that says `2/3/26` or `2026-03-02 08:00` still counts.

@@ -84,8 +84,8 @@ fn find_from_line(line: [u8]) -> (Int, Form)? {
   (at, if is_dated and line[..at] != "X-Mailbox-Line: ".bytes { :dated } else { :doubtful })
 }
 
-// A mail's header has some of these, and each only once.
-const mail_fields: [Str] = ["from", "subject", "content-type"]
+// A mail's header has some of these, and each only once. Thunderbird puts its own at the top.
+const mail_fields: [Str] = ["from", "subject", "content-type", "x-mozilla-status"]
 
 // Leaves out a doubtful From line inside a header, unless a repeated field shows that the rest is
 // another mail's.

@@ -164,3 +164,9 @@ test "a cut message's Content-Length doesn't take in the next, even if it reache
   found = readings("{header}\nContent-Length: {"--b\n{next}".size}\n\n--b\n{next}")
   expect found == [("Survey return: Acme, 2026-W10", none)] + readings(next)
 }
+
+test "a cut above Thunderbird's subject doesn't pass its marks to the next message" {
+  cut = "X-Mozilla-Status: 0001\nX-Mozilla-Status2: 00200000\nReceived: from mail.acm"
+  next = "X-Mozilla-Status: 0001\nX-Mozilla-Status2: 00000000\nSubject: a\n\n"
+  expect pieces("{cut}From - \n{next}") == [copy cut, copy next]
+}
