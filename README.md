@@ -180,15 +180,15 @@ These are proved, for any register once it's been read, and any attachments once
 The proofs take the libraries' own claims about CSV, dates and decimals as given, and don't rule out a crash. These are only tested:
 
 - Splitting the mailbox into messages, finding each one's subject and attachments and passing them to the proved code, decoding them, and noticing that a message is deleted or damaged.
-- Telling from a file's name and type whether it's a sheet, a log, a logo or could be either kind, tidying its headings, and numbering its rows.
+- Reading a file's name, telling from that and its type whether it's a sheet, a log or a logo or has a name that could be either kind's, tidying its headings, and numbering its rows.
 - Which of two copies is the one that counts, which file a refusal names, and the order in which files are listed.
 - Finding the contractor and the week in a subject, and telling that two names are the same contractor's.
 - Reading the register's names, aliases and dates from its cells.
 - Reading the period, the tolerance and each `--same` from the command line, passing them to the proved code, and that the usual tolerance is 2 percent.
 - Printing the report, with its Total and Difference columns, its order and its contractors' spellings, and the exit code.
 
-The tests compare every line of the report with a plain model's, with and without `--reconcile` and `--same`, on generated mail that's forwarded, wrapped, nested and encoded in many ways. They also cut messages and mailboxes short and change their bytes, to see what that adds, and run the built program on 520,000 rows, and on a month end of 247,000 lines and 4,940 spellings. On generated mail, they check that `--same` leaves other contractors' lines as they were.
+The tests compare every line of the report with a plain model's, with and without `--reconcile` and `--same`, on generated mail that's forwarded, wrapped, nested and encoded in many ways. They also cut messages and mailboxes short and change their bytes, to see what that adds, with each kind of From line for the cuts, and run the built program on 520,000 rows, and on a month end of 247,000 lines and 4,940 spellings. On generated mail, they check that `--same` leaves other contractors' lines as they were.
 
-REVIEWS.md has the known bugs. Most are in splitting the mailbox and finding a subject's week, where unusual mail can lose a return or put its ore under the wrong contractor or week.
+REVIEWS.md has the known bugs. Most need unusual mail, and get a good return refused. One leaves a uuencoded log unread with no warning, and one calls two files with different unreadable rows the same.
 
 Some damage leaves well-formed mail, and can't be noticed: a changed digit, name or heading, a message that's just one file and is cut short at the end of a line, a file that was sent as inline text and loses its name, or a pair of stray quotes that makes several lines of a file into one cell.
