@@ -22,7 +22,7 @@ None.
 - An alias has to be written in the case that the register has.
 - A corrected return adds nothing, and the report says that its rows differ. To count it, delete the first from the mailbox.
 - Of several returns for one contractor and week, the first readable one in the mailbox is counted, even if it has no rows or all of them are rejected.
-- A return's week is the first one after `Survey return:`, and if that's miswritten the return is refused, within the limits in README.md. A week before the first `Survey return:` plays no part. Punctuation may follow it, but not a `/` or a `-`, as in `2026-W10/11`.
+- A return's week is the first one after `Survey return:`, and if that's miswritten the return is refused, within the limits in README.md. Punctuation may follow it, but not a `/` or a `-`, as in `2026-W10/11`. A week before the first `Survey return:` plays no part.
 - Messages are numbered from 1 in mailbox order, and rows as a spreadsheet numbers them. A mail program's own data in the first message is passed over, and has no number.
 - A whole return is refused if its mail is damaged, if a file with `tonnage` or `pickup` in its name isn't CSV or lacks a column, or if a CSV file's name has neither word. The exception is a `.pdf` beside a readable CSV file of its kind, even if the mail marks the PDF as CSV. A name with both words is a pickup log's, except as README.md says of slashes.
 - Mail is also damaged if a nested part has no closing boundary, if a message that's just one file stops in mid-line, or if a sheet's or a log's MIME header turns up inside the text or another file.

@@ -9,7 +9,6 @@ Those that have been mended are taken out, and the rest keep their numbers. Bug 
 
 **3. Ordinary text gets a good return refused as damaged.**
 
-    m=example/spellings.mbox
     sed '7a --cut\n\nPeriod: From Mon Mar 2 06:00:00 2026 to Mon Mar 9 06:00:00 2026\nSite: North' example/spellings.mbox > c.mbox
 
 - **Right:** two messages, both counted, and 150.500 t. The mail is whole and well formed.
