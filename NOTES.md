@@ -6,27 +6,25 @@ None.
 ## Rules that must always hold
 1. A pickup dated before its stope was fired is never added to any total.
 2. A row goes to a stope only if it gives that stope's name, apart from case and surrounding spaces, or one of its aliases.
-3. A return with the same contractor and week as one that was already counted adds nothing. Spellings that `--same` joins are one contractor, so if each sends one week, only the first counts.
-4. The stope totals add up to exactly the accepted rows. With `--reconcile`, that's so of the Sheets and Pickups columns, and the period's accepted rows.
+3. A return with the same contractor and week as one that was already counted adds nothing. Spellings that `--same` joins are one contractor.
+4. The stope totals add up to exactly the accepted rows. With `--reconcile`, that's so of the Sheets and Pickups columns and the period's accepted rows, and each Booked total is the sum of its lines.
 5. No tonnage goes missing unnoticed: each row of a counted return is either accepted or listed, and so is each of its sheets and logs. Each message that isn't counted is listed, except that with `--reconcile` one for another week is only tallied.
-6. A return that can't be read adds nothing, and doesn't stop a good copy from being counted later.
+6. A message that can't be read, or is marked as deleted, adds nothing and doesn't use up its week, so a good copy can be counted later.
 7. A row whose date column is outside its return's week never counts, even as a late report.
-8. With `--reconcile`, no ore is booked twice: a return never books more than the larger of its Sheets and its Pickups, and each Booked total is the sum of its lines.
-9. A name that's on the left of a `--same` appears in no table, and is never listed as missing.
-10. A contractor that no `--same` names keeps its figures, and without the option nothing changes.
-11. A return that was cut short never takes in the next one's ore.
-12. A message that's marked as deleted adds nothing, and doesn't use up its week.
+8. With `--reconcile`, no ore is booked twice: a return never books more than the larger of its Sheets and its Pickups.
+9. A name that's on the left of a `--same` appears in no table and is never listed as missing, and a contractor that no `--same` names keeps its figures.
+10. A return that was cut short never takes in the next one's ore.
 
 ## Other rules that a user would notice
 - The subject names the contractor and the week, and the sender's address plays no part. Two spellings, even `Acme` and `Acme (resent)`, are two contractors, unless `--same` joins them or they differ only in case, in how an accent is encoded, in invisible characters, in the quotes and dashes that README.md lists, or in the spacing between words and beside commas.
 - An alias has to be written in the case that the register has.
 - A corrected return adds nothing, and the report says that its rows differ. To count it, delete the first from the mailbox.
 - Of several returns for one contractor and week, the first readable one in the mailbox is counted, even if it has no rows or all of them are rejected.
-- A return's week is the first one after `Survey return:`, and if that's miswritten the return is refused, within the limits in README.md. Punctuation may follow it, but not a `/` or a `-`, as in `2026-W10/11`. A week before the first `Survey return:` plays no part.
+- A return's week is the first one after `Survey return:`, and if that's miswritten the return is refused, within the limits in README.md. Only a space or one of `, . ; : ! ? ( ) [ ] " '` may come straight after it, so `2026-W10/11` and `2026-W10”` are refused. A week before the first `Survey return:` plays no part.
 - Messages are numbered from 1 in mailbox order, and rows as a spreadsheet numbers them. A mail program's own data in the first message is passed over, and has no number.
 - A whole return is refused if its mail is damaged, if a file with `tonnage` or `pickup` in its name isn't CSV or lacks a column, or if a CSV file's name has neither word. The exception is a `.pdf` beside a readable CSV file of its kind, even if the mail marks the PDF as CSV. A name with both words is a pickup log's, except as README.md says of slashes.
 - Mail is also damaged if a nested part has no closing boundary, if a message that's just one file stops in mid-line, or if a sheet's or a log's MIME header turns up inside the text or another file.
-- Other attachments are listed as not read, and so is one with no name unless it's marked as CSV. The rest of that return is counted, and uses up its week. A picture in the message's text is ignored, whether it's a logo or a pasted photo. That's one with a Content-ID that isn't marked as an attachment. A return that's forwarded as an attached message isn't opened.
+- Other attachments are listed as not read, and so is one with no name unless it's marked as CSV. The rest of that return is counted, and uses up its week. A picture in the message's text is ignored, whether it's a logo or a pasted photo. That's one that has a Content-ID, isn't marked as an attachment, and has neither `tonnage` nor `pickup` in its name. So a logo named pickup-truck.png refuses its return, as a log that isn't CSV. A return that's forwarded as an attached message isn't opened.
 - A file that's attached twice to one return, with the same name and the same stopes, dates and tonnes in the same order, counts once, whatever is in its ignored columns, even a date. The first is the one that's judged. A resent return has "the same rows" by that rule too. Under another name, a file is a copy only if every cell is the same, as README.md says. There `Truck no` and `truck_no` are one heading, but `tonnes` and `tonnage` are two, and so are `date` and `pickup date`. Equal rows are otherwise separate loads, and all count.
 - A row is rejected by itself if it has the wrong number of cells, a date that can't be read, or tonnes that are negative or finer than a kilogram. Nothing is rounded. A pickup log's row needs a date.
 - A row is listed once, with the first of these that's true of it: it's unreadable, it names no known stope, it's from before the firing, or it's dated outside the week.
