@@ -4,10 +4,10 @@ import ./letters
 import ./model
 import ./samples { file, mailbox, message }
 
-const stope_register = """
+const usual_stopes = """
   stope,aliases,fired
   North 12,N12,2026-03-04
-  South 3,,2026-02-01
+  South 3,S3,2026-02-01
   West 7,,
   """
 
@@ -19,14 +19,15 @@ const acme = message("Survey return: Acme, 2026-W10", [
 const boyd =
   message("Survey return: Boyd, 2026-W10", [file("tonnage.csv", "stope,tonnes\nN12,7\n")])
 
-fn with_mail(messages: [Text], scene: fn()) {
-  inbox = mailbox(messages)
-  scenarios.run(
-    main,
-    autostart: false,
-    files: [("inbox", inbox), ("stopes", stope_register)],
-    scene,
-  )
+// Runs the scene on a machine that has the files `inbox` and `stopes`.
+fn with_inputs(inbox: [u8], stopes: Str = usual_stopes, scene: fn()) {
+  scenarios.run(main, autostart: false, files: [("inbox", inbox), ("stopes", stopes)], scene)
+}
+
+fn run_main(inbox: [u8], options: Str = "", stopes: Str = usual_stopes) -> CommandResult {
+  var run = CommandResult {}
+  with_inputs(inbox, stopes, () => { run = run_command("{options} inbox stopes") })
+  run
 }
 
 fn refusal(reason: Str) -> CommandResult {
@@ -53,34 +54,17 @@ test "tonnage is totaled by stope and contractor" with scenarios {
     Boyd           7.000    0.000     7.000
 
     """
-  with_mail([boyd, acme], () => {
-    expect run_command("inbox stopes") == CommandResult { stdout: report }
-  })
-}
-
-test "the command prints the model's report" (steps: List<letters.Step>) with scenarios {
-  sent = letters.from_steps(steps)
-  expected = model.report(sent)
-  lists_something = expected.any(line => line.starts_with("  message "))
-  with_mail([], () => {
-    write_file("inbox", letters.mailbox(sent))
-    write_file("stopes", letters.stope_register)
-    run = run_command("inbox stopes")
-    expect model.unpadded(run.stdout) == expected
-    expect run.exit_code == (if lists_something { 1 } else { 0 }) and run.stderr == ""
-  })
+  expect run_main(mailbox([boyd, acme])) == CommandResult { stdout: report }
 }
 
 test "an empty mailbox has no tonnage" with scenarios {
-  with_mail([], () => {
-    run = run_command("inbox stopes")
-    expect run.exit_code == 0 and run.stdout.contains("(all)  (all)        0.000    0.000  0.000\n")
-  })
+  run = run_main("")
+  expect run.exit_code == 0 and run.stdout.contains("(all)  (all)        0.000    0.000  0.000\n")
 }
 
 test "an input that can't be read gives no report" with scenarios {
-  with_mail([acme], () => {
-    write_file("clash", "{stope_register}\nEast 1,N12,")
+  with_inputs(mailbox([acme]), () => {
+    write_file("clash", "{usual_stopes}\nEast 1,N12,")
     expect run_command("missing stopes") == refusal("missing: no such file or folder")
     expect run_command("inbox missing") == refusal("missing: no such file or folder")
     expect run_command("stopes stopes") == refusal("stopes: {mbox.FormatError {}}")
@@ -93,7 +77,7 @@ test "an input that can't be read gives no report" with scenarios {
 }
 
 test "a reader that goes away ends the tool with 141" with scenarios {
-  with_mail([acme], () => {
+  with_inputs(mailbox([acme]), () => {
     process = start_command("inbox stopes")
     process.close_output()
     expect process.wait_for_exit(1m) == 141
@@ -102,13 +86,9 @@ test "a reader that goes away ends the tool with 141" with scenarios {
 
 // Returns what the report has after its tables, and checks the overall total.
 fn omissions_for(messages: [Text], total: Str) -> Text {
-  var sections = List<Text>()
-  with_mail(messages, () => {
-    run = run_command("inbox stopes")
-    expect run.exit_code == 1 and run.stderr == ""
-    sections = run.stdout.split_text("\n\n").map(section => copy section)
-  })
-
+  run = run_main(mailbox(messages))
+  expect run.exit_code == 1 and run.stderr == ""
+  sections: List<Text> = run.stdout.split_text("\n\n").map(section => copy section)
   expect sections[1].ends_with(" {total}")
   sections[3..].join("\n\n")
 }
@@ -166,39 +146,32 @@ test "messages and files that add nothing are listed" with scenarios {
 
 test "a contractor can't put control characters in the report" with scenarios {
   sheet = file("tonnage.csv", "stope,tonnes\n\"x\u{1b}[2J\nforged\",1\nN12,1\n")
-  with_mail([message("Survey return: =?utf-8?Q?A=1B[2J?=, 2026-W10", [sheet])], () => {
-    printed = run_command("inbox stopes").stdout
-    expect printed.contains("forged") and not printed.contains("\nforged")
-    expect not printed.contains("\u{1b}")
-  })
+  inbox = mailbox([message("Survey return: =?utf-8?Q?A=1B[2J?=, 2026-W10", [sheet])])
+  printed = run_main(inbox).stdout
+  expect printed.contains("forged") and not printed.contains("\nforged")
+  expect not printed.contains("\u{1b}")
 }
 
 test "a mail program's own data is passed over only at the start" with scenarios {
   folder_data = "Subject: DON'T DELETE THIS MESSAGE -- FOLDER INTERNAL DATA\nX-IMAP: 1 2\n\nData.\n"
   later: List<Text> = if each(true, false) { [boyd, folder_data] } else { [folder_data, boyd] }
-  with_mail([copy folder_data] + later, () => {
-    expect run_command("inbox stopes").stdout
-      .starts_with("Messages: 1 counted, 0 resent, 1 refused\n")
-  })
+  inbox = mailbox([copy folder_data] + later)
+  expect run_main(inbox).stdout.starts_with("Messages: 1 counted, 0 resent, 1 refused\n")
 }
 
 test "a return is never taken for a mail program's own data" with scenarios {
-  with_mail(["X-IMAP: 1 2\n{boyd}"], () => {
-    expect run_command("inbox stopes").stdout
-      .starts_with("Messages: 1 counted, 0 resent, 0 refused\n")
-  })
+  inbox = mailbox(["X-IMAP: 1 2\n{boyd}"])
+  expect run_main(inbox).stdout.starts_with("Messages: 1 counted, 0 resent, 0 refused\n")
 }
 
 test "a return that's saved after a message that was cut short is counted as its own"
     with scenarios {
   addressed = acme.replace("W10\n", "W10\nTo: planning@mine.example\n")
   (cut, _) = addressed.cut_text(each("@mine", "figures"))
-  with_mail([], () => {
-    write_file("inbox", mailbox([copy cut]).trim_suffix("\n") + mailbox([boyd, acme]))
-    printed = run_command("inbox stopes").stdout
-    expect printed.starts_with("Messages: 2 counted, 0 resent, 1 refused\n")
-    expect printed.contains("Acme        1500.500   41.250  1541.750\nBoyd           7.000")
-  })
+  inbox = mailbox([copy cut]).trim_suffix("\n") + mailbox([boyd, acme])
+  printed = run_main(inbox).stdout
+  expect printed.starts_with("Messages: 2 counted, 0 resent, 1 refused\n")
+  expect printed.contains("Acme        1500.500   41.250  1541.750\nBoyd           7.000")
 }
 
 // The model doesn't know why a message that's cut just anywhere is refused.
@@ -215,29 +188,18 @@ test "wherever a save was cut short, the mail that's saved after it is read as u
   later = letters.from_steps(steps)
   saved = letters.mailbox([cut])
   lost = 1 + Int(position) % cut.mail().size
-  with_mail([], () => {
-    write_file("inbox", concat([saved[..saved.size - lost], letters.mailbox(later)]))
-    write_file("stopes", letters.stope_register)
-    expect without_first_message(model.unpadded(run_command("inbox stopes").stdout))
-      == without_first_message(model.report([cut] + later))
-  })
+  inbox = concat([saved[..saved.size - lost], letters.mailbox(later)])
+  printed = run_main(inbox, stopes: letters.stope_register).stdout
+  expect without_first_message(model.unpadded(printed))
+    == without_first_message(model.report([cut] + later))
 }
 
-fn run_on_three_stopes(messages: [Text]) -> CommandResult {
-  stopes = """
-    stope,aliases,fired
-    North 12,N12,2026-03-04
-    South 3,S3,2025-12-01
-    West 7,W7,2026-03-09
-    """
-  var run = CommandResult {}
-  with_mail(messages, () => {
-    write_file("stopes", stopes)
-    run = run_command("inbox stopes")
-  })
-
-  run
-}
+const early_and_late_stopes = """
+  stope,aliases,fired
+  North 12,N12,2026-03-04
+  South 3,S3,2025-12-01
+  West 7,W7,2026-03-09
+  """
 
 test "a row with an early date under any heading is from before the firing" with scenarios {
   messages = [
@@ -277,7 +239,8 @@ test "a row with an early date under any heading is from before the firing" with
       message 1 (Acme, 2026-W10), tonnage.csv row 6: 9.000 t from West 7 that week, fired 2026-03-09
 
     """
-  expect run_on_three_stopes(messages) == CommandResult { exit_code: 1, stdout: report }
+  expect run_main(mailbox(messages), stopes: early_and_late_stopes)
+    == CommandResult { exit_code: 1, stdout: report }
 }
 
 test "other columns change nothing if they aren't early, or the file has a date column"
@@ -312,7 +275,8 @@ test "other columns change nothing if they aren't early, or the file has a date 
     Acme        150.000   60.000  210.000
 
     """
-  expect run_on_three_stopes(messages) == CommandResult { stdout: report }
+  expect run_main(mailbox(messages), stopes: early_and_late_stopes)
+    == CommandResult { stdout: report }
 }
 
 test "last week's log doesn't count again" with scenarios {
@@ -353,7 +317,8 @@ test "last week's log doesn't count again" with scenarios {
       message 2 (Acme, 2026-W11), pickups.csv row 5: 30.000 t from North 12 on 2062-03-10
 
     """
-  expect run_on_three_stopes(messages) == CommandResult { exit_code: 1, stdout: report }
+  expect run_main(mailbox(messages), stopes: early_and_late_stopes)
+    == CommandResult { exit_code: 1, stdout: report }
 }
 
 test "a week runs from Monday to Sunday, and a row's other reasons come first" with scenarios {
@@ -403,7 +368,8 @@ test "a week runs from Monday to Sunday, and a row's other reasons come first" w
       message 1 (Acme, 2026-W01), tonnage.csv row 9: "x" isn't a tonnage such as 1250.125
 
     """
-  expect run_on_three_stopes(messages) == CommandResult { exit_code: 1, stdout: report }
+  expect run_main(mailbox(messages), stopes: early_and_late_stopes)
+    == CommandResult { exit_code: 1, stdout: report }
 }
 
 test "a renamed copy of a file counts once" with scenarios {
@@ -433,7 +399,7 @@ test "a renamed copy of a file counts once" with scenarios {
       message 1 (Acme, 2026-W10), tonnage (2).csv: it was attached again, and counted once
 
     """
-  expect run_on_three_stopes(messages) == CommandResult { exit_code: 1, stdout: report }
+  expect run_main(mailbox(messages)) == CommandResult { exit_code: 1, stdout: report }
 }
 
 test "a file isn't a copy if it has another truck, kind or return" with scenarios {
@@ -464,7 +430,7 @@ test "a file isn't a copy if it has another truck, kind or return" with scenario
     Boyd         0.000   40.000   40.000
 
     """
-  expect run_on_three_stopes(messages) == CommandResult { stdout: report }
+  expect run_main(mailbox(messages)) == CommandResult { stdout: report }
 }
 
 test "a signed PDF beside its CSV file is listed, and the return counts" with scenarios {
@@ -498,7 +464,7 @@ test "a signed PDF beside its CSV file is listed, and the return counts" with sc
       message 1 (Acme, 2026-W10), invoice.pdf: it isn't a tonnage sheet or a pickup log
 
     """
-  expect run_on_three_stopes(messages) == CommandResult { exit_code: 1, stdout: report }
+  expect run_main(mailbox(messages)) == CommandResult { exit_code: 1, stdout: report }
 }
 
 test "a PDF with no CSV file of its kind, or a workbook, refuses the return" with scenarios {
@@ -539,32 +505,28 @@ test "a PDF with no CSV file of its kind, or a workbook, refuses the return" wit
       message 3 (Acme, 2026-W10), pickups.pdf: it isn't a CSV file
 
     """
-  expect run_on_three_stopes(messages) == CommandResult { exit_code: 1, stdout: report }
+  expect run_main(mailbox(messages)) == CommandResult { exit_code: 1, stdout: report }
 }
 
 test "a period keeps the numbers and the spellings of the whole mailbox" with scenarios {
   sheet = file("tonnage.csv", "stope,tonnes\nN12,9\n")
   later = message("Survey return: BOYD, 2026-W11", [sheet])
-  with_mail([message("Survey return: boyd, 2026-W09", []), boyd, later, later], () => {
-    printed = run_command("--reconcile 2026-W11 inbox stopes").stdout
-    expect printed.starts_with("""
-      Weeks: 2026-W11 to 2026-W11
-      Messages: 1 counted, 1 resent, 0 refused, 2 for other weeks
-      Rows: 1 accepted, 0 rejected
-      """)
-    expect printed.contains("\nBoyd         9.000    0.000")
-    expect printed.contains("  message 4 (BOYD, 2026-W11): already counted from message 3,")
-  })
+  inbox = mailbox([message("Survey return: boyd, 2026-W09", []), boyd, later, later])
+  printed = run_main(inbox, "--reconcile 2026-W11").stdout
+  expect printed.starts_with("""
+    Weeks: 2026-W11 to 2026-W11
+    Messages: 1 counted, 1 resent, 0 refused, 2 for other weeks
+    Rows: 1 accepted, 0 rejected
+    """)
+  expect printed.contains("\nBoyd         9.000    0.000")
+  expect printed.contains("  message 4 (BOYD, 2026-W11): already counted from message 3,")
 }
 
 test "a miswritten or backward period gives no report" with scenarios {
-  with_mail([acme], () => {
-    run = run_command(
-      "--reconcile {each("2026-W13..2026-W10", "2026-W10..", "March")} inbox stopes"
-    )
-    expect run.exit_code == 2 and run.stdout == ""
-    expect run.stderr.contains("--reconcile") and run.stderr.contains("the earlier week first")
-  })
+  period = each("2026-W13..2026-W10", "2026-W10..", "March")
+  run = run_main(mailbox([acme]), "--reconcile {period}")
+  expect run.exit_code == 2 and run.stdout == ""
+  expect run.stderr.contains("--reconcile") and run.stderr.contains("the earlier week first")
 }
 
 test "a line that differs gives 1, and the tolerance can be set" with scenarios {
@@ -572,17 +534,16 @@ test "a line that differs gives 1, and the tolerance can be set" with scenarios 
     file("tonnage.csv", "stope,tonnes\nN12,100\n"),
     file("pickups.csv", "stope,date,tonnes\nN12,2026-03-05,99.499\n"),
   ])
-  with_mail([boyd, close], () => {
-    expect run_command("--reconcile 2026-W10 inbox stopes").exit_code == 0
-    run = run_command("--reconcile 2026-W10 --tolerance 0.5 inbox stopes")
-    expect run.exit_code == 1 and run.stdout.ends_with("""
-      Sheets against pickups
-      Week      Contractor  Stope     Check        Sheets  Pickups  Difference  Booked
-      2026-W10  Acme        North 12  differs     100.000   99.499      -0.501  99.499
-      2026-W10  Boyd        North 12  sheet only    7.000    0.000           -   7.000
+  inbox = mailbox([boyd, close])
+  expect run_main(inbox, "--reconcile 2026-W10").exit_code == 0
+  run = run_main(inbox, "--reconcile 2026-W10 --tolerance 0.5")
+  expect run.exit_code == 1 and run.stdout.ends_with("""
+    Sheets against pickups
+    Week      Contractor  Stope     Check        Sheets  Pickups  Difference  Booked
+    2026-W10  Acme        North 12  differs     100.000   99.499      -0.501  99.499
+    2026-W10  Boyd        North 12  sheet only    7.000    0.000           -   7.000
 
-      """)
-  })
+    """)
 }
 
 test "a bad tolerance, or one with no period, gives no report" with scenarios {
@@ -592,34 +553,23 @@ test "a bad tolerance, or one with no period, gives no report" with scenarios {
     "--reconcile 2026-W10 --tolerance 0.125",
     "--tolerance 2",
   )
-  with_mail([acme], () => {
-    run = run_command("{options} inbox stopes")
-    expect run.exit_code == 2 and run.stdout == "" and run.stderr.contains("--tolerance")
-  })
+  run = run_main(mailbox([acme]), options)
+  expect run.exit_code == 2 and run.stdout == "" and run.stderr.contains("--tolerance")
 }
 
 fn sheet_of(rows: Str) -> Text { file("tonnage.csv", "stope,tonnes\n{rows}\n") }
 fn log_of(rows: Str) -> Text { file("pickups.csv", "stope,date,tonnes\n{rows}\n") }
 
-fn run_on_four_stopes(options: Str, messages: [Text]) -> CommandResult {
-  stopes = """
-    stope,aliases,fired
-    East 9,E9,2026-01-10
-    North 12,N12,2026-03-04
-    South 3,S3,2026-02-01
-    West 7,W7,2026-12-30
-    """
-  var run = CommandResult {}
-  with_mail(messages, () => {
-    write_file("stopes", stopes)
-    run = run_command("{options} inbox stopes")
-  })
-
-  run
-}
+const stopes_with_east_9 = """
+  stope,aliases,fired
+  East 9,E9,2026-01-10
+  North 12,N12,2026-03-04
+  South 3,S3,2026-02-01
+  West 7,W7,2026-12-30
+  """
 
 fn reconcile(arguments: Str, messages: [Text]) -> CommandResult {
-  run_on_four_stopes("--reconcile {arguments}", messages)
+  run_main(mailbox(messages), "--reconcile {arguments}", stopes_with_east_9)
 }
 
 test "a sheet and a log of the same ore are booked once" with scenarios {
@@ -925,21 +875,7 @@ test "a month end is the model's" (
   sent =
     paired.map(((letter, drawings)) => letter.with_drawings(drawings)) + letters.from_steps(steps)
   weeks = ends.map(((week, margin)) => model.position(week) + margin).sorted()
-  month = model.Month { first: weeks[0], last: weeks[1], tolerance: tolerance else 200 }
-  var options = "--reconcile {model.calendar[month.first]}..{model.calendar[month.last]}"
-  if tolerance is some(given) {
-    options += " --tolerance {given / 100}.{(given % 100).zero_pad(2)}"
-  }
-
-  expected = model.report(sent, month)
-  needs_attention = expected.any(line => line.starts_with("  ") or line.contains(" differs "))
-  with_mail([], () => {
-    write_file("inbox", letters.mailbox(sent))
-    write_file("stopes", letters.stope_register)
-    run = run_command("{options} inbox stopes")
-    expect model.unpadded(run.stdout) == expected
-    expect run.exit_code == (if needs_attention { 1 } else { 0 }) and run.stderr == ""
-  })
+  expect_models_report(sent, model.Month { first: weeks[0], last: weeks[1], tolerance })
 }
 
 test "a contractor's two spellings are added on one line" with scenarios {
@@ -968,7 +904,8 @@ test "a contractor's two spellings are added on one line" with scenarios {
 
     """
   options = "--same 'Acme Ltd=Acme'"
-  expect run_on_four_stopes(options, messages) == CommandResult { stdout: report }
+  expect run_main(mailbox(messages), options, stopes_with_east_9)
+    == CommandResult { stdout: report }
 }
 
 test "a contractor is shown and sorted as its first --same has it" with scenarios {
@@ -999,7 +936,8 @@ test "a contractor is shown and sorted as its first --same has it" with scenario
     """
   options =
     "--same ' acme ltd = Zenith Haulage ' --same 'Acme=ZENITH HAULAGE' --same 'Cole Ltd=Cole'"
-  expect run_on_four_stopes(options, messages) == CommandResult { stdout: report }
+  expect run_main(mailbox(messages), options, stopes_with_east_9)
+    == CommandResult { stdout: report }
 }
 
 test "what was left out keeps its message's spelling" with scenarios {
@@ -1034,7 +972,8 @@ test "what was left out keeps its message's spelling" with scenarios {
 
     """
   options = "--same 'Acme Ltd=Acme'"
-  expect run_on_four_stopes(options, messages) == CommandResult { exit_code: 1, stdout: report }
+  expect run_main(mailbox(messages), options, stopes_with_east_9)
+    == CommandResult { exit_code: 1, stdout: report }
 }
 
 test "a return under either spelling covers its week" with scenarios {
@@ -1078,7 +1017,8 @@ test "a return under either spelling covers its week" with scenarios {
     """
   options =
     "--reconcile 2026-W10..2026-W11 --same 'Boyd and Sons=Boyd & Sons' --same 'Acme Ltd=Acme'"
-  expect run_on_four_stopes(options, messages) == CommandResult { stdout: report }
+  expect run_main(mailbox(messages), options, stopes_with_east_9)
+    == CommandResult { stdout: report }
 }
 
 test "a return under either spelling makes the next four weeks expected" with scenarios {
@@ -1122,7 +1062,8 @@ test "a return under either spelling makes the next four weeks expected" with sc
 
     """
   options = "--same 'Acme Ltd=Acme' --same 'Boyd Ltd=Boyd' --reconcile 2026-W10..2026-W11"
-  expect run_on_four_stopes(options, messages) == CommandResult { exit_code: 1, stdout: report }
+  expect run_main(mailbox(messages), options, stopes_with_east_9)
+    == CommandResult { exit_code: 1, stdout: report }
 }
 
 test "a return that's sent again under another spelling is resent" with scenarios {
@@ -1133,7 +1074,7 @@ test "a return that's sent again under another spelling is resent" with scenario
     message("Survey return: Acme Ltd, 2026-W10", []),
   ]
   options = "--same 'Acme Ltd=Acme' --same 'Acme Co=Acme' {each("", "--reconcile 2026-W10")}"
-  run = run_on_four_stopes(options, messages)
+  run = run_main(mailbox(messages), options, stopes_with_east_9)
   expect run.exit_code == 1 and run.stdout.contains("\nAcme        100.000    0.000  100.000\n")
   expect run.stdout.ends_with("""
     Resent returns
@@ -1161,36 +1102,42 @@ test "a miswritten or clashing --same gives no report" with scenarios {
     "--same 'Acme Ltd=Acme' --same ACME=Zenith",
     "--same 'Acme Ltd=Acme' --same 'acme ltd=Boyd'",
   )
-  run = run_on_four_stopes(options, [acme])
+  run = run_main(mailbox([acme]), options)
   expect run.exit_code == 2 and run.stdout == "" and run.stderr.contains("--same")
 }
 
 test "a good --same isn't blamed for an extra operand" with scenarios {
-  expect run_on_four_stopes("--same 'Acme Ltd=Acme' extra", [acme])
-    == run_on_four_stopes("extra", [acme])
+  expect run_main(mailbox([acme]), "--same 'Acme Ltd=Acme' extra")
+    == run_main(mailbox([acme]), "extra")
 }
 
 // From 2026-W10 to 2027-W09, which leaves some letters on each side of it.
-const long_month = model.Month { first: 9, last: 61, tolerance: 200 }
+const long_month = model.Month { first: 9, last: 61 }
 
-fn run_on_letters(
+fn run_main_with_letters(
   sent: [letters.Letter],
-  month: model.Month?,
-  pairs: [letters.Pair],
+  month: model.Month? = none,
+  pairs: [letters.Pair] = [],
 ) -> CommandResult {
   var options = pairs.map(pair => pair.option())
-  if month is some(weeks) {
-    options.push("--reconcile {model.calendar[weeks.first]}..{model.calendar[weeks.last]}")
-  }
+  if month is some(weeks) { options.push(weeks.options()) }
+  run_main(letters.mailbox(sent), options.join(" "), letters.stope_register)
+}
 
-  var run = CommandResult {}
-  with_mail([], () => {
-    write_file("inbox", letters.mailbox(sent))
-    write_file("stopes", letters.stope_register)
-    run = run_command("{options.join(" ")} inbox stopes")
-  })
+fn expect_models_report(
+  sent: [letters.Letter],
+  month: model.Month? = none,
+  pairs: [letters.Pair] = [],
+) {
+  expected = model.report(sent, month, pairs)
+  needs_attention = expected.any(line => line.starts_with("  ") or line.contains(" differs "))
+  run = run_main_with_letters(sent, month, pairs)
+  expect model.unpadded(run.stdout) == expected
+  expect run.exit_code == (if needs_attention { 1 } else { 0 }) and run.stderr == ""
+}
 
-  run
+test "the command prints the model's report" (steps: List<letters.Step>) with scenarios {
+  expect_models_report(letters.from_steps(steps))
 }
 
 test "a report with --same is the model's" (
@@ -1201,13 +1148,8 @@ test "a report with --same is the model's" (
 ) with scenarios {
   sent =
     paired.map(((letter, drawings)) => letter.with_drawings(drawings)) + letters.from_steps(steps)
-  pairs = letters.without_clashes(drawn)
   month: model.Month? = if is_month_end { long_month } else { none }
-  expected = model.report(sent, month, pairs)
-  needs_attention = expected.any(line => line.starts_with("  ") or line.contains(" differs "))
-  run = run_on_letters(sent, month, pairs)
-  expect model.unpadded(run.stdout) == expected
-  expect run.exit_code == (if needs_attention { 1 } else { 0 }) and run.stderr == ""
+  expect_models_report(sent, month, letters.without_clashes(drawn))
 }
 
 // The table rows and missing returns that are the contractor's, in any spelling. It goes by the
@@ -1241,8 +1183,8 @@ test "a name on the left is never shown, and other contractors' lines don't chan
   sent = paired.map(((letter, drawings)) => letter.with_drawings(drawings))
   pairs = letters.without_clashes(drawn)
   month: model.Month? = if is_month_end { long_month } else { none }
-  before = run_on_letters(sent, month, []).stdout
-  after = run_on_letters(sent, month, pairs).stdout
+  before = run_main_with_letters(sent, month).stdout
+  after = run_main_with_letters(sent, month, pairs).stdout
   for contractor in letters.Contractor.all {
     if pairs.any(pair => pair.left == contractor) {
       expect lines_for(contractor, after) == []
@@ -1250,17 +1192,6 @@ test "a name on the left is never shown, and other contractors' lines don't chan
       expect lines_for(contractor, after) == lines_for(contractor, before)
     }
   }
-}
-
-fn run_on_two_stopes(options: Str, inbox: Str) -> CommandResult {
-  var run = CommandResult {}
-  with_mail([], () => {
-    write_file("inbox", inbox)
-    write_file("stopes", "stope,aliases,fired\nNorth 12,N12,2026-03-04\nSouth 3,S3,2026-02-01\n")
-    run = run_command("{options} inbox stopes")
-  })
-
-  run
 }
 
 test "a file's name may have slashes" with scenarios {
@@ -1308,8 +1239,7 @@ test "a file's name may have slashes" with scenarios {
       message 3 "Survey return: Cole, 2026-W10": Pickups 09/03/2026.xlsx: it isn't a CSV file
 
     """
-  expect run_on_two_stopes("--reconcile 2026-W10", inbox)
-    == CommandResult { exit_code: 1, stdout: report }
+  expect run_main(inbox, "--reconcile 2026-W10") == CommandResult { exit_code: 1, stdout: report }
 }
 
 test "a name that could be a sheet's in a folder of pickups refuses the return" with scenarios {
@@ -1347,8 +1277,7 @@ test "a name that could be a sheet's in a folder of pickups refuses the return" 
       message 1 "Survey return: Acme, 2026-W10": Pickup/tonnage log.csv: its name could be a sheet's or a log's
 
     """
-  expect run_on_two_stopes("--reconcile 2026-W10", inbox)
-    == CommandResult { exit_code: 1, stdout: report }
+  expect run_main(inbox, "--reconcile 2026-W10") == CommandResult { exit_code: 1, stdout: report }
 }
 
 test "a return is resent even if its apostrophe curls or its dash grows" with scenarios {
@@ -1384,7 +1313,7 @@ test "a return is resent even if its apostrophe curls or its dash grows" with sc
       message 6 (Smith–Lee, 2026-W10): already counted from message 5, but the rows differ
 
     """
-  expect run_on_two_stopes("", inbox) == CommandResult { exit_code: 1, stdout: report }
+  expect run_main(inbox) == CommandResult { exit_code: 1, stdout: report }
 }
 
 test "--same matches a curled apostrophe too" with scenarios {
@@ -1414,8 +1343,8 @@ test "--same matches a curled apostrophe too" with scenarios {
 
     """
   options = `--reconcile 2026-W10..2026-W11 --same "O'Brien Ltd=O'Brien"`
-  expect run_on_two_stopes(options, inbox) == CommandResult { stdout: report }
-  run = run_on_two_stopes(`--same "O’Brien=O'Brien"`, inbox)
+  expect run_main(inbox, options) == CommandResult { stdout: report }
+  run = run_main(inbox, `--same "O’Brien=O'Brien"`)
   expect run.exit_code == 2 and run.stdout == "" and run.stderr.contains("both a left and a right")
 }
 
@@ -1469,7 +1398,7 @@ test "a save that stops just after a > doesn't take in the next return" with sce
       message 4 "Survey return: Dunn, 2026-W10": it's damaged: a message ends before its closing boundary, so its last part may be truncated
 
     """
-  expect run_on_two_stopes("", inbox) == CommandResult { exit_code: 1, stdout: report }
+  expect run_main(inbox) == CommandResult { exit_code: 1, stdout: report }
 }
 
 test "nor does one that stops inside a row, where the From lines have no date" with scenarios {
@@ -1506,8 +1435,7 @@ test "nor does one that stops inside a row, where the From lines have no date" w
 
     """
   inbox = dashed.replace(dated, "- ") + bare.replace(dated, "")
-  expect run_on_two_stopes("--reconcile 2026-W10", inbox)
-    == CommandResult { exit_code: 1, stdout: report }
+  expect run_main(inbox, "--reconcile 2026-W10") == CommandResult { exit_code: 1, stdout: report }
 }
 
 test "a miswritten week doesn't give way to a quoted subject's" with scenarios {
@@ -1544,8 +1472,7 @@ test "a miswritten week doesn't give way to a quoted subject's" with scenarios {
       message 3 "Survey return: Acme, last week (was: Survey return: Acme, 2026-W10)": the subject isn't like "Survey return: Acme Haulage, 2026-W10"
 
     """
-  expect run_on_two_stopes("--reconcile 2026-W10", inbox)
-    == CommandResult { exit_code: 1, stdout: report }
+  expect run_main(inbox, "--reconcile 2026-W10") == CommandResult { exit_code: 1, stdout: report }
 }
 
 test "a return that's deleted in Gmail, or in Thunderbird on IMAP, gives way to its correction"
@@ -1580,5 +1507,5 @@ test "a return that's deleted in Gmail, or in Thunderbird on IMAP, gives way to 
       message 3 "Survey return: Boyd, 2026-W10": it's marked as deleted
 
     """
-  expect run_on_two_stopes("", inbox) == CommandResult { exit_code: 1, stdout: report }
+  expect run_main(inbox) == CommandResult { exit_code: 1, stdout: report }
 }

@@ -8,8 +8,15 @@ type Reading = load(Load) | unreadable(Text)
 data Counted { stope: Text, contractor: Contractor, week: Period, is_pickup: Bool, kilograms: Int }
 
 // A month end. The weeks are positions in `calendar`, and the tolerance is in hundredths of a
-// percent.
-pub data Month { first: Int, last: Int, tolerance: Int }
+// percent, or none for the usual one.
+pub data Month { first: Int, last: Int, tolerance: Int? = none }
+
+// How the command line asks for it.
+pub fn Month.options(self) -> Text {
+  period = "--reconcile {calendar[@first]}..{calendar[@last]}"
+  given = @tolerance else return period
+  "{period} --tolerance {given / 100}.{(given % 100).zero_pad(2)}"
+}
 
 pub const calendar: List<Text> = List.filled_by(53, at => "2026-W{(at + 1).zero_pad(2)}")
   + List.filled_by(52, at => "2027-W{(at + 1).zero_pad(2)}")
@@ -17,7 +24,6 @@ pub const calendar: List<Text> = List.filled_by(53, at => "2026-W{(at + 1).zero_
 pub fn position(week: Period) -> Int { calendar.find(week.written) else panic("it has that week") }
 
 // `first_spellings` and `reported` are of the whole mailbox, and the rest is of the month's weeks.
-
 type Model {
   month: Month? = none,
   pairs: List<Pair> = [],
@@ -213,7 +219,7 @@ fn Model.compare(self, month: Month, loads: [Counted]) -> (Text, Int) {
   is_strict = @early_pickups.has((load.week, load.contractor, load.stope))
 
   // Differences are whole kilograms, so a part of one is of no use.
-  allowed = if is_strict { 0 } else { sheets * month.tolerance / 10_000 }
+  allowed = if is_strict { 0 } else { sheets * (month.tolerance else 200) / 10_000 }
   if (pickups - sheets).abs() <= allowed {
     ("agrees", sheets)
   } else {
