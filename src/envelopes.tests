@@ -1,5 +1,6 @@
 // The many ways in which mail programs write the same subject and files.
 import codec
+import ./samples { multipart }
 
 pub type Transfer = base64 | quoted_printable | eight_bit
 pub type Naming = disposition | inline_file | type_only | extended
@@ -82,12 +83,6 @@ fn SubjectStyle.encode(self, subject: Str) -> Text {
       .map(piece => "=?utf-8?q?{piece.bytes.map(byte => escaped(byte, "=")).join("")}?=")
       .join("\n\t")
   }
-}
-
-fn multipart(kind: Str, boundary: Str, parts: [List<u8>]) -> List<u8> {
-  var bytes = concat(["Content-Type: multipart/{kind}; boundary=\"{boundary}\"\n\n"])
-  for part in parts { bytes.append(concat(["--{boundary}\n", part, "\n"])) }
-  bytes + concat(["--{boundary}--\n"])
 }
 
 pub fn Envelope.message(self, subject: Str, files: [List<u8>]) -> List<u8> {

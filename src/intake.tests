@@ -1,8 +1,8 @@
 import ./register
-import ./samples { file, message }
+import ./samples { file, message, sheet_of }
 
 const title = "Survey return: Acme, 2026-W10"
-const sheet = file("tonnage.csv", "stope,tonnes\nA,10\n")
+const sheet = sheet_of("A,10")
 
 fn intake_of(messages: [Text], period: Period? = none) -> Intake {
   var intake = Intake(register.parse("stope,aliases,fired\nA,,2026-03-04\n"), period)

@@ -220,9 +220,7 @@ pub fn Letter.mail(self) -> List<u8> {
 }
 
 pub fn mailbox(letters: [Letter]) -> List<u8> {
-  letters.flat_map(letter => {
-    concat(["From office@example.com Mon Mar  9 08:00:00 2026\n", letter.mail(), "\n"])
-  })
+  letters.flat_map(letter => concat([samples.from_line, "\n", letter.mail(), "\n"]))
 }
 
 // Loads seldom come near each other by chance, so this is a stope's ore as both a sheet and a log

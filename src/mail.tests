@@ -1,10 +1,10 @@
 import codec
 import ./envelopes { Coding }
-import ./samples { file, message, picture }
+import ./samples { file, log_of, message, picture, sheet_of }
 
 const title = "Survey return: Acme, 2026-W10"
-const sheet = file("tonnage.csv", "stope,tonnes\nA,10\n")
-const log = file("pickups.csv", "stope,date,tonnes\nB,2026-03-04,2\nC,2026-03-05,3\n")
+const sheet = sheet_of("A,10")
+const log = log_of("B,2026-03-04,2\nC,2026-03-05,3")
 
 fn read_text(text: Str) -> Return { read_return(mbox.Message { bytes: copy text.bytes }) }
 fn read_parts(parts: [Text]) -> Return { read_text(message(title, parts)) }
@@ -69,13 +69,13 @@ test "a photo or a scan is noted, even if it isn't marked as an attachment" {
 expect read_parts([log, picture("tonnage.png")]) fails :bad_file("tonnage.png", :not_csv)
 
 test "a file that's attached twice is read once" {
-  found = read_parts([sheet, sheet, file("tonnage.csv", "stope,tonnes\nB,10\n")])
+  found = read_parts([sheet, sheet, sheet_of("B,10")])
   expect stopes(found) == ["A", "B"]
   expect found.skipped == [SkippedFile { name: "tonnage.csv", reason: :attached_twice }]
 }
 
 test "a blank line doesn't make a second copy of a file count" {
-  found = read_parts([sheet, file("tonnage.csv", "stope,tonnes\n\nA,10\n")])
+  found = read_parts([sheet, sheet_of("\nA,10")])
   expect stopes(found) == ["A"]
   expect found.skipped == [SkippedFile { name: "tonnage.csv", reason: :attached_twice }]
 }

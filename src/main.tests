@@ -2,7 +2,7 @@
 import server/scenarios { CommandResult, run_command, start_command, write_file }
 import ./letters
 import ./model
-import ./samples { file, mailbox, message }
+import ./samples { file, from_line, log_of, mailbox, message, sheet_of }
 
 const usual_stopes = """
   stope,aliases,fired
@@ -12,12 +12,11 @@ const usual_stopes = """
   """
 
 const acme = message("Survey return: Acme, 2026-W10", [
-  file("tonnage.csv", "stope,tonnes\nsouth 3,1200.5\nNorth 12,300\n"),
-  file("pickups.csv", "stope,date,tonnes\nN12,2026-03-04,41.25\n"),
+  sheet_of("south 3,1200.5\nNorth 12,300"),
+  log_of("N12,2026-03-04,41.25"),
 ])
 
-const boyd =
-  message("Survey return: Boyd, 2026-W10", [file("tonnage.csv", "stope,tonnes\nN12,7\n")])
+const boyd = message("Survey return: Boyd, 2026-W10", [sheet_of("N12,7")])
 
 // Runs the scene on a machine that has the files `inbox` and `stopes`.
 fn with_inputs(inbox: [u8], stopes: Str = usual_stopes, scene: fn()) {
@@ -95,7 +94,7 @@ fn omissions_for(messages: [Text], total: Str) -> Text {
 
 test "rejected rows are listed with where they came from" with scenarios {
   flawed = message("Survey return: Boyd, 2026-W09", [
-    file("tonnage.csv", "stope,tonnes\nEast 9,1\nN12,2\nSouth 3,4\nSouth 3,1,250\nSouth 3,-8\n"),
+    sheet_of("East 9,1\nN12,2\nSouth 3,4\nSouth 3,1,250\nSouth 3,-8"),
     file(
       "pickups.csv",
       "stope,date,tonnes\nN12,2026-03-03,16\nWest 7,2026-03-01,32\nN12,4/3/26,64",
@@ -119,7 +118,7 @@ test "rejected rows are listed with where they came from" with scenarios {
 }
 
 test "messages and files that add nothing are listed" with scenarios {
-  sheet = file("tonnage.csv", "stope,tonnes\nN12,9\n")
+  sheet = sheet_of("N12,9")
   messages = [
     boyd,
     boyd.replace("Subject: ", "Subject: Fwd: "),
@@ -281,9 +280,7 @@ test "other columns change nothing if they aren't early, or the file has a date 
 
 test "last week's log doesn't count again" with scenarios {
   messages = [
-    message("Survey return: Acme, 2026-W10", [
-      file("pickups.csv", "stope,date,tonnes\nN12,2026-03-05,60\nN12,2026-03-06,40\n"),
-    ]),
+    message("Survey return: Acme, 2026-W10", [log_of("N12,2026-03-05,60\nN12,2026-03-06,40")]),
     message("Survey return: Acme, 2026-W11", [
       file(
         "pickups.csv",
@@ -375,7 +372,7 @@ test "a week runs from Monday to Sunday, and a row's other reasons come first" w
 test "a renamed copy of a file counts once" with scenarios {
   messages = [
     message("Survey return: Acme, 2026-W10", [
-      file("tonnage.csv", "stope,tonnes\nN12,100\n"),
+      sheet_of("N12,100"),
       file("tonnage (1).csv", "stope,tonnes\nN12,100\n"),
       file("tonnage (2).csv", "Stope,Tonnes\r\n\r\n N12 ,100\r\n"),
     ]),
@@ -437,10 +434,10 @@ test "a signed PDF beside its CSV file is listed, and the return counts" with sc
   messages = [
     message("Survey return: Acme, 2026-W10", [
       file("Tonnage signed.PDF", "%PDF-1.4\n", "application/pdf"),
-      file("tonnage.csv", "stope,tonnes\nN12,100\n"),
+      sheet_of("N12,100"),
       file("invoice.pdf", "%PDF-1.4\n", "application/pdf"),
     ]),
-    message("Survey return: Acme, 2026-W10", [file("tonnage.csv", "stope,tonnes\nN12,100\n")]),
+    message("Survey return: Acme, 2026-W10", [sheet_of("N12,100")]),
   ]
   report = """
     Messages: 1 counted, 1 resent, 0 refused
@@ -470,16 +467,13 @@ test "a signed PDF beside its CSV file is listed, and the return counts" with sc
 test "a PDF with no CSV file of its kind, or a workbook, refuses the return" with scenarios {
   messages = [
     message("Survey return: Acme, 2026-W10", [
-      file("tonnage.csv", "stope,tonnes\nN12,100\n"),
+      sheet_of("N12,100"),
       file("pickups.pdf", "%PDF-1.4\n", "application/pdf"),
     ]),
+    message("Survey return: Acme, 2026-W10", [sheet_of("N12,100"), file("tonnage.xlsx", "PK\n")]),
     message("Survey return: Acme, 2026-W10", [
-      file("tonnage.csv", "stope,tonnes\nN12,100\n"),
-      file("tonnage.xlsx", "PK\n"),
-    ]),
-    message("Survey return: Acme, 2026-W10", [
-      file("tonnage.csv", "stope,tonnes\nN12,100\n"),
-      file("pickups.csv", "stope,date,tonnes\nN12,2026-03-05,60\nN12,2026-03-06,40\n"),
+      sheet_of("N12,100"),
+      log_of("N12,2026-03-05,60\nN12,2026-03-06,40"),
       file("pickups.pdf", "%PDF-1.4\n", "application/pdf"),
     ]),
   ]
@@ -509,7 +503,7 @@ test "a PDF with no CSV file of its kind, or a workbook, refuses the return" wit
 }
 
 test "a period keeps the numbers and the spellings of the whole mailbox" with scenarios {
-  sheet = file("tonnage.csv", "stope,tonnes\nN12,9\n")
+  sheet = sheet_of("N12,9")
   later = message("Survey return: BOYD, 2026-W11", [sheet])
   inbox = mailbox([message("Survey return: boyd, 2026-W09", []), boyd, later, later])
   printed = run_main(inbox, "--reconcile 2026-W11").stdout
@@ -530,10 +524,8 @@ test "a miswritten or backward period gives no report" with scenarios {
 }
 
 test "a line that differs gives 1, and the tolerance can be set" with scenarios {
-  close = message("Survey return: Acme, 2026-W10", [
-    file("tonnage.csv", "stope,tonnes\nN12,100\n"),
-    file("pickups.csv", "stope,date,tonnes\nN12,2026-03-05,99.499\n"),
-  ])
+  close =
+    message("Survey return: Acme, 2026-W10", [sheet_of("N12,100"), log_of("N12,2026-03-05,99.499")])
   inbox = mailbox([boyd, close])
   expect run_main(inbox, "--reconcile 2026-W10").exit_code == 0
   run = run_main(inbox, "--reconcile 2026-W10 --tolerance 0.5")
@@ -556,9 +548,6 @@ test "a bad tolerance, or one with no period, gives no report" with scenarios {
   run = run_main(mailbox([acme]), options)
   expect run.exit_code == 2 and run.stdout == "" and run.stderr.contains("--tolerance")
 }
-
-fn sheet_of(rows: Str) -> Text { file("tonnage.csv", "stope,tonnes\n{rows}\n") }
-fn log_of(rows: Str) -> Text { file("pickups.csv", "stope,date,tonnes\n{rows}\n") }
 
 const stopes_with_east_9 = """
   stope,aliases,fired
@@ -1402,7 +1391,6 @@ test "a save that stops just after a > doesn't take in the next return" with sce
 }
 
 test "nor does one that stops inside a row, where the From lines have no date" with scenarios {
-  dated = "office@example.com Mon Mar  9 08:00:00 2026"
   dashed = saved_until("N12,", plain_return("Acme, 2026-W05", "b", "", "S3,100\nN12,5"))
     + mailbox([plain_return("Boyd, 2026-W10", "c", "", "S3,50.5")])
   bare = saved_until("N12,", plain_return("Cole, 2026-W10", "b", "", "S3,100\nN12,5"))
@@ -1434,7 +1422,7 @@ test "nor does one that stops inside a row, where the From lines have no date" w
       message 3 "Survey return: Cole, 2026-W10": it's damaged: a message ends before its closing boundary, so its last part may be truncated
 
     """
-  inbox = dashed.replace(dated, "- ") + bare.replace(dated, "")
+  inbox = dashed.replace(from_line, "From - ") + bare.replace(from_line, "From ")
   expect run_main(inbox, "--reconcile 2026-W10") == CommandResult { exit_code: 1, stdout: report }
 }
 

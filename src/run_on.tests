@@ -1,4 +1,4 @@
-const from_line = "From office@example.com Mon Mar  9 08:00:00 2026"
+import ./samples { from_line, mixed }
 
 fn pieces(text: Str) -> List<Text> {
   split(mbox.Message { bytes: copy text.bytes }).map(message => message.bytes.utf8_lossy())
@@ -54,7 +54,6 @@ fn quotes(separator: Str) -> Text {
     Content-Type: multipart/alternative; boundary=older
 
     > Please send it.
-
     """
 }
 
@@ -62,24 +61,20 @@ type Layout = parts | forwarding | one_file | uuencoded | no_files
 
 // A message as it's saved, with its From line.
 fn Layout.saved(self, sender: Str, boundary: Str, separator: Str) -> Text {
-  sheet = "Content-Type: text/csv; name=tonnage.csv\n\nstope,tonnes\n>{sender},08:00\nS3,1250\n"
+  sheet = "Content-Type: text/csv; name=tonnage.csv\n\nstope,tonnes\n>{sender},08:00\nS3,1250"
   rest: Text = match self {
-    :parts => multipart(boundary, ["\n{quotes(separator)}", sheet])
+    :parts => mixed(boundary, :wrapped, ["\n{quotes(separator)}", sheet])
     :forwarding => {
-      older = ">{separator}\nSubject: Survey return: Dunn, 2026-W09\n{multipart("b", [sheet])}"
-      multipart("outer {boundary}", ["Content-Type: message/rfc822\n\n{older}", sheet])
+      body = mixed("b", :wrapped, [sheet]).trim_suffix("\n")
+      older = ">{separator}\nSubject: Survey return: Dunn, 2026-W09\n{body}"
+      mixed("outer {boundary}", :wrapped, ["Content-Type: message/rfc822\n\n{older}", sheet])
     }
-    :one_file => sheet
+    :one_file => "{sheet}\n"
     :uuencoded => "\n> Any news?\nbegin 644 tonnage.csv\n5<W1O<&4L=&]N;F5S\"E,S+#$R-3`*\n`\nend\n"
     :no_files => "\n> Any news?\nNot yet.\n"
   }
 
   "{separator}\nFrom: {sender}\nSubject: Survey return: {sender}, 2026-W10\nX-Mailbox-Line: {separator}\n{rest}"
-}
-
-fn multipart(boundary: Str, parts: [Text]) -> Text {
-  body = parts.map(part => "--{boundary}\n{part}").join("")
-  "Content-Type: multipart/mixed;\n boundary=\"{boundary}\"\n\n{body}--{boundary}--\n"
 }
 
 // The subject of each message in a mailbox, and its return if it can be read.

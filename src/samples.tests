@@ -1,6 +1,8 @@
 // Builds mail for the tests.
 import codec
 
+pub const from_line = "From office@example.com Mon Mar  9 08:00:00 2026"
+
 // A MIME part, encoded as most mail programs would.
 pub fn file(name: Str, contents: [u8], content_type: Str = "application/octet-stream") -> Text {
   """
@@ -12,19 +14,43 @@ pub fn file(name: Str, contents: [u8], content_type: Str = "application/octet-st
     """
 }
 
+pub fn sheet_of(rows: Str) -> Text { file("tonnage.csv", "stope,tonnes\n{rows}\n") }
+pub fn log_of(rows: Str) -> Text { file("pickups.csv", "stope,date,tonnes\n{rows}\n") }
+
 // A picture that the message's text shows, such as a logo.
 pub fn picture(name: Str) -> Text {
   "Content-ID: <picture@example.com>\n"
     + file(name, "PNG", "image/png").replace("attachment", "inline")
 }
 
-pub fn message(subject: Str, parts: [Text]) -> Text {
-  var text = "Subject: {subject}\nContent-Type: multipart/mixed; boundary=cut\n\n"
-  text += "--cut\nContent-Type: text/plain\n\nThis week's figures are attached.\n"
-  for part in parts { text += "--cut\n{part}\n" }
-  text + "--cut--\n"
+// How a Content-Type field names its boundary.
+pub type BoundaryStyle = bare | quoted | wrapped
+
+pub fn multipart(
+  kind: Str,
+  boundary: Str,
+  parts: [List<u8>],
+  style: BoundaryStyle = :quoted,
+) -> List<u8> {
+  parameter = match style {
+    :bare => " boundary={boundary}"
+    :quoted => " boundary=\"{boundary}\""
+    :wrapped => "\n boundary=\"{boundary}\""
+  }
+
+  var bytes = concat(["Content-Type: multipart/{kind};{parameter}\n\n"])
+  for part in parts { bytes.append(concat(["--{boundary}\n", part, "\n"])) }
+  bytes + concat(["--{boundary}--\n"])
 }
 
-pub fn mailbox(messages: [Text]) -> Text {
-  messages.map(text => "From office@example.com Mon Mar  9 08:00:00 2026\n{text}\n").join("")
+// A multipart/mixed, for parts that are all UTF-8.
+pub fn mixed(boundary: Str, style: BoundaryStyle, parts: [Text]) -> Text {
+  multipart("mixed", boundary, parts.map(part => concat([part])), style).utf8_lossy()
 }
+
+pub fn message(subject: Str, parts: [Text]) -> Text {
+  text: Text = "Content-Type: text/plain\n\nThis week's figures are attached."
+  "Subject: {subject}\n{mixed("cut", :bare, [text] + parts)}"
+}
+
+pub fn mailbox(messages: [Text]) -> Text { messages.map(text => "{from_line}\n{text}\n").join("") }
