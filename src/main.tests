@@ -11,19 +11,27 @@ const usual_stopes = """
   West 7,,
   """
 
-const acme = message("Survey return: Acme, 2026-W10", [
+pub const stopes_with_east_9 = """
+  stope,aliases,fired
+  East 9,E9,2026-01-10
+  North 12,N12,2026-03-04
+  South 3,S3,2026-02-01
+  West 7,W7,2026-12-30
+  """
+
+pub const acme = message("Survey return: Acme, 2026-W10", [
   sheet_of("south 3,1200.5\nNorth 12,300"),
   log_of("N12,2026-03-04,41.25"),
 ])
 
-const boyd = message("Survey return: Boyd, 2026-W10", [sheet_of("N12,7")])
+pub const boyd = message("Survey return: Boyd, 2026-W10", [sheet_of("N12,7")])
 
 // Runs the scene on a machine that has the files `inbox` and `stopes`.
 fn with_inputs(inbox: [u8], stopes: Str = usual_stopes, scene: fn()) {
   scenarios.run(main, autostart: false, files: [("inbox", inbox), ("stopes", stopes)], scene)
 }
 
-fn run_main(inbox: [u8], options: Str = "", stopes: Str = usual_stopes) -> CommandResult {
+pub fn run_main(inbox: [u8], options: Str = "", stopes: Str = usual_stopes) -> CommandResult {
   var run = CommandResult {}
   with_inputs(inbox, stopes, () => { run = run_command("{options} inbox stopes") })
   run
@@ -549,14 +557,6 @@ test "a bad tolerance, or one with no period, gives no report" with scenarios {
   expect run.exit_code == 2 and run.stdout == "" and run.stderr.contains("--tolerance")
 }
 
-const stopes_with_east_9 = """
-  stope,aliases,fired
-  East 9,E9,2026-01-10
-  North 12,N12,2026-03-04
-  South 3,S3,2026-02-01
-  West 7,W7,2026-12-30
-  """
-
 fn reconcile(arguments: Str, messages: [Text]) -> CommandResult {
   run_main(mailbox(messages), "--reconcile {arguments}", stopes_with_east_9)
 }
@@ -851,22 +851,6 @@ test "a period with no returns has empty tables, and a missing name can't drive 
   expect run.stdout.contains("  Difference  Booked\n\nMissing returns\n  A")
 }
 
-type Margin = Int where 0 <= it <= 5
-type Hundredths = Int where 0 <= it <= 10_000
-
-// The period runs between two weeks that letters have, each moved later by its margin.
-test "a month end is the model's" (
-  steps: List<letters.Step>,
-  paired: List<(letters.Letter, List<letters.Drawing>)>,
-  ends: [(letters.Period, Margin); 2],
-  tolerance: Hundredths?,
-) with scenarios {
-  sent =
-    paired.map(((letter, drawings)) => letter.with_drawings(drawings)) + letters.from_steps(steps)
-  weeks = ends.map(((week, margin)) => model.position(week) + margin).sorted()
-  expect_models_report(sent, model.Month { first: weeks[0], last: weeks[1], tolerance })
-}
-
 test "a contractor's two spellings are added on one line" with scenarios {
   messages = [
     message("Survey return: Acme Ltd, 2026-W10", [sheet_of("South 3,100\nEast 9,20")]),
@@ -1098,89 +1082,6 @@ test "a miswritten or clashing --same gives no report" with scenarios {
 test "a good --same isn't blamed for an extra operand" with scenarios {
   expect run_main(mailbox([acme]), "--same 'Acme Ltd=Acme' extra")
     == run_main(mailbox([acme]), "extra")
-}
-
-// From 2026-W10 to 2027-W09, which leaves some letters on each side of it.
-const long_month = model.Month { first: 9, last: 61 }
-
-fn run_main_with_letters(
-  sent: [letters.Letter],
-  month: model.Month? = none,
-  pairs: [letters.Pair] = [],
-) -> CommandResult {
-  var options = pairs.map(pair => pair.option())
-  if month is some(weeks) { options.push(weeks.options()) }
-  run_main(letters.mailbox(sent), options.join(" "), letters.stope_register)
-}
-
-fn expect_models_report(
-  sent: [letters.Letter],
-  month: model.Month? = none,
-  pairs: [letters.Pair] = [],
-) {
-  expected = model.report(sent, month, pairs)
-  needs_attention = expected.any(line => line.starts_with("  ") or line.contains(" differs "))
-  run = run_main_with_letters(sent, month, pairs)
-  expect model.unpadded(run.stdout) == expected
-  expect run.exit_code == (if needs_attention { 1 } else { 0 }) and run.stderr == ""
-}
-
-test "the command prints the model's report" (steps: List<letters.Step>) with scenarios {
-  expect_models_report(letters.from_steps(steps))
-}
-
-test "a report with --same is the model's" (
-  steps: List<letters.Step>,
-  paired: List<(letters.Letter, List<letters.Drawing>)>,
-  drawn: [letters.Pair; 3],
-  is_month_end: Bool,
-) with scenarios {
-  sent =
-    paired.map(((letter, drawings)) => letter.with_drawings(drawings)) + letters.from_steps(steps)
-  month: model.Month? = if is_month_end { long_month } else { none }
-  expect_models_report(sent, month, letters.without_clashes(drawn))
-}
-
-// The table rows and missing returns that are the contractor's, in any spelling. It goes by the
-// column, since a stope may have a contractor's name.
-fn lines_for(contractor: letters.Contractor, printed: Str) -> List<List<Text>> {
-  var found = List<List<Text>>()
-  for section in printed.split_text("\n\n") {
-    lines = section.lines()
-    column = match lines[0] {
-      "Tonnes by stope" | "Sheets against pickups" => 1
-      "Tonnes by contractor" | "Missing returns" => 0
-      else => continue
-    }
-
-    for line in lines[1..] {
-      spaced = line.replace(", 20", "  20")  // This gives a missing return's week its own cell.
-      cells: List<Text> =
-        spaced.split_text("  ").map(cell => copy cell.trim()).filter(cell => cell != "")
-      if contractor.spellings.has(cells[column]) { found.push(cells) }
-    }
-  }
-
-  found
-}
-
-test "a name on the left is never shown, and other contractors' lines don't change" (
-  paired: List<(letters.Letter, List<letters.Drawing>)>,
-  drawn: [letters.Pair; 2],
-  is_month_end: Bool,
-) with scenarios {
-  sent = paired.map(((letter, drawings)) => letter.with_drawings(drawings))
-  pairs = letters.without_clashes(drawn)
-  month: model.Month? = if is_month_end { long_month } else { none }
-  before = run_main_with_letters(sent, month).stdout
-  after = run_main_with_letters(sent, month, pairs).stdout
-  for contractor in letters.Contractor.all {
-    if pairs.any(pair => pair.left == contractor) {
-      expect lines_for(contractor, after) == []
-    } else if not pairs.any(pair => pair.right == contractor) {
-      expect lines_for(contractor, after) == lines_for(contractor, before)
-    }
-  }
 }
 
 test "a file's name may have slashes" with scenarios {
