@@ -291,7 +291,7 @@ test "a CSV file is judged and listed by all of its name" (
   }
 }
 
-test "so is a file that isn't CSV, or has lost its boundary" (
+test "a file that isn't CSV, or has lost its boundary, is judged by all of its name" (
   pieces: [NamePiece; 4],
   coding: Coding,
 ) {

@@ -23,7 +23,7 @@ test "an alias matches as it's written" {
   expect match_for("n12") is none
 }
 
-test "nothing else matches" {
+test "a name that's only close to a stope's doesn't match" {
   expect match_for(each("", "North", "North  12", "North12", "North 120", "N1")) is none
 }
 

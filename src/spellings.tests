@@ -8,7 +8,7 @@ test "a name is read as it would be in a subject" {
   expect Same.read(text) == Same { left: "Acme Ltd", right: "Boyd, Roe" }
 }
 
-test "it takes exactly one =, with a name on each side" {
+test "a --same takes exactly one =, with a name on each side" {
   text = each(
     "",
     "Acme",
