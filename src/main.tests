@@ -82,6 +82,11 @@ test "an input that can't be read gives no report" with scenarios {
   })
 }
 
+test "an alias that two stopes share, in any case, refuses the register" with scenarios {
+  expect run_main(mailbox([acme]), stopes: "{usual_stopes}\nEast 9,n12,2026-01-10\n")
+    == refusal("stopes: row 5: \"n12\" already stands for stope North 12")
+}
+
 test "a reader that goes away ends the tool with 141" with scenarios {
   with_inputs(mailbox([acme]), () => {
     process = start_command("inbox stopes")
@@ -148,6 +153,50 @@ test "messages and files that add nothing are listed" with scenarios {
       message 6 (Boyd, 2026-W11), invoice.pdf: it isn't a tonnage sheet or a pickup log
 
     """
+}
+
+test "a message with two faults is refused for the one that's checked first" with scenarios {
+  (title, no_week) = ("Survey return: Acme, 2026-W10", "Survey return: Acme, soon")
+  workbook = file("tonnage.xlsx", "PK", "application/zip")
+  log = "Content-Type: text/csv; name=pickups.csv\n\nstope,date,tonnes\nS3,2026-03-05,9"
+  buried = "Content-Type: text/plain\n\nHello.\n--x\n{log}"
+  unclosed = "Content-Type: multipart/mixed; boundary=i\n\n--i\n{log}"
+  one_file = "Content-Type: text/csv; name=tonnage.csv\n\nstope,tonnes\nS3,12"
+  inbox = mailbox([
+    "X-Status: D\n" + message(no_week, [sheet_of("S3,1")]),
+    message(no_week, [sheet_of("S3,2")]).trim_suffix("--cut--\n"),
+    message(title, [workbook]).trim_suffix("--cut--\n"),
+    message(title, [workbook, buried]),
+    message(title, [sheet_of("S3,4"), buried]),
+    message(title, [sheet_of("S3,8"), unclosed]),
+    message(title, [sheet_of("S3,100")]),
+    "Subject: Survey return: Boyd, 2026-W10\n{one_file}",
+  ])
+  report = """
+    Messages: 1 counted, 0 resent, 7 refused
+    Rows: 1 accepted, 0 rejected
+
+    Tonnes by stope
+    Stope    Contractor   Sheets  Pickups    Total
+    South 3  Acme        100.000    0.000  100.000
+    South 3  (all)       100.000    0.000  100.000
+    (all)    (all)       100.000    0.000  100.000
+
+    Tonnes by contractor
+    Contractor   Sheets  Pickups    Total
+    Acme        100.000    0.000  100.000
+
+    Refused messages
+      message 1 "Survey return: Acme, soon": it's marked as deleted
+      message 2 "Survey return: Acme, soon": the subject isn't like "Survey return: Acme Haulage, 2026-W10"
+      message 3 "Survey return: Acme, 2026-W10": it's damaged: a message ends before its closing boundary, so its last part may be truncated
+      message 4 "Survey return: Acme, 2026-W10": tonnage.xlsx: it isn't a CSV file
+      message 5 "Survey return: Acme, 2026-W10": it's damaged: a tonnage sheet or pickup log has run into another part
+      message 6 "Survey return: Acme, 2026-W10": it's damaged: a message ends before its closing boundary, so its last part may be truncated
+      message 8 "Survey return: Boyd, 2026-W10": it's damaged: it stops in the middle of a line
+
+    """
+  expect run_main(inbox.trim_suffix("\n")) == CommandResult { exit_code: 1, stdout: report }
 }
 
 test "a contractor can't put control characters in the report" with scenarios {

@@ -3,6 +3,10 @@ import codec
 
 pub const from_line = "From office@example.com Mon Mar  9 08:00:00 2026"
 
+// The message in which some mail programs keep their own data.
+pub const folder_data: Text =
+  "Subject: DON'T DELETE THIS MESSAGE -- FOLDER INTERNAL DATA\nX-IMAP: 1 2\n\nData.\n"
+
 // A MIME part, encoded as most mail programs would.
 pub fn file(name: Str, contents: [u8], content_type: Str = "application/octet-stream") -> Text {
   """

@@ -1,7 +1,122 @@
 // Which of a return's files are read, which are only listed, and which refuse it.
 import server/scenarios { CommandResult }
 import ../main { run_main }
-import ../samples { file, log_of, mailbox, message, sheet_of }
+import ../samples { file, folder_data, log_of, mailbox, message, sheet_of }
+
+test "a return needs a sheet or a log, and each CSV file needs its name and its columns"
+    with scenarios {
+  title = "Survey return: Acme, 2026-W10"
+  inbox = mailbox([
+    message(title, [file("invoice.pdf", "%PDF", "application/pdf")]),
+    message(title, [sheet_of("S3,1"), file("loads.csv", "stope,tonnes\nS3,2")]),
+    message(title, [
+      sheet_of("S3,1"),
+      file("pickups.csv", "stope,tonnes\nS3,2"),
+      file("tonnage.xlsx", "PK", "application/zip"),
+    ]),
+    message(title, [file("tonnage.csv", "stope,tonnes,Tonnage\nS3,1,1")]),
+    message(title, [
+      file("tonnage.csv", "Tonnage:,Truck,STOPE\n100,T1,S3"),
+      file("Pick-ups.csv", "stope,Pickup_Date,tonnes\nS3,2026-03-05,99"),
+    ]),
+  ])
+  report = """
+    Messages: 1 counted, 0 resent, 4 refused
+    Rows: 2 accepted, 0 rejected
+
+    Tonnes by stope
+    Stope    Contractor   Sheets  Pickups    Total
+    South 3  Acme        100.000   99.000  199.000
+    South 3  (all)       100.000   99.000  199.000
+    (all)    (all)       100.000   99.000  199.000
+
+    Tonnes by contractor
+    Contractor   Sheets  Pickups    Total
+    Acme        100.000   99.000  199.000
+
+    Refused messages
+      message 1 "Survey return: Acme, 2026-W10": no tonnage sheet or pickup log is attached
+      message 2 "Survey return: Acme, 2026-W10": loads.csv: its name has neither "tonnage" nor "pickup"
+      message 3 "Survey return: Acme, 2026-W10": pickups.csv: there's no "date" column
+      message 4 "Survey return: Acme, 2026-W10": tonnage.csv: there's more than one "tonnes" column
+
+    """
+  expect run_main(inbox) == CommandResult { exit_code: 1, stdout: report }
+}
+
+test "a logo is ignored, and a photo, an unnamed file and an attached return are only listed"
+    with scenarios {
+  older = """
+    Subject: Survey return: Boyd, 2026-W10
+    Content-Type: text/csv; name=tonnage.csv
+
+    stope,tonnes
+    S3,900
+    """
+  inbox = mailbox([
+    folder_data,
+    message("Survey return: Acme, 2026-W10", [
+      sheet_of("S3,100"),
+      file("IMG_0412.jpeg", "JFIF", "image/jpeg"),
+      "Content-Type: image/png; name=logo.png\nContent-ID: <logo@acme.example>\n\nPNG",
+      "Content-Type: application/zip\nContent-Disposition: attachment\n\nPK",
+      "Content-Type: message/rfc822; name=old.eml\n\n{older}",
+    ]),
+  ])
+  report = """
+    Messages: 1 counted, 0 resent, 0 refused
+    Rows: 1 accepted, 0 rejected
+
+    Tonnes by stope
+    Stope    Contractor   Sheets  Pickups    Total
+    South 3  Acme        100.000    0.000  100.000
+    South 3  (all)       100.000    0.000  100.000
+    (all)    (all)       100.000    0.000  100.000
+
+    Tonnes by contractor
+    Contractor   Sheets  Pickups    Total
+    Acme        100.000    0.000  100.000
+
+    Attachments that weren't read
+      message 1 (Acme, 2026-W10), IMG_0412.jpeg: it isn't a tonnage sheet or a pickup log
+      message 1 (Acme, 2026-W10), (unnamed): it isn't a tonnage sheet or a pickup log
+      message 1 (Acme, 2026-W10), old.eml: it isn't a tonnage sheet or a pickup log
+
+    """
+  expect run_main(inbox) == CommandResult { exit_code: 1, stdout: report }
+}
+
+test "a subject, a sheet and a log are each decoded from their own encoding" with scenarios {
+  sheet =
+    file("tonnage.csv", "\u{feff}stope,tonnes\r\nCôte 1,120.5\r\n", "application/vnd.ms-excel")
+  log = """
+    Content-Type: text/csv; charset=iso-8859-1; name=pickups
+    Content-Transfer-Encoding: quoted-printable
+
+    stope,date,tonnes
+    C=D4TE 1,2026-03-05,11=
+    9.25
+    """
+  title = "Fwd: =?utf-8?Q?Survey_return:_B=C3=A9ton,?=\n 2026-W10"
+  stopes = "stope,aliases,fired\nCôte 1,,2026-03-04\n"
+  report = """
+    Messages: 1 counted, 0 resent, 0 refused
+    Rows: 2 accepted, 0 rejected
+
+    Tonnes by stope
+    Stope   Contractor   Sheets  Pickups    Total
+    Côte 1  Béton       120.500  119.250  239.750
+    Côte 1  (all)       120.500  119.250  239.750
+    (all)   (all)       120.500  119.250  239.750
+
+    Tonnes by contractor
+    Contractor   Sheets  Pickups    Total
+    Béton       120.500  119.250  239.750
+
+    """
+  expect run_main(mailbox([message(title, [sheet, log])]), stopes: stopes)
+    == CommandResult { stdout: report }
+}
 
 test "a file's name may have slashes" with scenarios {
   inbox = mailbox([
