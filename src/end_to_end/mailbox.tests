@@ -3,12 +3,11 @@ import server/scenarios { CommandResult }
 import ../letters
 import ../model
 import ../main { acme, boyd, run_main }
-import ../samples { from_line, mailbox, message, sheet_of }
+import ../samples { folder_data, from_line, mailbox, message, sheet_of }
 
 test "a mail program's own data is passed over only at the start" with scenarios {
-  folder_data = "Subject: DON'T DELETE THIS MESSAGE -- FOLDER INTERNAL DATA\nX-IMAP: 1 2\n\nData.\n"
   later: List<Text> = if each(true, false) { [boyd, folder_data] } else { [folder_data, boyd] }
-  inbox = mailbox([copy folder_data] + later)
+  inbox = mailbox([folder_data] + later)
   expect run_main(inbox).stdout.starts_with("Messages: 1 counted, 0 resent, 1 refused\n")
 }
 
@@ -170,4 +169,47 @@ test "a save that stops inside a row doesn't take in a return whose From line ha
     """
   inbox = dashed.replace(from_line, "From - ") + bare.replace(from_line, "From ")
   expect run_main(inbox, "--reconcile 2026-W10") == CommandResult { exit_code: 1, stdout: report }
+}
+
+test "a cut in a header parts the mail, and Postfix's field and a quote don't" with scenarios {
+  quoting = """
+    Subject: Re: figures
+
+    They follow tomorrow.
+
+    >{from_line}
+    From: planning@mine.example
+    Subject: Survey return: Cole, 2026-W10
+
+    Please send it.
+
+    """
+  inbox = "{from_line}\nSubject: Survey return: Acme, 2026-W10\nTo: planning@mi" + mailbox([
+    message("Survey return: Boyd, 2026-W10\nX-Mailbox-Line: {from_line}", [sheet_of("S3,50")]),
+    quoting,
+    message("Survey return: Cole, 2026-W10", [sheet_of("N12,30")]),
+  ])
+  report = """
+    Messages: 2 counted, 0 resent, 2 refused
+    Rows: 2 accepted, 0 rejected
+
+    Tonnes by stope
+    Stope     Contractor  Sheets  Pickups   Total
+    North 12  Cole        30.000    0.000  30.000
+    North 12  (all)       30.000    0.000  30.000
+    South 3   Boyd        50.000    0.000  50.000
+    South 3   (all)       50.000    0.000  50.000
+    (all)     (all)       80.000    0.000  80.000
+
+    Tonnes by contractor
+    Contractor  Sheets  Pickups   Total
+    Boyd        50.000    0.000  50.000
+    Cole        30.000    0.000  30.000
+
+    Refused messages
+      message 1 "Survey return: Acme, 2026-W10": no tonnage sheet or pickup log is attached
+      message 3 "Re: figures": the subject isn't like "Survey return: Acme Haulage, 2026-W10"
+
+    """
+  expect run_main(inbox) == CommandResult { exit_code: 1, stdout: report }
 }

@@ -233,6 +233,32 @@ test "nothing in another week's messages is totalled or listed" with scenarios {
   expect reconcile("2026-W11 --tolerance 4.5", messages) == CommandResult { stdout: report }
 }
 
+test "another week's deleted or damaged return is tallied, and makes no return expected"
+    with scenarios {
+  messages = [
+    "X-Mozilla-Status: 0009\n" + message("Survey return: Acme, 2026-W04", [sheet_of("S3,1")]),
+    message("Survey return: Boyd, 2026-W09", [sheet_of("S3,2")]).trim_suffix("--cut--\n"),
+    message("Survey return: Cole, 2026-W11", [sheet_of("S3,4")]),
+  ]
+  report = """
+    Weeks: 2026-W10 to 2026-W10
+    Messages: 0 counted, 0 resent, 0 refused, 3 for other weeks
+    Rows: 0 accepted, 0 rejected
+
+    Tonnes by stope
+    Stope  Contractor  Sheets  Pickups  Booked
+    (all)  (all)        0.000    0.000   0.000
+
+    Tonnes by contractor
+    Contractor  Sheets  Pickups  Booked
+
+    Sheets against pickups
+    Week  Contractor  Stope  Check  Sheets  Pickups  Difference  Booked
+
+    """
+  expect reconcile("2026-w10", messages) == CommandResult { stdout: report }
+}
+
 test "a period keeps the numbers and the spellings of the whole mailbox" with scenarios {
   sheet = sheet_of("N12,9")
   later = message("Survey return: BOYD, 2026-W11", [sheet])

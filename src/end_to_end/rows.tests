@@ -1,7 +1,7 @@
 // Which rows of a counted return are accepted.
 import server/scenarios { CommandResult }
 import ../main { run_main }
-import ../samples { file, log_of, mailbox, message }
+import ../samples { file, log_of, mailbox, message, sheet_of }
 
 const early_and_late_stopes = """
   stope,aliases,fired
@@ -9,6 +9,48 @@ const early_and_late_stopes = """
   South 3,S3,2025-12-01
   West 7,W7,2026-03-09
   """
+
+test "a row needs its stope's name or alias, a firing, and cells that can be read" with scenarios {
+  stopes = "Name,Aliases,Firing date\nStrasse 3,S3; 3 South,2026-02-01\nWest 7,W7,\n"
+  inbox = mailbox([
+    message("Survey return: Acme, 2026-W10", [
+      sheet_of(
+        " STRAßE 3 ,100\n3 South,0.5\ns3,2\nStrasse  3,4\n\nW7,8\nS3,1,250\nS3,-1\nS3,0.0005"
+      ),
+      log_of("west 7,2026-03-05,16\nS3,,32"),
+    ]),
+  ])
+  report = """
+    Messages: 1 counted, 0 resent, 0 refused
+    Rows: 2 accepted, 8 rejected
+
+    Tonnes by stope
+    Stope      Contractor   Sheets  Pickups    Total
+    Strasse 3  Acme        100.500    0.000  100.500
+    Strasse 3  (all)       100.500    0.000  100.500
+    (all)      (all)       100.500    0.000  100.500
+
+    Tonnes by contractor
+    Contractor   Sheets  Pickups    Total
+    Acme        100.500    0.000  100.500
+
+    Rows that name no known stope
+      message 1 (Acme, 2026-W10), tonnage.csv row 4: 2.000 t from "s3"
+      message 1 (Acme, 2026-W10), tonnage.csv row 5: 4.000 t from "Strasse  3"
+
+    Rows from before the stope was fired
+      message 1 (Acme, 2026-W10), tonnage.csv row 7: 8.000 t from West 7 that week, not fired yet
+      message 1 (Acme, 2026-W10), pickups.csv row 2: 16.000 t from West 7 on 2026-03-05, not fired yet
+
+    Rows that couldn't be read
+      message 1 (Acme, 2026-W10), tonnage.csv row 8: it doesn't have one cell for each heading
+      message 1 (Acme, 2026-W10), tonnage.csv row 9: "-1" isn't a tonnage such as 1250.125
+      message 1 (Acme, 2026-W10), tonnage.csv row 10: "0.0005" isn't a tonnage such as 1250.125
+      message 1 (Acme, 2026-W10), pickups.csv row 3: "" isn't a date such as 2026-03-02
+
+    """
+  expect run_main(inbox, stopes: stopes) == CommandResult { exit_code: 1, stdout: report }
+}
 
 test "a row with an early date under any heading is from before the firing" with scenarios {
   messages = [
