@@ -4,9 +4,13 @@ import ./samples { file, message, sheet_of }
 const title = "Survey return: Acme, 2026-W10"
 const sheet = sheet_of("A,10")
 
-fn intake_of(messages: [Text], period: Period? = none) -> Intake {
-  var intake = Intake(register.parse("stope,aliases,fired\nA,,2026-03-04\n"), period)
-  for text in messages { intake.add(mbox.Message { bytes: copy text.bytes }) }
+pub fn intake_of(
+  messages: [[u8]],
+  period: Period? = none,
+  stopes: Str = "stope,aliases,fired\nA,,2026-03-04\n",
+) -> Intake {
+  var intake = Intake(register.parse(stopes), period)
+  for bytes in messages { intake.add(mbox.Message { bytes }) }
   intake
 }
 
@@ -69,7 +73,6 @@ test "a refused message is listed if it's for the period, or its subject can't b
 test "a refused message's week is read in the message's own charset" {
   text = message("Survey return: Acme,@2026-W11", []).replace("plain", "plain; charset=koi8-r")
   no_break_space: List<u8> = [0x9a]
-  var intake = intake_of([], Period.read("2026-W10"))
-  intake.add(mbox.Message { bytes: text.bytes.replace("@", no_break_space) })
+  intake = intake_of([text.bytes.replace("@", no_break_space)], Period.read("2026-W10"))
   expect intake.for_other_weeks == 1
 }

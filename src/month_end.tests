@@ -1,7 +1,6 @@
-import extra/mbox
 import ./comparison { usual_tolerance }
+import ./intake { intake_of }
 import ./period { Period }
-import ./register
 import ./samples { file, message }
 
 fn sent(title: Str, sheet: Str, log: Str) -> Text {
@@ -12,9 +11,8 @@ fn sent(title: Str, sheet: Str, log: Str) -> Text {
 }
 
 fn month_end_of(messages: [Text], weeks: Str = "2026-W09..2026-W11") -> MonthEnd {
-  stopes = register.parse("stope,aliases,fired\nA,A1,2026-03-04\nB,,2026-03-04\n")
-  var mailbox = Intake(stopes, Period.read(weeks))
-  for text in messages { mailbox.add(mbox.Message { bytes: copy text.bytes }) }
+  stopes = "stope,aliases,fired\nA,A1,2026-03-04\nB,,2026-03-04\n"
+  mailbox = intake_of(messages.map(text => text.bytes), Period.read(weeks), stopes)
   MonthEnd.of(mailbox, usual_tolerance) else panic("that's a period")
 }
 

@@ -2,37 +2,25 @@
 import codec
 import sim
 import extra/mbox
+import ./intake { intake_of }
 import ./letters { Letter, Step, mailbox, stope_register }
 import ./mail
 import ./model
-import ./register
 import ./samples
-
-fn report_on(inbox: [u8]) -> Text {
-  var taken = Intake(register.parse(stope_register))
-  for email in mbox.parse(inbox) { taken.add(email) }
-  render(taken)
-}
 
 test "the report agrees with the model" (steps: List<Step>) {
   sent = letters.from_steps(steps)
-  expect model.unpadded(report_on(mailbox(sent))) == model.report(sent)
+  emails = mbox.parse(mailbox(sent))
+  taken = intake_of(emails.map(email => email.bytes[..]), stopes: stope_register)
+  expect model.unpadded(render(taken)) == model.report(sent)
 }
 
 test "a damaged message is still accounted for" (letter: Letter, position: u16, new_byte: u8?) {
   var bytes = letter.mail()
   at = Int(position) % bytes.size
   if new_byte is some(byte) { bytes[at] = byte } else { bytes.truncate(at) }
-  var taken = Intake(register.parse(stope_register))
-  taken.add(mbox.Message { bytes })
-  printed = render(taken)
+  printed = render(intake_of([bytes], stopes: stope_register))
   expect printed.starts_with("Messages: 1 counted") or printed.contains("Refused messages\n")
-}
-
-fn intake_of(messages: [List<u8>]) -> Intake {
-  var taken = Intake(register.parse(stope_register))
-  for bytes in messages { taken.add(mbox.Message { bytes }) }
-  taken
 }
 
 fn tables(lines: [Text]) -> List<Text> {
@@ -41,7 +29,7 @@ fn tables(lines: [Text]) -> List<Text> {
 
 // Expects that the damaged copy adds nothing, and that the good one is then counted in full.
 fn expect_refused(damaged: [u8], letter: Letter) {
-  taken = intake_of([copy damaged, letter.mail()])
+  taken = intake_of([damaged, letter.mail()], stopes: stope_register)
   expect taken.refused.map(refused => refused.message) == [1] and taken.resent.is_empty()
   expect tables(model.unpadded(render(taken))) == tables(model.report([letter]))
 }
@@ -58,7 +46,7 @@ test "a return that's cut short anywhere adds nothing" (drawn: Letter, position:
 test "a single file that's cut short in mid-line adds nothing" (drawn: Letter, position: u16) {
   letter = Letter { ..drawn, sheets: [drawn.sheets[0]], extra: none, fault: none }
   bytes = concat(["Subject: {letter.subject()}\n", letter.parts()[0], "\n"])
-  whole = model.unpadded(render(intake_of([bytes])))
+  whole = model.unpadded(render(intake_of([bytes], stopes: stope_register)))
   expect whole == model.report([letter])
   cut = bytes[..bytes.size - 1 - Int(position) % bytes.size]
   if not cut.ends_with("\n") { expect_refused(cut, letter) }
@@ -123,7 +111,7 @@ test "damage outside the subject and the figures never loses a file unnoticed" {
   for at in 0..whole.size {
     if unchecked.any(span => is_within(at, span)) { continue }
     damaged = concat([whole.bytes[..at], replacement, whole.bytes[at + 1..]])
-    taken = intake_of([damaged, concat([whole])])
+    taken = intake_of([damaged, whole], stopes: stope_register)
 
     // A file that has lost its name is like any other unnamed attachment, and is listed as one.
     is_unnamed = taken.unread_files.any(unread => unread.file.name == "(unnamed)")
