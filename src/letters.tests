@@ -32,16 +32,16 @@ pub table Contractor | spellings: [Str; 3] {
   obrien_plain       | ["OBrien Lee A", "OBRIEN LEE A", "obrien lee a"]
 }
 
-pub table Period | written: Str | monday: Str  | sunday: Str {
-  first          | "2026-W10"   | "2026-03-02" | "2026-03-08"
-  second         | "2026-W11"   | "2026-03-09" | "2026-03-15"
-  before         | "2026-W09"   | "2026-02-23" | "2026-03-01"
-  year_end       | "2026-W53"   | "2026-12-28" | "2027-01-03"
-  new_year       | "2027-W01"   | "2027-01-04" | "2027-01-10"
-  next_year      | "2027-W10"   | "2027-03-08" | "2027-03-14"
+pub table Week | written: Str | monday: Str  | sunday: Str {
+  first        | "2026-W10"   | "2026-03-02" | "2026-03-08"
+  second       | "2026-W11"   | "2026-03-09" | "2026-03-15"
+  before       | "2026-W09"   | "2026-02-23" | "2026-03-01"
+  year_end     | "2026-W53"   | "2026-12-28" | "2027-01-03"
+  new_year     | "2027-W01"   | "2027-01-04" | "2027-01-10"
+  next_year    | "2027-W10"   | "2027-03-08" | "2027-03-14"
 }
 
-// These reach past both ends of some of the periods.
+// These reach past both ends of some of the weeks.
 type DayOfMonth = Int where 1 <= it <= 16
 pub type Day = march(DayOfMonth) | last_year | next_january(DayOfMonth)
 
@@ -106,7 +106,7 @@ pub table Mailer   | deleted: Str                   | kept: Str {
 pub data Letter {
   contractor: Contractor,
   spelling: Spelling,
-  period: Period,
+  week: Week,
   sheets: Sheets,
   route: Route,
   envelope: Envelope,
@@ -126,7 +126,7 @@ pub fn from_steps(steps: [Step]) -> List<Letter> {
       :repeat(letter, earlier, has_same_sheets) if not sent.is_empty() => {
         first = sent[Int(earlier) % sent.size]
         sheets = if has_same_sheets { first.sheets } else { letter.sheets }
-        Letter { ..letter, contractor: first.contractor, period: first.period, sheets }
+        Letter { ..letter, contractor: first.contractor, week: first.week, sheets }
       }
       :send(letter) | :repeat(letter, _, _) => letter
     })
@@ -182,7 +182,7 @@ pub fn Letter.file_name(self, at: Int) -> Text { "{@sheets[at].form.file} {at + 
 pub fn Letter.name(self) -> Text { @contractor.spellings[@spelling] }
 
 pub fn Letter.subject(self) -> Text {
-  week = if @fault == :no_week { "last week" } else { @period.written }
+  week = if @fault == :no_week { "last week" } else { @week.written }
   "{@route.before}Survey return: {@name()}, {week}{@route.after}"
 }
 
@@ -230,7 +230,7 @@ pub data Drawing { name: Name, gap: Gap, other_day: Day? }
 
 // The letter with a sheet and a log of this ore, picked up on the last day of its week.
 pub fn Letter.with_drawings(self, drawings: [Drawing]) -> Letter {
-  sunday: Day = match @period {
+  sunday: Day = match @week {
     :first => :march(8)
     :second => :march(15)
     :before => :march(1)

@@ -1,11 +1,11 @@
 // A plain model of the rules in SPEC.md and NOTES.md, which works out the whole report.
 import extra/mime
-import ./letters { Contractor, Fault, Form, Letter, Load, Pair, Period, Sheet, decimal }
+import ./letters { Contractor, Fault, Form, Letter, Load, Pair, Week, Sheet, decimal }
 
 // What a row says, or the words for why it can't be read.
 type Reading = load(Load) | unreadable(Text)
 
-data Counted { stope: Text, contractor: Contractor, week: Period, is_pickup: Bool, kilograms: Int }
+data Counted { stope: Text, contractor: Contractor, week: Week, is_pickup: Bool, kilograms: Int }
 
 // A month end. The weeks are positions in `calendar`, and the tolerance is in hundredths of a
 // percent, or none for the usual one.
@@ -21,7 +21,7 @@ pub fn Month.options(self) -> Text {
 pub const calendar: List<Text> = List.filled_by(53, at => "2026-W{(at + 1).zero_pad(2)}")
   + List.filled_by(52, at => "2027-W{(at + 1).zero_pad(2)}")
 
-pub fn position(week: Period) -> Int { calendar.find(week.written) else panic("it has that week") }
+pub fn position(week: Week) -> Int { calendar.find(week.written) else panic("it has that week") }
 
 // `first_spellings` and `reported` are of the whole mailbox, and the rest is of the month's weeks.
 type Model {
@@ -30,7 +30,7 @@ type Model {
   for_other_weeks: Int = 0,
   first_spellings: Map<Contractor, Text> = Map(),
   reported: List<(Contractor, Int)> = [],
-  early_pickups: List<(Period, Contractor, Text)> = [],
+  early_pickups: List<(Week, Contractor, Text)> = [],
   returns: List<(Int, Letter)> = [],
   loads: List<Counted> = [],
   unknown: List<Text> = [],
@@ -111,20 +111,20 @@ fn Model.add_load(edit self, place: Str, letter: Letter, sheet: Sheet, load: Loa
 
   date = if sheet.form.has_dates { load.day?.written() } else { early_date(sheet, load) }
   drawn: Text = if date is some(day) { "on {day}" } else { "that week" }
-  latest: Text = date else letter.period.sunday
+  latest: Text = date else letter.week.sunday
   if sheet.form == :log and not (load.name.fired is some(fired) and fired <= latest) {
-    @early_pickups.push((letter.period, @sender(letter), stope))
+    @early_pickups.push((letter.week, @sender(letter), stope))
   }
 
   match load.name.fired {
     none => @early.push("{amount} {stope} {drawn}, not fired yet")
     some(fired) if latest < fired => @early.push("{amount} {stope} {drawn}, fired {fired}")
-    some(_) if latest < letter.period.monday or latest > letter.period.sunday =>
+    some(_) if latest < letter.week.monday or latest > letter.week.sunday =>
       @outside.push("{amount} {stope} {drawn}")
     some(_) => @loads.push(Counted {
       stope,
       contractor: @sender(letter),
-      week: letter.period,
+      week: letter.week,
       is_pickup: sheet.form == :log,
       kilograms: load.kilograms,
     })
@@ -142,7 +142,7 @@ fn refusal(fault: Fault) -> Text {
 }
 
 fn Model.add(edit self, number: Int, letter: Letter) {
-  week = position(letter.period)
+  week = position(letter.week)
   if letter.fault is none {
     _ = @first_spellings.get_or_insert(@sender(letter), letter.name())
     @reported.push((@sender(letter), week))
@@ -160,9 +160,9 @@ fn Model.add(edit self, number: Int, letter: Letter) {
     return
   }
 
-  origin = "message {number} ({letter.name()}, {letter.period.written})"
+  origin = "message {number} ({letter.name()}, {letter.week.written})"
   for (earlier, first) in @returns {
-    if @sender(first) != @sender(letter) or first.period != letter.period { continue }
+    if @sender(first) != @sender(letter) or first.week != letter.week { continue }
     is_same = contents(first) == contents(letter)
     rows = if is_same { "with the same rows" } else { "but the rows differ" }
     @resent.push("{origin}: already counted from message {earlier}, {rows}")
@@ -211,7 +211,7 @@ fn has_rows(letter: Letter, is_log: Bool) -> Bool {
 fn Model.compare(self, month: Month, loads: [Counted]) -> (Text, Int) {
   load = loads[0]
   (_, letter) = @returns.first_where(
-    ((_, sent)) => sent.period == load.week and @sender(sent) == load.contractor
+    ((_, sent)) => sent.week == load.week and @sender(sent) == load.contractor
   ) else panic("each load is from a counted return")
   (sheets, pickups) = sheets_and_pickups(loads)
   if not has_rows(letter, is_log: true) { return ("sheet only", sheets) }

@@ -37,7 +37,7 @@ type Hundredths = Int where 0 <= it <= 10_000
 test "a month end is the model's" (
   steps: List<letters.Step>,
   paired: List<(letters.Letter, List<letters.Drawing>)>,
-  ends: [(letters.Period, Margin); 2],
+  ends: [(letters.Week, Margin); 2],
   tolerance: Hundredths?,
 ) with scenarios {
   sent =
