@@ -3,11 +3,11 @@ import codec
 import sim
 import extra/mbox
 import ./intake { intake_of }
-import ./letters { Letter, stope_register }
+import ./testing/letters { Letter, stope_register }
 import ./mail
-import ./model
+import ./testing/model
 import ./report { render }
-import ./samples
+import ./testing/samples
 
 test "a damaged message is still accounted for" (letter: Letter, position: u16, new_byte: u8?) {
   var bytes = letter.mail()

@@ -1,5 +1,5 @@
 import ./register
-import ./samples { file, message, sheet_of }
+import ./testing/samples { file, message, sheet_of }
 
 const title = "Survey return: Acme, 2026-W10"
 const sheet = sheet_of("A,10")

@@ -1,6 +1,6 @@
 import codec
-import ./envelopes { Coding }
-import ./samples { file, log_of, message, picture, sheet_of }
+import ./testing/envelopes { Coding }
+import ./testing/samples { file, log_of, message, picture, sheet_of }
 
 const title = "Survey return: Acme, 2026-W10"
 const sheet = sheet_of("A,10")

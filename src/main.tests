@@ -1,7 +1,7 @@
 // These tests run the real main on a simulated machine, and check its inputs, its report and its
 // exit codes. The files in end_to_end/ use `run_main` to check each part of the rules.
 import server/scenarios { CommandResult, run_command, start_command, write_file }
-import ./samples { file, log_of, mailbox, message, sheet_of }
+import ./testing/samples { file, log_of, mailbox, message, sheet_of }
 
 const usual_stopes = """
   stope,aliases,fired

@@ -1,7 +1,7 @@
 import ./comparison { usual_tolerance }
 import ./intake { intake_of }
 import ./period { Period }
-import ./samples { file, message }
+import ./testing/samples { file, message }
 
 fn sent(title: Str, sheet: Str, log: Str) -> Text {
   message("Survey return: {title}", [

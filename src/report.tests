@@ -1,8 +1,8 @@
 // Compares the report on generated mail with a plain model's.
 import extra/mbox
 import ./intake { intake_of }
-import ./letters { Step, mailbox, stope_register }
-import ./model
+import ./testing/letters { Step, mailbox, stope_register }
+import ./testing/model
 
 test "the report agrees with the model" (steps: List<Step>) {
   sent = letters.from_steps(steps)

@@ -1,4 +1,4 @@
-import ./samples { from_line, mixed }
+import ./testing/samples { from_line, mixed }
 
 fn pieces(text: Str) -> List<Text> {
   split(mbox.Message { bytes: copy text.bytes }).map(message => message.bytes.utf8_lossy())

@@ -1,8 +1,8 @@
 // Runs the command on generated mail, and compares its report with a plain model's.
 import server/scenarios { CommandResult }
-import ../letters
+import ../testing/letters
 import ../main { run_main }
-import ../model
+import ../testing/model
 
 fn run_main_with_letters(
   sent: [letters.Letter],

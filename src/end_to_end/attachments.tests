@@ -1,7 +1,7 @@
 // Which of a return's files are read, which are only listed, and which refuse it.
 import server/scenarios { CommandResult }
 import ../main { run_main }
-import ../samples { file, folder_data, log_of, mailbox, message, sheet_of }
+import ../testing/samples { file, folder_data, log_of, mailbox, message, sheet_of }
 
 test "a return needs a sheet or a log, and each CSV file needs its name and its columns"
     with scenarios {

@@ -1,7 +1,7 @@
 // What `--reconcile` and `--tolerance` do.
 import server/scenarios { CommandResult }
 import ../main { acme, boyd, run_main, stopes_with_east_9 }
-import ../samples { file, log_of, mailbox, message, sheet_of }
+import ../testing/samples { file, log_of, mailbox, message, sheet_of }
 
 fn reconcile(arguments: Str, messages: [Text]) -> CommandResult {
   run_main(mailbox(messages), "--reconcile {arguments}", stopes_with_east_9)

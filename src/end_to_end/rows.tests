@@ -1,7 +1,7 @@
 // Which rows of a counted return are accepted.
 import server/scenarios { CommandResult }
 import ../main { run_main }
-import ../samples { file, log_of, mailbox, message, sheet_of }
+import ../testing/samples { file, log_of, mailbox, message, sheet_of }
 
 const early_and_late_stopes = """
   stope,aliases,fired

@@ -1,7 +1,7 @@
 // What `--same` does.
 import server/scenarios { CommandResult }
 import ../main { acme, run_main, stopes_with_east_9 }
-import ../samples { file, log_of, mailbox, message, sheet_of }
+import ../testing/samples { file, log_of, mailbox, message, sheet_of }
 
 test "a contractor's two spellings are added on one line" with scenarios {
   messages = [

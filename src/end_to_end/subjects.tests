@@ -1,7 +1,7 @@
 // Which contractor and week a subject names.
 import server/scenarios { CommandResult }
 import ../main { run_main }
-import ../samples { mailbox, message, sheet_of }
+import ../testing/samples { mailbox, message, sheet_of }
 
 test "a return is resent even if its apostrophe curls or its dash grows" with scenarios {
   inbox = mailbox([
