@@ -3,6 +3,7 @@
 import extra/mbox
 import extra/mime
 import ./attachment { Kind, Row, all_agree }
+import ./deletion
 import ./spreadsheet
 import ./subject { Subject }
 import ./typed
@@ -47,12 +48,8 @@ pub fn is_folder_data(message: mbox.Message) -> Bool {
   message.is_folder_data() and subject.parse(subject_line(message)) is none
 }
 
-pub fn read_return(take message: mbox.Message) -> Return {
-  // Many mail programs leave a deleted message in the file until they compact it.
-  if is_deleted_on_server(message) or message.take_flags().standard.has(:deleted) {
-    fail Refusal.deleted
-  }
-
+pub fn read_return(take saved: mbox.Message) -> Return {
+  message = deletion.unless_deleted(saved) else fail Refusal.deleted
   (root, problems) = mime.parse(message.bytes, mime.Limits {})
 
   // Unlike `subject_line`, this knows the message's charset, which an unencoded subject is in.
@@ -65,26 +62,6 @@ pub fn read_return(take message: mbox.Message) -> Return {
   // With no closing boundary, all that shows that a message is whole is its last line break.
   if not root.is_multipart and not message.bytes.ends_with("\n") { fail Refusal.cut_short }
   found
-}
-
-// These are Gmail's mark and Thunderbird's for IMAP, which `take_flags` doesn't read.
-fn is_deleted_on_server(message: mbox.Message) -> Bool {
-  header = mime.Headers.parse(message.bytes)
-  header.get_all("x-gmail-labels").any(labels => has_trash_label(labels))
-    or header.get_all("x-mozilla-status2").any(status => has_deleted_bit(status))
-}
-
-fn has_trash_label(labels: [u8]) -> Bool {
-  mime.decode_header_text(labels).split(',').any(label => label.trim() == "Trash")
-}
-
-const imap_deleted_bit = 0x0020_0000
-
-// Only the last digits are parsed, since a longer number may not fit an Int.
-fn has_deleted_bit(status: [u8]) -> Bool {
-  status.all(byte => byte.to_digit(16) is not none)
-    and status.last_items(8).parse_digits(16) is some(bits)
-    and (bits & imap_deleted_bit) != 0
 }
 
 // `mime.parse` lets an outer boundary close an inner multipart, whose last file then has what's
