@@ -42,15 +42,6 @@ pub fn Kind.of_file(name: Str) -> Kind? {
   if words.contains("tonnage") { :tonnage_sheet } else { none }
 }
 
-const slashes = ascii_set("/\\")
-
-// "Pickup/tonnage.csv" may be a log, or a sheet in a folder.
-pub fn could_be_either_kind(name: Str) -> Bool {
-  Kind.of_file(name) == :pickup_log
-    and name.split_in(slashes).last() is some(ending)
-    and Kind.of_file(ending) == :tonnage_sheet
-}
-
 // What a row with these cells says. It's only unreadable if the cell that it blames is bad.
 spec fn says(content: Content, kind: Kind, stope: Str, tonnes: Str, date: Str) -> Bool {
   has_good_tonnes = Tonnes.read(tonnes) is some(amount) and amount.units >= 0

@@ -4,6 +4,9 @@ import extra/mbox
 import extra/mime
 import ./attachment { Kind, Row, all_agree }
 import ./deletion
+import ./file_name {
+  could_be_either_kind, is_sheet_or_log, kind_of, name_of, pdf_kind, written_name,
+}
 import ./spreadsheet
 import ./subject { Subject }
 import ./typed
@@ -134,18 +137,6 @@ fn return_from(title: Str, problems: [mime.RecoverableError], parts: [mime.Part]
   Return { subject: named, rows: files.flat_map(file => file.rows), skipped }
 }
 
-pub fn is_sheet_or_log(part: mime.Part) -> Bool { Kind.of_file(name_of(part)) is not none }
-
-fn name_of(part: mime.Part) -> Text { written_name(part.headers) else "(unnamed)" }
-
-// All that the sender wrote, apart from tabs that wrapping may have left. `Headers.file_name` is
-// for saving a file, so it drops whatever looks like a folder.
-fn written_name(header: mime.Headers) -> Text? {
-  name = try (header.param_lossy("content-disposition", "filename")
-    else header.param_lossy("content-type", "name"))
-  if name.is_empty() { none } else { name.replace("\t", " ") }
-}
-
 fn read_files(parts: [mime.Part]) -> (List<File>, List<SkippedFile>) {
   // One file that can't be read refuses them all, unless it's a PDF beside a good file of its kind.
   // Nothing else does.
@@ -186,7 +177,7 @@ fn read_files(parts: [mime.Part]) -> (List<File>, List<SkippedFile>) {
 
   prove every kind: Kind {
     readable_kinds.has(kind) == any other in parts {
-      Kind.of_file(name_of(other)) == kind and read_file(other, name_of(other)) succeeds
+      kind_of(other) == kind and read_file(other, name_of(other)) succeeds
     }
   }
 
@@ -266,15 +257,10 @@ spec fn is_accounted_for(part: mime.Part, files: [File], skipped: [SkippedFile])
 
 spec fn is_pdf_beside_csv(part: mime.Part, parts: [mime.Part]) -> Bool {
   name_of(part).lower_ascii().ends_with(".pdf")
-    and Kind.of_file(name_of(part)) is some(kind)
+    and kind_of(part) is some(kind)
     and any other in parts {
-      Kind.of_file(name_of(other)) == kind and read_file(other, name_of(other)) succeeds
+      kind_of(other) == kind and read_file(other, name_of(other)) succeeds
     }
-}
-
-// What a PDF, such as a signed copy, is named as. This is none for a file in another format.
-fn pdf_kind(name: Str) -> Kind? {
-  if name.lower_ascii().ends_with(".pdf") { Kind.of_file(name) } else { none }
 }
 
 // Whether this is a picture in the message's text, such as a logo. Any other picture may be a scan
@@ -335,7 +321,7 @@ fn read_file(part: mime.Part, name: Str) -> File? {
   // A good file is never turned away.
   claim if Kind.of_file(name) is some(named_kind) and name.lower_ascii().ends_with(".csv") {
     succeeds
-      == (not attachment.could_be_either_kind(name)
+      == (not could_be_either_kind(name)
         and part.decoded_body_strict() succeeds
         and spreadsheet.parse(part.text_lossy()) returns parsed
         and attachment.parse_rows(name, named_kind, parsed) succeeds)
@@ -348,7 +334,7 @@ fn read_file(part: mime.Part, name: Str) -> File? {
   }
 
   if not is_csv { fail FileProblem.not_csv }
-  if attachment.could_be_either_kind(name) { fail FileProblem.unclear_kind }
+  if could_be_either_kind(name) { fail FileProblem.unclear_kind }
 
   // Damage in transit could change a figure, so it's refused. But spreadsheets seldom say which
   // charset they saved, and a wrong guess at that can only garble a name.

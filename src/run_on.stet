@@ -2,7 +2,7 @@
 // `mbox.Reader` doesn't look for one. The two messages then arrive as one.
 import extra/mbox
 import extra/mime
-import ./mail
+import ./file_name { is_sheet_or_log }
 
 // A From line that's at `start..end` of a message, and has a header field after it.
 data FromLine { start: Size, end: Size, form: Form }
@@ -131,12 +131,12 @@ fn is_field(line: [u8]) -> Bool { not mime.Headers.parse(line).fields().is_empty
 fn has_parts(bytes: [u8]) -> Bool {
   (root, _) = mime.parse(bytes, mime.Limits {})
   (root.is_multipart and not root.parts.is_empty())
-    or root.attachments().any(part => mail.is_sheet_or_log(part))
+    or root.attachments().any(part => is_sheet_or_log(part))
 }
 
 // Whether this mail lacks its closing boundary, or is just a file, which wouldn't quote a mail.
 fn is_unfinished(bytes: [u8]) -> Bool {
   (root, problems) = mime.parse(bytes, mime.Limits {})
   problems.any(problem => problem is :missing_final_boundary | :boundary_not_found)
-    or mail.is_sheet_or_log(root)
+    or is_sheet_or_log(root)
 }

@@ -1,3 +1,4 @@
+import ./mail
 import ./testing/samples { from_line, mixed }
 
 fn pieces(text: Str) -> List<Text> {
