@@ -4,10 +4,53 @@ import sim
 import extra/mbox
 import ./intake { intake_of }
 import ./testing/letters { Letter, stope_register }
-import ./mail
+import ./mail { SkippedFile, log, read_parts, read_text, sheet, stopes, title }
 import ./testing/model
 import ./report { render }
-import ./testing/samples
+import ./testing/samples { file, message, picture }
+
+test "a message that was cut short is refused" {
+  expect read_text(message(title, [sheet]).trim_suffix("--cut--\n")) fails :damaged(
+    :malformed(:missing_final_boundary)
+  )
+}
+
+test "a message that's just one file isn't counted if it stops in the middle of a figure" {
+  start = "Subject: {title}\nContent-Type: text/csv; name=tonnage.csv\n\nstope,tonnes\nA,12"
+  expect stopes(read_text("{start}50\nB,700\n")) == ["A", "B"]
+  expect read_text(start) fails :damaged(:cut_short)
+}
+
+test "a file that has lost its boundary refuses the return" {
+  before = each("Content-Type: text/plain\n\nHello.", picture("logo.png"))
+  expect read_parts([sheet, "{before}\n--cxt\n{log}"]) fails :damaged(:buried_file)
+}
+
+test "an inner part needs its closing boundary too" {
+  inner = "Content-Type: multipart/mixed; boundary=inner\n\n--inner\nContent-Type: text/csv; name=tonnage.csv\n\nstope,tonnes\nA,10"
+  expect stopes(read_parts(["{inner}\n--inner--{each("", " \t")}"])) == ["A"]
+  ending = each("", "x--inner--", "\n--inxer--", "\n--inner--x", "\n--inner--\u{c}")
+  expect read_parts([inner + ending]) fails :damaged(:malformed(:missing_final_boundary))
+}
+
+test "a file that's only mentioned, or is in an attached message, isn't a buried one" {
+  text =
+    "Content-Type: text/plain\n\nIt's at /get?filename=tonnage.csv, with Content-Type: text/csv."
+  inner = message(title, [log]).replace("cut", "inner")
+  attached = "Content-Type: message/rfc822; name=old.eml\n\n{inner}"
+  found = read_parts([text, sheet, attached])
+  expect stopes(found) == ["A"]
+  expect found.skipped == [SkippedFile { name: "old.eml", reason: :unrelated }]
+}
+
+test "text that looks like a header doesn't run on into the next file's" {
+  text = each(
+    "Content-Type: text/plain",
+    "Content-Type: text/html\n\n<p style=\"content-visibility: auto\">",
+  )
+  whole = message(title, [text, sheet]).replace("=cut", "=\"part:1\"").replace("--cut", "--part:1")
+  expect stopes(read_text(whole)) == ["A"]
+}
 
 test "a damaged message is still accounted for" (letter: Letter, position: u16, new_byte: u8?) {
   var bytes = letter.mail()
@@ -93,14 +136,14 @@ fn span_of(part: Str, whole: Str) -> (Int, Int) {
 fn is_within(at: Int, span: (Int, Int)) -> Bool { span.0 <= at < span.1 }
 
 test "damage outside the subject and the figures never loses a file unnoticed" {
-  sheet = "stope,tonnes\nEast,100\n"
-  log = "stope,date,tonnes\nEast,2026-03-05,1\n"
-  sheet_part = samples.file("tonnage.csv", sheet)
-  log_part = samples.file("pickups.csv", log)
-  logo = samples.picture("logo.png")
-  title = "Survey return: Acme, 2026-W10"
-  whole = samples.message(title, [sheet_part, logo, log_part])
-  unchecked = [title, codec.base64(sheet), codec.base64(log)].map(text => span_of(text, whole))
+  sheet_csv = "stope,tonnes\nEast,100\n"
+  log_csv = "stope,date,tonnes\nEast,2026-03-05,1\n"
+  sheet_part = file("tonnage.csv", sheet_csv)
+  log_part = file("pickups.csv", log_csv)
+  logo = picture("logo.png")
+  whole = message(title, [sheet_part, logo, log_part])
+  unchecked =
+    [title, codec.base64(sheet_csv), codec.base64(log_csv)].map(text => span_of(text, whole))
   replacement = each("", "x", " ", "\n", "\u{0}")
   for at in 0..whole.size {
     if unchecked.any(span => is_within(at, span)) { continue }

@@ -51,7 +51,7 @@ test "a file that isn't CSV, or has lost its boundary, is judged by all of its n
   buried = concat(["\nHello.\n--cxt\n", part])
   if pieces.has(:pickup) or pieces.has(:tonnage) {
     expect read_beside_sheet(part) fails :bad_file(shown, :not_csv) and shown == name
-    expect read_beside_sheet(buried) fails :buried_file
+    expect read_beside_sheet(buried) fails :damaged(:buried_file)
   } else {
     expect read_beside_sheet(part).skipped == [SkippedFile { name, reason: :unrelated }]
     expect read_beside_sheet(buried).skipped == []

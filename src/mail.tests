@@ -197,49 +197,6 @@ test "in any order, the only unreadable file that's passed over is a PDF with a 
   }
 }
 
-test "a message that was cut short is refused" {
-  expect read_text(message(title, [sheet]).trim_suffix("--cut--\n")) fails :damaged(
-    :missing_final_boundary
-  )
-}
-
-test "a message that's just one file isn't counted if it stops in the middle of a figure" {
-  start = "Subject: {title}\nContent-Type: text/csv; name=tonnage.csv\n\nstope,tonnes\nA,12"
-  expect stopes(read_text("{start}50\nB,700\n")) == ["A", "B"]
-  expect read_text(start) fails :cut_short
-}
-
-test "a file that has lost its boundary refuses the return" {
-  before = each("Content-Type: text/plain\n\nHello.", picture("logo.png"))
-  expect read_parts([sheet, "{before}\n--cxt\n{log}"]) fails :buried_file
-}
-
-test "an inner part needs its closing boundary too" {
-  inner = "Content-Type: multipart/mixed; boundary=inner\n\n--inner\nContent-Type: text/csv; name=tonnage.csv\n\nstope,tonnes\nA,10"
-  expect stopes(read_parts(["{inner}\n--inner--{each("", " \t")}"])) == ["A"]
-  ending = each("", "x--inner--", "\n--inxer--", "\n--inner--x", "\n--inner--\u{c}")
-  expect read_parts([inner + ending]) fails :damaged(:missing_final_boundary)
-}
-
-test "a file that's only mentioned, or is in an attached message, isn't a buried one" {
-  text =
-    "Content-Type: text/plain\n\nIt's at /get?filename=tonnage.csv, with Content-Type: text/csv."
-  inner = message(title, [log]).replace("cut", "inner")
-  attached = "Content-Type: message/rfc822; name=old.eml\n\n{inner}"
-  found = read_parts([text, sheet, attached])
-  expect stopes(found) == ["A"]
-  expect found.skipped == [SkippedFile { name: "old.eml", reason: :unrelated }]
-}
-
-test "text that looks like a header doesn't run on into the next file's" {
-  text = each(
-    "Content-Type: text/plain",
-    "Content-Type: text/html\n\n<p style=\"content-visibility: auto\">",
-  )
-  whole = message(title, [text, sheet]).replace("=cut", "=\"part:1\"").replace("--cut", "--part:1")
-  expect stopes(read_text(whole)) == ["A"]
-}
-
 test "other mail isn't a return" {
   expect read_text(message("Lunch", [sheet])) fails :bad_subject
   expect read_text(message("Re: {title}", [])) fails :no_files

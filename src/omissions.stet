@@ -75,9 +75,10 @@ fn describe_refusal(reason: Refusal) -> Text {
   match reason {
     :deleted => "it's marked as deleted"
     :bad_subject => "the subject isn't like \"Survey return: Acme Haulage, 2026-W10\""
-    :damaged(problem) => "it's damaged: {problem}"
-    :buried_file => "it's damaged: a tonnage sheet or pickup log has run into another part"
-    :cut_short => "it's damaged: it stops in the middle of a line"
+    :damaged(:malformed(problem)) => "it's damaged: {problem}"
+    :damaged(:buried_file) =>
+      "it's damaged: a tonnage sheet or pickup log has run into another part"
+    :damaged(:cut_short) => "it's damaged: it stops in the middle of a line"
     :no_files => "no tonnage sheet or pickup log is attached"
     :bad_file(name, problem) => "{name}: {describe_file_problem(problem)}"
   }
