@@ -83,9 +83,7 @@ fn read_files(parts: [mime.Part]) -> (List<File>, List<SkippedFile>) {
   // One file that can't be read refuses them all, unless it's a PDF beside a good file of its kind.
   // Nothing else does.
   claim succeeds == every part in parts {
-    is_decoration(part, name_of(part))
-      or read_file(part, name_of(part)) succeeds
-      or is_pdf_beside_csv(part, parts)
+    is_decoration(part) or read_file(part) succeeds or is_pdf_beside_csv(part, parts)
   }
 
   // Each attachment counts or is listed with its reason, and none is counted twice or made up.
@@ -95,9 +93,7 @@ fn read_files(parts: [mime.Part]) -> (List<File>, List<SkippedFile>) {
 
   claim if succeeds {
     every file in result.0 {
-      any part in parts {
-        read_file(part, name_of(part)) returns found and found == file
-      }
+      any part in parts { read_file(part) returns found and found == file }
     }
   }
 
@@ -108,7 +104,7 @@ fn read_files(parts: [mime.Part]) -> (List<File>, List<SkippedFile>) {
   }
 
   claim if succeeds {
-    result.0.size + result.1.size == parts.count(part => not is_decoration(part, name_of(part)))
+    result.0.size + result.1.size == parts.count(part => not is_decoration(part))
   }
 
   // A PDF may come before its CSV file, so they're all read before any is judged.
@@ -118,9 +114,8 @@ fn read_files(parts: [mime.Part]) -> (List<File>, List<SkippedFile>) {
   )
 
   prove every kind: Kind {
-    readable_kinds.has(kind) == any other in parts {
-      kind_of(other) == kind and read_file(other, name_of(other)) succeeds
-    }
+    readable_kinds.has(kind)
+      == any other in parts { kind_of(other) == kind and read_file(other) succeeds }
   }
 
   var files = List<File>(), skipped = List<SkippedFile>()
@@ -132,8 +127,7 @@ fn read_files(parts: [mime.Part]) -> (List<File>, List<SkippedFile>) {
       seen.has(contents) == any kept in files { kept.contents == contents }
     }
 
-    invariant files.size + skipped.size
-      == parts[..at].count(part => not is_decoration(part, name_of(part)))
+    invariant files.size + skipped.size == parts[..at].count(part => not is_decoration(part))
     invariant every part in parts[..at] { is_accounted_for(part, files, skipped) }
     invariant every later in 0..files.size {
       every earlier in 0..later { not is_copy(files[earlier], files[later]) }
@@ -168,20 +162,14 @@ type Reading = decoration | unrelated | readable(File) | unreadable(FileProblem)
 
 fn reading_of(part: mime.Part) -> Reading {
   claim match result {
-    :decoration => is_decoration(part, name_of(part))
-    :unrelated => not is_decoration(part, name_of(part))
-      and read_file(part, name_of(part)) returns found
-      and found is none
-    :readable(file) => not is_decoration(part, name_of(part))
-      and read_file(part, name_of(part)) returns found
-      and found == file
-    :unreadable(_) =>
-      not is_decoration(part, name_of(part)) and read_file(part, name_of(part)) fails
+    :decoration => is_decoration(part)
+    :unrelated => not is_decoration(part) and read_file(part) returns found and found is none
+    :readable(file) => not is_decoration(part) and read_file(part) returns found and found == file
+    :unreadable(_) => not is_decoration(part) and read_file(part) fails
   }
 
-  name = name_of(part)
-  if is_decoration(part, name) { return :decoration }
-  found = read_file(part, name) catch problem { return :unreadable(problem) }
+  if is_decoration(part) { return :decoration }
+  found = read_file(part) catch problem { return :unreadable(problem) }
   if found is some(file) { :readable(file) } else { :unrelated }
 }
 
@@ -200,16 +188,14 @@ spec fn is_accounted_for(part: mime.Part, files: [File], skipped: [SkippedFile])
 spec fn is_pdf_beside_csv(part: mime.Part, parts: [mime.Part]) -> Bool {
   name_of(part).lower_ascii().ends_with(".pdf")
     and kind_of(part) is some(kind)
-    and any other in parts {
-      kind_of(other) == kind and read_file(other, name_of(other)) succeeds
-    }
+    and any other in parts { kind_of(other) == kind and read_file(other) succeeds }
 }
 
 // Whether this is a picture in the message's text, such as a logo. Any other picture may be a scan
 // of a sheet, so the engineer has to hear of it.
-fn is_decoration(part: mime.Part, name: Str) -> Bool {
+fn is_decoration(part: mime.Part) -> Bool {
   claim if result {
-    part.headers.content_type().starts_with("image/") and Kind.of_file(name) is none
+    part.headers.content_type().starts_with("image/") and kind_of(part) is none
   }
 
   // Nothing is ignored unless it has the id by which a message's text can refer to it.
@@ -219,7 +205,7 @@ fn is_decoration(part: mime.Part, name: Str) -> Bool {
   part.headers.content_type().starts_with("image/")
     and part.headers.get("content-id") is not none
     and not disposition.lower_ascii().starts_with("attachment")
-    and Kind.of_file(name) is none
+    and kind_of(part) is none
 }
 
 data File { name: Text, contents: Contents, rows: List<Row> }
@@ -245,15 +231,16 @@ fn has_namesake(files: [File], file: File) -> Bool {
 }
 
 // Returns none for a file that has nothing to do with the return, such as an invoice.
-fn read_file(part: mime.Part, name: Str) -> File? {
+fn read_file(part: mime.Part) -> File? {
+  spec written = name_of(part)
   claim if succeeds {
-    if Kind.of_file(name) is some(named_kind) {
+    if kind_of(part) is some(named_kind) {
       parsed = spreadsheet.parse(part.text_lossy())
       part.decoded_body_strict() succeeds
         and result == File {
-          name,
+          name: written,
           contents: Contents { kind: named_kind, cells: Frozen.of(parsed.comparable_cells()) },
-          rows: attachment.parse_rows(name, named_kind, parsed),
+          rows: attachment.parse_rows(written, named_kind, parsed),
         }
     } else {
       result is none
@@ -261,14 +248,15 @@ fn read_file(part: mime.Part, name: Str) -> File? {
   }
 
   // A good file is never turned away.
-  claim if Kind.of_file(name) is some(named_kind) and name.lower_ascii().ends_with(".csv") {
+  claim if kind_of(part) is some(named_kind) and written.lower_ascii().ends_with(".csv") {
     succeeds
-      == (not could_be_either_kind(name)
+      == (not could_be_either_kind(written)
         and part.decoded_body_strict() succeeds
         and spreadsheet.parse(part.text_lossy()) returns parsed
-        and attachment.parse_rows(name, named_kind, parsed) succeeds)
+        and attachment.parse_rows(written, named_kind, parsed) succeeds)
   }
 
+  name = name_of(part)
   is_csv = name.lower_ascii().ends_with(".csv") or part.headers.content_type() == "text/csv"
   kind = Kind.of_file(name) else {
     if is_csv { fail FileProblem.unknown_kind }
