@@ -3,7 +3,8 @@ part omissions
 
 import printf
 import unicode
-import ./mail { FileProblem, Refusal }
+import ./csv_file { FileProblem }
+import ./mail { Refusal }
 import ./subject { Subject }
 import ./verdict { Rejection }
 import ./intake { Intake, ResentReturn, UnreadFile }
