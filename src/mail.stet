@@ -2,8 +2,9 @@
 // of one would use up its week, and the good copy would then be rejected as resent.
 import extra/mbox
 import extra/mime
-import ./attachment { Kind, Row, all_agree }
-import ./csv_file { Contents, File, FileProblem, read_file }
+import ./attachment { Kind, Row }
+import ./copies { Originals, is_copy }
+import ./csv_file { File, FileProblem, read_file }
 import ./damage { Damage }
 import ./deletion
 import ./file_name { kind_of, name_of, pdf_kind }
@@ -111,21 +112,11 @@ fn read_files(parts: [mime.Part]) -> (List<File>, List<SkippedFile>) {
       == any other in parts { kind_of(other) == kind and read_file(other) succeeds }
   }
 
-  var files = List<File>(), skipped = List<SkippedFile>()
-
-  // This has the contents of `files`, so that long files aren't compared in pairs.
-  var seen = Set<Contents>()
+  var originals = Originals(), skipped = List<SkippedFile>()
   for at, reading in take readings {
-    invariant every contents: Contents {
-      seen.has(contents) == any kept in files { kept.contents == contents }
-    }
-
-    invariant files.size + skipped.size == parts[..at].count(part => not is_decoration(part))
-    invariant every part in parts[..at] { is_accounted_for(part, files, skipped) }
-    invariant every later in 0..files.size {
-      every earlier in 0..later { not is_copy(files[earlier], files[later]) }
-    }
-
+    invariant originals.files.size + skipped.size
+      == parts[..at].count(part => not is_decoration(part))
+    invariant every part in parts[..at] { is_accounted_for(part, originals.files, skipped) }
     invariant every part in parts[..at] {
       if reading_of(part) is :unreadable(_) {
         pdf_kind(name_of(part)) is some(kind) and readable_kinds.has(kind)
@@ -136,11 +127,8 @@ fn read_files(parts: [mime.Part]) -> (List<File>, List<SkippedFile>) {
     match take reading {
       :decoration => {}
       :unrelated => skipped.push(SkippedFile { name, reason: :unrelated })
-      :readable(file) if seen.has(file.contents) or has_namesake(files, file) =>
+      :readable(file) => if not originals.add(file) {
         skipped.push(SkippedFile { name, reason: :attached_twice })
-      :readable(file) => {
-        seen.add(file.contents)
-        files.push(file)
       }
       :unreadable(_) if pdf_kind(name) is some(kind) and readable_kinds.has(kind) =>
         skipped.push(SkippedFile { name, reason: :not_csv })
@@ -148,7 +136,7 @@ fn read_files(parts: [mime.Part]) -> (List<File>, List<SkippedFile>) {
     }
   }
 
-  (files, skipped)
+  (originals.files, skipped)
 }
 
 type Reading = decoration | unrelated | readable(File) | unreadable(FileProblem)
@@ -199,21 +187,4 @@ fn is_decoration(part: mime.Part) -> Bool {
     and part.headers.get("content-id") is not none
     and not disposition.lower_ascii().starts_with("attachment")
     and kind_of(part) is none
-}
-
-spec fn is_copy(a: File, b: File) -> Bool { a.contents == b.contents or is_namesake(a, b) }
-
-// The files have the same name, and their rows say the same, whichever lines they're on.
-spec fn is_namesake(a: File, b: File) -> Bool {
-  a.name == b.name and all_agree(a.rows.map(row => row.content), b.rows.map(row => row.content))
-}
-
-fn has_namesake(files: [File], file: File) -> Bool {
-  claim result == any kept in files { is_namesake(kept, file) }
-
-  files.any(kept => {
-    kept.name == file.name
-      and kept.rows.size == file.rows.size
-      and every at, row in kept.rows { row.content.agrees_with(file.rows[at].content) }
-  })
 }
