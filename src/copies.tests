@@ -1,4 +1,5 @@
-import ./mail { SkippedFile, read_parts, sheet, stopes }
+import ./enclosures { SkippedFile }
+import ./mail { read_parts, sheet, stopes }
 import ./testing/samples { file, sheet_of }
 
 test "a file that's attached twice is read once" {

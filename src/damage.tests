@@ -4,7 +4,8 @@ import sim
 import extra/mbox
 import ./intake { intake_of }
 import ./testing/letters { Letter, stope_register }
-import ./mail { SkippedFile, log, read_parts, read_text, sheet, stopes, title }
+import ./enclosures { SkippedFile }
+import ./mail { log, read_parts, read_text, sheet, stopes, title }
 import ./testing/model
 import ./report { render }
 import ./testing/samples { file, message, picture }

@@ -1,5 +1,6 @@
 import extra/mbox
-import ./mail { Return, SkippedFile, log, read_parts, read_return, sheet, title }
+import ./enclosures { SkippedFile }
+import ./mail { Return, log, read_parts, read_return, sheet, title }
 import ./testing/envelopes { Coding }
 import ./testing/samples { file, message }
 

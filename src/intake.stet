@@ -1,8 +1,9 @@
 // Takes a mailbox's messages in order, and keeps track of what became of each.
 import extra/mbox
 import ./attachment { all_agree }
+import ./enclosures { SkippedFile }
 import ./ledger { Ledger, Resent, has_counted, key_of }
-import ./mail { Refusal, Return, SkippedFile }
+import ./mail { Refusal, Return }
 import ./period { Period }
 import ./register { Register }
 import ./spellings { Spellings, no_spellings }
