@@ -34,8 +34,11 @@ test "a subject that isn't encoded is in the charset of the message's text" {
   text =
     message("Survey return: @, 2026-W10", [sheet]).replace("plain", "plain; charset=iso-8859-2")
   latin_2: List<u8> = [0xa3, 'o', 0xb6]
-  found = read_return(mbox.Message { bytes: text.bytes.replace("@", latin_2) })
-  expect found.subject.contractor == "Łoś"
+  email = mbox.Message { bytes: text.bytes.replace("@", latin_2) }
+  expect read_return(email).subject.contractor == "Łoś" and subject_of(email)?.contractor == "Łoś"
+
+  // The list of refused messages doesn't know that charset.
+  expect subject_line(email) == "Survey return: £o¶, 2026-W10"
 }
 
 test "a wrapped subject is reported on one line" {
