@@ -46,8 +46,9 @@ fn has_buried_file(message: [u8], parts: [mime.Part]) -> Bool {
   count_file_fields(message) > expected
 }
 
-// This keeps the search linear in a message that's all header fields.
-const max_file_header_bytes = 4096
+// How far to read a header that's found by searching a message. This keeps the search linear in a
+// message that's all header fields.
+pub const max_header_bytes = 4096
 
 // Counts the Content- fields from which the rest of a header names a tonnage sheet or a pickup log.
 fn count_file_fields(bytes: [u8]) -> Int {
@@ -57,7 +58,7 @@ fn count_file_fields(bytes: [u8]) -> Int {
     at += offset
 
     // A boundary that has a colon in it would be read as one more field.
-    (fields, _) = bytes[at..].first_items(max_file_header_bytes).cut_bytes("\n--")
+    (fields, _) = bytes[at..].first_items(max_header_bytes).cut_bytes("\n--")
     header = mime.Headers.parse(fields)
     if written_name(header) is some(name) and Kind.of_file(name) is not none { count += 1 }
     at += 1

@@ -2,31 +2,30 @@
 // `mbox.Reader` doesn't look for one. The two messages then arrive as one.
 import extra/mbox
 import extra/mime
+import ./damage { max_header_bytes }
 import ./file_name { is_sheet_or_log }
 
 // A From line that's at `start..end` of a message, and has a header field after it.
 data FromLine { start: Size, end: Size, form: Form }
 
-// A dated From line always begins a message. A doubtful one has no usual date, or is in the field
-// where Postfix keeps one. A quoted one has only > before it.
-type Form = dated | doubtful | quoted
+// A dated From line has the usual date. A doubtful one doesn't, or is in the field where Postfix
+// keeps one. A quoted one has only > before it, and the reader took one of those for its own
+// quoting. If the save stopped there, the cut message gets that back, since it shows the cut.
+table Form | taken_by_reader: Str {
+  dated    | ""
+  doubtful | ""
+  quoted   | ">"
+}
 
 // Returns the messages that have run together in this one, which is usually just itself.
 pub fn split(message: mbox.Message) -> List<mbox.Message> {
   bytes = message.bytes
-  found = above_headers(bytes, outside_headers(bytes, outside_parts(bytes)))
   var messages = List<mbox.Message>(), start = 0
-  for at, line in found {
-    var ending = ""
-    if line.form == :quoted {
-      // Text is taken for a quote, unless nothing else shows where an unfinished message stopped.
-      is_cut = has_parts(text_after(bytes, found, at))
-        or (at == found.size - 1 and is_unfinished(bytes[start..line.start]))
-      if not is_cut { continue }
-      ending = ">"  // The reader took this for its own, but it shows that the line was cut.
-    }
+  for line in lines_that_begin_messages(bytes) {
+    messages.push(mbox.Message {
+      bytes: concat([bytes[start..line.start], line.form.taken_by_reader]),
+    })
 
-    messages.push(mbox.Message { bytes: concat([bytes[start..line.start], ending]) })
     start = line.end
   }
 
@@ -34,30 +33,37 @@ pub fn split(message: mbox.Message) -> List<mbox.Message> {
   messages
 }
 
-fn text_after(bytes: [u8], found: [FromLine], at: Int) -> [u8] {
-  bytes[found[at].end..found.get(at + 1)?.start else bytes.size]
+// A dated From line always begins a message. Any other does too, unless one of these four rules
+// drops it. Their order matters, because a rule reads the text from a line to the next one that's
+// left, so each sees more text than the rule before it did.
+fn lines_that_begin_messages(bytes: [u8]) -> List<FromLine> {
+  var lines = find_from_lines(bytes)
+  if lines.is_empty() { return lines }
+
+  // A later boundary shows that the message went on past the line.
+  lines = drop_inside_multiparts(bytes, lines)
+
+  // The line is in a header, and no field is repeated to show that a second header has begun.
+  lines = drop_inside_headers(bytes, lines)
+
+  // No mail's header follows the line, so it's ordinary words. The rule above has to come first, or
+  // a From line in that header would hide the rest of it.
+  lines = drop_without_headers(bytes, lines)
+
+  // The line is quoted, and nothing shows that the save stopped there. This comes last, since it
+  // needs all of the mail after the line, and has to know where the message before it began.
+  drop_quotes(bytes, lines)
 }
 
-// Finds the From lines, except where a later boundary shows that the message went on. A boundary
-// belongs to the last header that named it, since two messages may have the same one.
-fn outside_parts(bytes: [u8]) -> List<FromLine> {
+fn find_from_lines(bytes: [u8]) -> List<FromLine> {
   lines = bytes.split('\n').list()
-  var found = List<FromLine>(), named_at = Map<List<u8>, Int>(), line_start = 0
+  var found = List<FromLine>(), line_start = 0
   for at, line in lines {
-    if boundary_named(bytes[line_start..]) is some(boundary) {
-      named_at[boundary.trim_end().bytes] = line_start
-    } else if line.strip_prefix("--")?.trim_end() is some(mark)
-        and (named_at.get(mark) else named_at.get(mark.strip_suffix("--") else mark))
-          is some(opened) {
-      while found.last() is some(last) and last.start > opened { _ = found.pop() }
-    }
-
     end = line_start + line.size + 1
-    if find_from_line(line) is some((offset, form))
+    if from_line_in(line) is some((offset, form))
         and lines.get(at + 1) is some(next)
         and is_field(next) {
       found.push(FromLine { start: line_start + offset, end, form })
-      if form == :dated { named_at.clear() }
     }
 
     line_start = end
@@ -66,17 +72,8 @@ fn outside_parts(bytes: [u8]) -> List<FromLine> {
   found
 }
 
-// This keeps the search linear in a message that's all header fields.
-const max_field_bytes = 4096
-
-// The boundary that's named by a Content-Type field at the start of these bytes.
-fn boundary_named(bytes: [u8]) -> Text? {
-  if not bytes.starts_with_no_case_ascii("content-type") { return none }
-  mime.Headers.parse(bytes.first_items(max_field_bytes)).param_lossy("content-type", "boundary")
-}
-
 // Finds what the reader would take for a From line, at the end of another line.
-fn find_from_line(line: [u8]) -> (Int, Form)? {
+fn from_line_in(line: [u8]) -> (Int, Form)? {
   at = try line.find_last_bytes("From ")
   found = mbox.parse(concat([line[at..], "\n"])) catch _ { return none }
   if line[..at].all(byte => byte == '>') { return (at, :quoted) }
@@ -84,12 +81,38 @@ fn find_from_line(line: [u8]) -> (Int, Form)? {
   (at, if is_dated and line[..at] != "X-Mailbox-Line: ".bytes { :dated } else { :doubtful })
 }
 
-// A mail's header has some of these, and each only once. Thunderbird puts its own at the top.
-const mail_fields: [Str] = ["from", "subject", "content-type", "x-mozilla-status"]
+// A boundary belongs to the last header that named it, since two messages may have the same one.
+fn drop_inside_multiparts(bytes: [u8], found: [FromLine]) -> List<FromLine> {
+  var kept = List<FromLine>(), named_at = Map<List<u8>, Int>(), line_start = 0, next = 0
+  for line in bytes.split('\n') {
+    if boundary_named(bytes[line_start..]) is some(boundary) {
+      named_at[boundary.trim_end().bytes] = line_start
+    } else if line.strip_prefix("--")?.trim_end() is some(mark)
+        and (named_at.get(mark) else named_at.get(mark.strip_suffix("--") else mark))
+          is some(opened) {
+      while kept.last() is some(last) and last.start > opened { _ = kept.pop() }
+    }
 
-// Leaves out a doubtful From line inside a header, unless a repeated field shows that the rest is
-// another mail's.
-fn outside_headers(bytes: [u8], found: [FromLine]) -> List<FromLine> {
+    line_start += line.size + 1
+    if found.get(next) is some(from_line) and from_line.end == line_start {
+      kept.push(from_line)
+      next += 1
+
+      // A new message has begun, so no earlier boundary can drop this line.
+      if from_line.form == :dated { named_at.clear() }
+    }
+  }
+
+  kept
+}
+
+// The boundary that's named by a Content-Type field at the start of these bytes.
+fn boundary_named(bytes: [u8]) -> Text? {
+  if not bytes.starts_with_no_case_ascii("content-type") { return none }
+  mime.Headers.parse(bytes.first_items(max_header_bytes)).param_lossy("content-type", "boundary")
+}
+
+fn drop_inside_headers(bytes: [u8], found: [FromLine]) -> List<FromLine> {
   first = found.first() else return []
   var kept = List<FromLine>(), above = mail_fields_of(bytes[..first.start]), start = 0
   for at, line in found {
@@ -107,8 +130,7 @@ fn outside_headers(bytes: [u8], found: [FromLine]) -> List<FromLine> {
   kept
 }
 
-// Without its date, a From line may be ordinary words, so it needs a mail's header after it.
-fn above_headers(bytes: [u8], found: [FromLine]) -> List<FromLine> {
+fn drop_without_headers(bytes: [u8], found: [FromLine]) -> List<FromLine> {
   var kept = List<FromLine>()
   for at, line in found {
     if line.form == :dated or not mail_fields_of(text_after(bytes, found, at)).is_empty() {
@@ -118,6 +140,29 @@ fn above_headers(bytes: [u8], found: [FromLine]) -> List<FromLine> {
 
   kept
 }
+
+// Mail that's only text is taken for a quote, unless nothing else shows where an unfinished message
+// stopped.
+fn drop_quotes(bytes: [u8], found: [FromLine]) -> List<FromLine> {
+  var kept = List<FromLine>()
+  for at, line in found {
+    message_start = kept.last()?.end else 0
+    if line.form != :quoted
+        or has_parts(text_after(bytes, found, at))
+        or (at == found.size - 1 and is_unfinished(bytes[message_start..line.start])) {
+      kept.push(line)
+    }
+  }
+
+  kept
+}
+
+fn text_after(bytes: [u8], found: [FromLine], at: Int) -> [u8] {
+  bytes[found[at].end..found.get(at + 1)?.start else bytes.size]
+}
+
+// A mail's header has some of these, and each only once. Thunderbird puts its own at the top.
+const mail_fields: [Str] = ["from", "subject", "content-type", "x-mozilla-status"]
 
 fn mail_fields_of(bytes: [u8]) -> Set<Text> {
   header = mime.Headers.parse(bytes)
