@@ -7,7 +7,8 @@ import ./mail { Refusal, Return }
 import ./period { Period }
 import ./register { Register }
 import ./spellings { Spellings, no_spellings }
-import ./subject { Subject, Week }
+import ./subject { Subject }
+import ./week { Week }
 
 // Each `message` is a position in the mailbox, counted from 1.
 pub data ResentReturn { message: Int, subject: Subject, resent: Resent }

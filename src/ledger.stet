@@ -1,7 +1,8 @@
 // The returns that have been counted, and what became of each of their rows.
 import ./attachment { Content, Haul, Kind, Row, all_agree }
 import ./register { Register }
-import ./subject { Subject, Week }
+import ./subject { Subject }
+import ./week { Week }
 import ./verdict { Rejection, judge, may_count }
 
 // `stope` is the name in the register, and `contractor` is a `Subject.contractor_key`.

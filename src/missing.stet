@@ -2,7 +2,8 @@
 import time
 import ./ledger { key_of }
 import ./period { Period }
-import ./subject { Subject, Week }
+import ./subject { Subject }
+import ./week { Week }
 
 spec fn is_in_four_weeks_before(earlier: Week, week: Week) -> Bool {
   0 < time.epoch_day(week.last_day) - time.epoch_day(earlier.last_day) <= 28

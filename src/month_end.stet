@@ -4,7 +4,7 @@ import ./comparison { Check, Tolerance, compare, no_tolerance }
 import ./intake { Intake }
 import ./ledger { AcceptedRow, Ledger, RejectedRow }
 import ./missing
-import ./subject { Week }
+import ./week { Week }
 import ./totals { LineKey, Total, weight_as }
 
 // `booked` is in kilograms.

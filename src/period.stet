@@ -1,6 +1,6 @@
 // The weeks that a month end covers.
 import time
-import ./subject { Week }
+import ./week { Week }
 
 // It includes both ends.
 pub data Period { first: Week, last: Week } where first.last_day <= last.last_day

@@ -1,7 +1,7 @@
 // Adds up the accepted rows.
 import ./attachment { Haul, Kind }
 import ./ledger { AcceptedRow }
-import ./subject { Week }
+import ./week { Week }
 
 // In kilograms. These are wide enough for any number of rows of any weight.
 pub data Total { sheets: i128 = 0, pickups: i128 = 0 }

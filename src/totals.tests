@@ -1,5 +1,5 @@
 import ./attachment { Kilograms }
-import ./subject { Week }
+import ./week { Week }
 
 fn accepted(stope: Str, contractor: Str, kind: Kind, weight: Kilograms) -> AcceptedRow {
   week = Week.parse("2026-W10") else panic("that's a week")

@@ -2,7 +2,7 @@
 import time { Date }
 import ./attachment { Content, Flaw, Haul }
 import ./register { Register, Stope, is_called }
-import ./subject { Week }
+import ./week { Week }
 
 pub type Verdict = accepted(stope: Text, Haul) | rejected(Rejection)
 
