@@ -1,5 +1,6 @@
 // What `--same` says about contractors' names.
-import ./subject { Subject, name_key, read_name }
+import ./contractor { name_key, read_name }
+import ./subject { Subject }
 
 // The name on the left is another spelling of the one on the right.
 pub data Same { left: Text, right: Text }

@@ -1,5 +1,5 @@
 // A return's subject says whose it is and for which week: "Survey return: Acme Haulage, 2026-W10".
-import unicode
+import ./contractor { name_key, read_name }
 import ./typed
 import ./week { Week }
 
@@ -9,33 +9,9 @@ pub data Subject { contractor: Text, week: Week, written_as: Text? = none }
 
 pub fn Subject.own_spelling(self) -> Text { @written_as else @contractor }
 
-// Names with the same key are the same contractor's. It ignores case, whether an accent is a
-// character of its own, a space beside a comma, the curl of a quote and the length of a dash.
-pub fn name_key(name: Str) -> Text {
-  claim if not name.has(',') { result == unicode.name_key(with_plain_marks(name)) }
-
-  unicode.name_key(with_plain_marks(name.replace(" ,", ",").replace(", ", ",")))
-}
-
-// Mail programs change these marks as people type.
-fn with_plain_marks(name: Str) -> Text {
-  var plain = ""
-  for c in name.chars {
-    plain.push_char(match c {
-      '‘' | '’' => '\''
-      '“' | '”' => '"'
-      '–' | '—' => '-'
-      else => c
-    })
-  }
-
-  plain
-}
-
 pub fn Subject.contractor_key(self) -> Text { name_key(@contractor) }
 
 const marker = "survey return:"
-const name_padding = ascii_set(" ,")
 
 // What may come straight after a week. Anything else may be part of it, as in 2026-W10/11.
 const week_endings = ascii_set(" ,.;:!?()[]\"'")
@@ -56,12 +32,6 @@ pub fn parse(line: Str) -> Subject? {
   name = try text[before.size + marker.size..week_start].trim().strip_suffix(",")
   week = try Week.parse(text[week_start..].cut_in(week_endings).0)
   Subject { contractor: try read_name(name), week }
-}
-
-// A contractor's name as it's shown, without the spaces and commas around it.
-pub fn read_name(text: Str) -> Text? {
-  name: Text = typed.tidy(text).trim_chars(name_padding)
-  if name.is_empty() { none } else { name }
 }
 
 // Finds what begins like a week, with a year, "-w" and a digit.

@@ -1,3 +1,5 @@
+import unicode
+
 fn summary(text: Str) -> Text? {
   parse(text).map(found => "{found.contractor_key()}|{found.week}")
 }
@@ -23,35 +25,6 @@ test "a subject needs the marker, a contractor and a week" {
 test "a subject may be wrapped inside its marker" {
   space = each("\t", "  ", " \t", "\u{a0}")
   expect summary("Fwd: Survey{space}return: Acme, 2026-W10") == "acme|2026-W10"
-}
-
-fn key_for(contractor: Str) -> Text {
-  named = parse("Survey return: {contractor}, 2026-W10") else panic("that's a return's subject")
-  named.contractor_key()
-}
-
-// Each group is one contractor's name, written in several ways.
-const spellings: List<List<Text>> = [
-  ["Acme", "ACME", " acme "],
-  ["Acme Haulage", "acme\thaulage", "Acme \u{a0}Haulage"],
-  ["Acme Haulage 2"],
-  ["Acme Haulage 3"],
-  ["Béton", "BÉTON", "Be\u{301}ton"],
-  ["Beton"],
-  ["Bâton"],
-  ["Dunn, Roe", "Dunn,Roe", "Dunn , Roe"],
-  ["Dunn, Poe"],
-  ["Dunn"],
-  ["Große Fuhre", "GROSSE FUHRE"],
-  ["Рудник", "РУДНИК"],
-]
-
-test "two names have the same key only if they're the same contractor's, and then always" {
-  first = each(0..spellings.size)
-  second = each(0..spellings.size)
-  for a in spellings[first] {
-    for b in spellings[second] { expect (key_for(a) == key_for(b)) == (first == second) }
-  }
 }
 
 type Word = Text where it.size > 0 and it.chars.all(c => not c.is_space() and c != ',')
@@ -141,42 +114,12 @@ test "notes around a return's subject change neither the contractor nor the week
     == if is_attempt or runs_into_week { none } else { "dunn,roe|2026-W10" }
 }
 
-test "an invisible character doesn't make a resent return another contractor's" {
-  expect key_for(each("\u{200e}Acme", "Acme\u{200b}", "Ac\u{ad}me")) == key_for("Acme")
-}
-
 test "no invisible character changes a subject, wherever it is" {
   chars = "Fwd: Survey return: Dunn, Roe, 2026-W10 (again)".char_list().map(c => "{c}")
   for code in 0..=0x10ffff {
     hidden = Char.of(u32(code)) else continue
     if not unicode.is_default_ignorable(hidden) { continue }
     expect (code, summary(chars.join("{hidden}"))) == (code, "dunn,roe|2026-W10")
-  }
-}
-
-// Marks match only if they're of one family.
-table Mark     | written: Str | family: Int {
-  apostrophe   | "'"          | 1
-  left_single  | "‘"          | 1
-  right_single | "’"          | 1
-  quote        | "\""         | 2
-  left_double  | "“"          | 2
-  right_double | "”"          | 2
-  hyphen       | "-"          | 3
-  en_dash      | "–"          | 3
-  em_dash      | "—"          | 3
-  backtick     | "`"          | 4
-  minus        | "−"          | 5
-  space        | " "          | 6
-  nothing      | ""           | 7
-}
-
-test "names that differ in their marks are one contractor's exactly if the marks match" {
-  (a, b) = (each(Mark.all), each(Mark.all))
-  for other in Mark.all {
-    first = key_for("O{a.written}Brien{other.written}Lee{a.written}Roe")
-    second = key_for("o{b.written}BRIEN{other.written}Lee{b.written}Roe")
-    expect (first == second) == (a.family == b.family)
   }
 }
 
