@@ -10,12 +10,19 @@ pub fn read_name(text: Str) -> Text? {
   if name.is_empty() { none } else { name }
 }
 
-// Names with the same key are the same contractor's. It ignores case, whether an accent is a
-// character of its own, a space beside a comma, the curl of a quote and the length of a dash.
-pub fn name_key(name: Str) -> Text {
-  claim if not name.has(',') { result == unicode.name_key(with_plain_marks(name)) }
+// Names with the same key are the same contractor's. A key is for matching and sorting, and is
+// never shown.
+pub data ContractorKey { folded: Text }
 
-  unicode.name_key(with_plain_marks(name.replace(" ,", ",").replace(", ", ",")))
+pub ContractorKey is Ordered
+
+// This ignores case, whether an accent is a character of its own, a space beside a comma, the curl
+// of a quote and the length of a dash.
+pub fn name_key(name: Str) -> ContractorKey {
+  claim if not name.has(',') { result.folded == unicode.name_key(with_plain_marks(name)) }
+
+  plain = with_plain_marks(name.replace(" ,", ",").replace(", ", ","))
+  ContractorKey { folded: unicode.name_key(plain) }
 }
 
 // Mail programs change these marks as people type.

@@ -1,6 +1,6 @@
 import ./subject
 
-fn key_for(contractor: Str) -> Text {
+fn key_for(contractor: Str) -> ContractorKey {
   named =
     subject.parse("Survey return: {contractor}, 2026-W10") else panic("that's a return's subject")
   named.contractor_key()

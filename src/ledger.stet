@@ -1,12 +1,13 @@
 // The returns that have been counted, and what became of each of their rows.
 import ./attachment { Content, Haul, Kind, Row, all_agree }
+import ./contractor { ContractorKey }
 import ./register { Register }
 import ./subject { Subject }
 import ./week { Week }
 import ./verdict { Rejection, judge, may_count }
 
-// `stope` is the name in the register, and `contractor` is a `Subject.contractor_key`.
-pub data AcceptedRow { stope: Text, contractor: Text, week: Week, haul: Haul }
+// `stope` is the name in the register.
+pub data AcceptedRow { stope: Text, contractor: ContractorKey, week: Week, haul: Haul }
 
 // `message` is a position in the mailbox, counted from 1.
 pub data RejectedRow { message: Int, subject: Subject, file: Text, number: Int, reason: Rejection }
@@ -24,7 +25,7 @@ pub data Resent { original: Int, has_same_rows: Bool }
 
 pub type Ledger {
   pub readonly register: Register,
-  pub readonly counted: Map<(Text, Week), CountedReturn> = Map(),
+  pub readonly counted: Map<(ContractorKey, Week), CountedReturn> = Map(),
   pub readonly accepted: List<AcceptedRow> = [],
   pub readonly rejected: List<RejectedRow> = [],
 }
@@ -42,7 +43,7 @@ pub fn Ledger.new(take stopes: Register) -> Ledger {
   Ledger { register: stopes }
 }
 
-pub fn key_of(named: Subject) -> (Text, Week) { (named.contractor_key(), named.week) }
+pub fn key_of(named: Subject) -> (ContractorKey, Week) { (named.contractor_key(), named.week) }
 
 // `after` has one more return. Its good rows are accepted, once each, and the others are rejected.
 pub spec fn has_counted(
@@ -74,7 +75,7 @@ pub fn Ledger.add(edit self, message: Int, named: Subject, rows: [Row]) -> Resen
   // A return is resent exactly if its contractor and week were counted, and then it adds nothing.
   claim (result is not none) == (old @counted).has(key_of(named))
   claim if result is not none { identical(self, old self) }
-  claim every key: (Text, Week) {
+  claim every key: (ContractorKey, Week) {
     @counted.has(key) == ((old @counted).has(key) or key == key_of(named))
   }
 

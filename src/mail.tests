@@ -13,7 +13,7 @@ pub fn stopes(found: Return) -> List<Text> {
 
 test "a return has the rows of all its files" {
   found = read_text(message(title, [sheet, log]).replace("\n", each("\n", "\r\n")))
-  expect found.subject.contractor == "Acme" and "{found.subject.week}" == "2026-W10"
+  expect found.subject.contractor_name == "Acme" and "{found.subject.week}" == "2026-W10"
   expect stopes(found) == ["A", "B", "C"] and found.skipped == []
 }
 
@@ -27,7 +27,7 @@ test "encoded subjects and files are decoded" {
     0
     """
   found = read_text(message("=?utf-8?Q?Survey_return:_B=C3=A9ton,?=\n 2026-W10", [quoted]))
-  expect found.subject.contractor == "Béton" and stopes(found) == ["Côte"]
+  expect found.subject.contractor_name == "Béton" and stopes(found) == ["Côte"]
 }
 
 test "a subject that isn't encoded is in the charset of the message's text" {
@@ -35,7 +35,8 @@ test "a subject that isn't encoded is in the charset of the message's text" {
     message("Survey return: @, 2026-W10", [sheet]).replace("plain", "plain; charset=iso-8859-2")
   latin_2: List<u8> = [0xa3, 'o', 0xb6]
   email = mbox.Message { bytes: text.bytes.replace("@", latin_2) }
-  expect read_return(email).subject.contractor == "Łoś" and subject_of(email)?.contractor == "Łoś"
+  expect read_return(email).subject.contractor_name == "Łoś"
+    and subject_of(email)?.contractor_name == "Łoś"
 
   // The list of refused messages doesn't know that charset.
   expect subject_line(email) == "Survey return: £o¶, 2026-W10"

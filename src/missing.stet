@@ -1,5 +1,6 @@
 // Works out who hasn't reported.
 import time
+import ./contractor { ContractorKey }
 import ./ledger { key_of }
 import ./period { Period }
 import ./subject { Subject }
@@ -9,23 +10,27 @@ spec fn is_in_four_weeks_before(earlier: Week, week: Week) -> Bool {
   0 < time.epoch_day(week.last_day) - time.epoch_day(earlier.last_day) <= 28
 }
 
-spec fn is_expected(subjects: [Subject], contractor: Text, week: Week) -> Bool {
+spec fn is_expected(subjects: [Subject], contractor: ContractorKey, week: Week) -> Bool {
   any named in subjects {
     named.contractor_key() == contractor and is_in_four_weeks_before(named.week, week)
   }
 }
 
 // The contractor has no return for that week of the period, but has one for any of the four before.
-pub spec fn misses(subjects: [Subject], period: Period, contractor: Text, week: Week) -> Bool {
+pub spec fn misses(
+  subjects: [Subject],
+  period: Period,
+  contractor: ContractorKey,
+  week: Week,
+) -> Bool {
   period.has(week)
     and not subjects.any(named => key_of(named) == (contractor, week))
     and is_expected(subjects, contractor, week)
 }
 
-// `subjects` are of the returns that could be read, in any week. This gives contractors by their
-// keys.
-pub fn find(subjects: [Subject], period: Period) -> Set<(Text, Week)> {
-  claim every contractor: Text, week: Week {
+// `subjects` are of the returns that could be read, in any week.
+pub fn find(subjects: [Subject], period: Period) -> Set<(ContractorKey, Week)> {
+  claim every contractor: ContractorKey, week: Week {
     result.has((contractor, week)) == misses(subjects, period, contractor, week)
   }
 
@@ -33,8 +38,8 @@ pub fn find(subjects: [Subject], period: Period) -> Set<(Text, Week)> {
   Set.of(expected_after(subjects).filter(key => period.has(key.1) and not sent.has(key)))
 }
 
-fn expected_after(subjects: [Subject]) -> List<(Text, Week)> {
-  claim every contractor: Text, week: Week {
+fn expected_after(subjects: [Subject]) -> List<(ContractorKey, Week)> {
+  claim every contractor: ContractorKey, week: Week {
     result.has((contractor, week)) == is_expected(subjects, contractor, week)
   }
 

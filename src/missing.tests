@@ -1,7 +1,7 @@
 fn missed(weeks_sent: [Str], weeks: Str) -> List<Text> {
   period = Period.read(weeks) else panic("that's a period")
   returns = weeks_sent.map(text => {
-    Subject { contractor: "Acme", week: Week.parse(text) else panic("that's a week") }
+    Subject { contractor_name: "Acme", week: Week.parse(text) else panic("that's a week") }
   })
 
   find(returns, period).map(((_, week)) => "{week}").sorted()

@@ -1,6 +1,7 @@
 // Books one tonnage for each return and stope in a period.
 import ./attachment { Kind }
 import ./comparison { Check, Tolerance, compare, no_tolerance }
+import ./contractor { ContractorKey }
 import ./intake { Intake }
 import ./ledger { AcceptedRow, Ledger, RejectedRow }
 import ./missing
@@ -13,13 +14,13 @@ pub data Line { key: LineKey, total: Total, check: Check, booked: i128 }
 // What the lines book, in kilograms.
 pub data Booked {
   by_stope: Map<Text, i128>,
-  by_contractor: Map<Text, i128>,
-  by_stope_and_contractor: Map<(Text, Text), i128>,
+  by_contractor: Map<ContractorKey, i128>,
+  by_stope_and_contractor: Map<(Text, ContractorKey), i128>,
   overall: i128,
 }
 
 // `missing` has the contractor's key and the week of each return that's missing.
-pub data MonthEnd { lines: List<Line>, booked: Booked, missing: Set<(Text, Week)> }
+pub data MonthEnd { lines: List<Line>, booked: Booked, missing: Set<(ContractorKey, Week)> }
 
 // This is none if the mailbox wasn't read for a period.
 pub fn MonthEnd.of(mailbox: Intake, tolerance: Tolerance) -> MonthEnd? {
@@ -33,7 +34,7 @@ pub fn MonthEnd.of(mailbox: Intake, tolerance: Tolerance) -> MonthEnd? {
   // A name that's on the left of a `--same` has no line, and is never missing.
   claim if result is some(month) {
     (every line in month.lines { not mailbox.spellings.has_on_left(line.key.contractor) })
-      and every contractor: Text, week: Week {
+      and every contractor: ContractorKey, week: Week {
         if month.missing.has((contractor, week)) { not mailbox.spellings.has_on_left(contractor) }
       }
   }
@@ -81,7 +82,7 @@ spec fn line_weight(rows: [AcceptedRow], kind: Kind, key: LineKey) -> Int {
 
 spec fn sum_for_return(
   lines: [Line],
-  contractor: Text,
+  contractor: ContractorKey,
   week: Week,
   figure: fn(Line) -> i128,
 ) -> Int {
@@ -115,7 +116,7 @@ fn lines_of(ledger: Ledger, tolerance: Tolerance) -> List<Line> {
   }
 
   // No ore is booked twice.
-  claim every contractor: Text, week: Week {
+  claim every contractor: ContractorKey, week: Week {
     sum_for_return(result, contractor, week, line => line.booked) <= max(
       sum_for_return(result, contractor, week, line => line.total.sheets),
       sum_for_return(result, contractor, week, line => line.total.pickups),

@@ -59,6 +59,7 @@ test "a refused return neither fills a week nor makes one expected" {
     ],
     "2026-W10",
   )
-  expect month.missing.map(((contractor, week)) => "{contractor} {week}") == ["acme 2026-W10"]
+  expect month.missing.map(((contractor, week)) => "{contractor.folded} {week}")
+    == ["acme 2026-W10"]
   expect not month.is_settled()
 }

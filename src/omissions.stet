@@ -12,10 +12,14 @@ table Section   | title: Str {
   unread_files  | "Attachments that weren't read"
 }
 
-fn omissions(mailbox: Intake, month_end: read MonthEnd?, names: Map<Text, Text>) -> List<Text> {
+fn omissions(
+  mailbox: Intake,
+  month_end: read MonthEnd?,
+  names: Map<ContractorKey, Text>,
+) -> List<Text> {
   var lines = List<(Section, Text)>()
   if month_end is some(month) {
-    in_order = month.missing.keys().sorted_by(((key, week)) => (week.last_day, key[..]))
+    in_order = month.missing.keys().sorted_by(((key, week)) => (week.last_day, key.folded[..]))
     for (key, week) in in_order { lines.push((:missing, "{names[key]}, {week}")) }
   }
 

@@ -3,6 +3,7 @@ part omissions
 
 import printf
 import unicode
+import ./contractor { ContractorKey }
 import ./csv_file { FileProblem }
 import ./mail { Refusal }
 import ./subject { Subject }
@@ -39,16 +40,16 @@ fn summary(mailbox: Intake) -> Text {
 
 // Maps each contractor's key to its name as a `--same` spells it, or else as its first counted
 // return did, in any week.
-fn contractor_names(mailbox: Intake) -> Map<Text, Text> {
-  var names = Map<Text, Text>()
+fn contractor_names(mailbox: Intake) -> Map<ContractorKey, Text> {
+  var names = Map<ContractorKey, Text>()
   for named in mailbox.readable {
-    _ = names.get_or_insert(named.contractor_key(), named.contractor)
+    _ = names.get_or_insert(named.contractor_key(), named.contractor_name)
   }
 
   names
 }
 
-fn stope_table(totals: Totals, booked: read Booked?, names: Map<Text, Text>) -> Text {
+fn stope_table(totals: Totals, booked: read Booked?, names: Map<ContractorKey, Text>) -> Text {
   var rows: List<List<Text>> = [["Stope", "Contractor", "Sheets", "Pickups", last_heading(booked)]]
   pairs = totals.by_stope_and_contractor.keys().sorted()
   for group in pairs.chunks_by(((stope, _)) => stope[..]) {
@@ -65,7 +66,7 @@ fn stope_table(totals: Totals, booked: read Booked?, names: Map<Text, Text>) -> 
   "Tonnes by stope\n" + unicode.format_table(rows, [:left, :left, :right, :right, :right])
 }
 
-fn contractor_table(totals: Totals, booked: read Booked?, names: Map<Text, Text>) -> Text {
+fn contractor_table(totals: Totals, booked: read Booked?, names: Map<ContractorKey, Text>) -> Text {
   var rows: List<List<Text>> = [["Contractor", "Sheets", "Pickups", last_heading(booked)]]
   for key in totals.by_contractor.keys().sorted() {
     rows.push([names[key]] + figures(totals.by_contractor[key], booked?.by_contractor[key]))
@@ -74,12 +75,13 @@ fn contractor_table(totals: Totals, booked: read Booked?, names: Map<Text, Text>
   "Tonnes by contractor\n" + unicode.format_table(rows, [:left, :right, :right, :right])
 }
 
-fn comparison_table(lines: [Line], names: Map<Text, Text>) -> Text {
+fn comparison_table(lines: [Line], names: Map<ContractorKey, Text>) -> Text {
   var rows: List<List<Text>> = [
     ["Week", "Contractor", "Stope", "Check", "Sheets", "Pickups", "Difference", "Booked"],
   ]
-  in_order =
-    lines.sorted_by(line => (line.key.week.last_day, line.key.contractor[..], line.key.stope[..]))
+  in_order = lines.sorted_by(
+    line => (line.key.week.last_day, line.key.contractor.folded[..], line.key.stope[..])
+  )
   for line in in_order {
     difference: Text = match line.check {
       :sheet_only | :log_only => "-"

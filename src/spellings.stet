@@ -1,5 +1,5 @@
 // What `--same` says about contractors' names.
-import ./contractor { name_key, read_name }
+import ./contractor { ContractorKey, name_key, read_name }
 import ./subject { Subject }
 
 // The name on the left is another spelling of the one on the right.
@@ -30,20 +30,23 @@ pub fn Clash.message(self) -> LogLine {
 
 // `joined` takes the key of each name on a left to the key of its right. `shown` takes the key of
 // each name on a right to its first spelling there.
-pub type Spellings { joined: Map<Text, Text> = Map(), shown: Map<Text, Text> = Map() }
+pub type Spellings {
+  joined: Map<ContractorKey, ContractorKey> = Map(),
+  shown: Map<ContractorKey, Text> = Map(),
+}
   claim every left, right in @joined { @shown.has(right) and not @shown.has(left) }
   claim every key, name in @shown { name_key(name) == key }
 
-pub spec fn Spellings.has_on_left(self, key: Text) -> Bool { @joined.has(key) }
-spec fn Spellings.names(self, key: Text) -> Bool { @joined.has(key) or @shown.has(key) }
+pub spec fn Spellings.has_on_left(self, key: ContractorKey) -> Bool { @joined.has(key) }
+spec fn Spellings.names(self, key: ContractorKey) -> Bool { @joined.has(key) or @shown.has(key) }
 
 pub const no_spellings = Spellings {}
 
-spec fn is_on_a_left(given: [Same], key: Text) -> Bool {
+spec fn is_on_a_left(given: [Same], key: ContractorKey) -> Bool {
   any same in given { name_key(same.left) == key }
 }
 
-spec fn first_on_right(given: [Same], key: Text) -> Text? {
+spec fn first_on_right(given: [Same], key: ContractorKey) -> Text? {
   given.first_where(same => name_key(same.right) == key)?.right
 }
 
@@ -58,7 +61,7 @@ pub fn Spellings.of(given: [Same]) -> Spellings {
   claim fails == any at in 0..given.size { clashes(given, at) }
 
   claim if succeeds {
-    every key: Text { result.has_on_left(key) == is_on_a_left(given, key) }
+    every key: ContractorKey { result.has_on_left(key) == is_on_a_left(given, key) }
   }
 
   // A name on a left becomes the one on its right, as the first `--same` that has it spells it.
@@ -82,9 +85,9 @@ pub fn Spellings.of(given: [Same]) -> Spellings {
   }
 
   shown = first_spellings(given)
-  var joined = Map<Text, Text>()
+  var joined = Map<ContractorKey, ContractorKey>()
   for at, same in given {
-    invariant every key: Text { joined.has(key) == is_on_a_left(given[..at], key) }
+    invariant every key: ContractorKey { joined.has(key) == is_on_a_left(given[..at], key) }
     invariant every done in 0..at { not clashes(given, done) }
     invariant every done in given[..at] { joined.get(name_key(done.left)) == name_key(done.right) }
     invariant every left, right in joined { shown.has(right) and not shown.has(left) }
@@ -99,17 +102,17 @@ pub fn Spellings.of(given: [Same]) -> Spellings {
   Spellings { joined, shown }
 }
 
-fn first_spellings(given: [Same]) -> Map<Text, Text> {
-  claim every key: Text { result.get(key) == first_on_right(given, key) }
-  claim every key: Text {
+fn first_spellings(given: [Same]) -> Map<ContractorKey, Text> {
+  claim every key: ContractorKey { result.get(key) == first_on_right(given, key) }
+  claim every key: ContractorKey {
     result.has(key) == given.any(same => name_key(same.right) == key)
   }
 
   claim every key, name in result { name_key(name) == key }
 
-  var shown = Map<Text, Text>()
+  var shown = Map<ContractorKey, Text>()
   for at, same in given {
-    invariant every key: Text { shown.get(key) == first_on_right(given[..at], key) }
+    invariant every key: ContractorKey { shown.get(key) == first_on_right(given[..at], key) }
 
     _ = shown.get_or_insert(name_key(same.right), same.right)
   }
@@ -130,7 +133,7 @@ pub fn Spellings.name_for(self, name: Str) -> Text? {
 }
 
 pub fn Spellings.rename(self, named: Subject) -> Subject {
-  claim result.contractor == (@name_for(named.contractor) else named.contractor)
+  claim result.contractor_name == (@name_for(named.contractor_name) else named.contractor_name)
   claim result.week == named.week and result.own_spelling() == named.own_spelling()
   claim not @has_on_left(result.contractor_key())
 
@@ -139,6 +142,6 @@ pub fn Spellings.rename(self, named: Subject) -> Subject {
     result == named
   }
 
-  name = @name_for(named.contractor) else return named
-  Subject { contractor: name, week: named.week, written_as: named.own_spelling() }
+  name = @name_for(named.contractor_name) else return named
+  Subject { contractor_name: name, week: named.week, written_as: named.own_spelling() }
 }

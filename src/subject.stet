@@ -1,15 +1,15 @@
 // A return's subject says whose it is and for which week: "Survey return: Acme Haulage, 2026-W10".
-import ./contractor { name_key, read_name }
+import ./contractor { ContractorKey, name_key, read_name }
 import ./typed
 import ./week { Week }
 
-// If a `--same` names the contractor, `contractor` is the name on its right, and `written_as` is
-// the message's own spelling.
-pub data Subject { contractor: Text, week: Week, written_as: Text? = none }
+// If a `--same` names the contractor, `contractor_name` is the name on its right, and `written_as`
+// is the message's own spelling.
+pub data Subject { contractor_name: Text, week: Week, written_as: Text? = none }
 
-pub fn Subject.own_spelling(self) -> Text { @written_as else @contractor }
+pub fn Subject.own_spelling(self) -> Text { @written_as else @contractor_name }
 
-pub fn Subject.contractor_key(self) -> Text { name_key(@contractor) }
+pub fn Subject.contractor_key(self) -> ContractorKey { name_key(@contractor_name) }
 
 const marker = "survey return:"
 
@@ -31,7 +31,7 @@ pub fn parse(line: Str) -> Subject? {
   if before.bytes[first_marker..].any(byte => byte.is_digit() or byte == ',') { return none }
   name = try text[before.size + marker.size..week_start].trim().strip_suffix(",")
   week = try Week.parse(text[week_start..].cut_in(week_endings).0)
-  Subject { contractor: try read_name(name), week }
+  Subject { contractor_name: try read_name(name), week }
 }
 
 // Finds what begins like a week, with a year, "-w" and a digit.

@@ -1,7 +1,7 @@
 import unicode
 
 fn summary(text: Str) -> Text? {
-  parse(text).map(found => "{found.contractor_key()}|{found.week}")
+  parse(text).map(found => "{found.contractor_key().folded}|{found.week}")
 }
 
 test "a resent subject names the same contractor and week" {
@@ -14,7 +14,7 @@ test "a resent subject names the same contractor and week" {
 }
 
 test "a contractor's name may have commas" {
-  expect parse("Survey return: Dunn, Roe & Co, 2026-W10")?.contractor == "Dunn, Roe & Co"
+  expect parse("Survey return: Dunn, Roe & Co, 2026-W10")?.contractor_name == "Dunn, Roe & Co"
 }
 
 test "a subject needs the marker, a contractor and a week" {
@@ -62,7 +62,7 @@ test "forwarding and wrapping change neither the contractor nor the week" (
   if shown.any(word => has_week(word)) {
     expect found is none
   } else {
-    expect found?.contractor == shown.join(" ") and found?.week == Week.parse("2026-W10")
+    expect found?.contractor_name == shown.join(" ") and found?.week == Week.parse("2026-W10")
   }
 }
 

@@ -1,5 +1,6 @@
 // Adds up the accepted rows.
 import ./attachment { Haul, Kind }
+import ./contractor { ContractorKey }
 import ./ledger { AcceptedRow }
 import ./week { Week }
 
@@ -8,8 +9,8 @@ pub data Total { sheets: i128 = 0, pickups: i128 = 0 }
 
 pub data Totals {
   by_stope: Map<Text, Total>,
-  by_contractor: Map<Text, Total>,
-  by_stope_and_contractor: Map<(Text, Text), Total>,
+  by_contractor: Map<ContractorKey, Total>,
+  by_stope_and_contractor: Map<(Text, ContractorKey), Total>,
   overall: Total,
 }
 
@@ -83,7 +84,7 @@ pub fn Totals.of(rows: [AcceptedRow]) -> Totals {
 }
 
 // One return and one stope.
-pub data LineKey { week: Week, contractor: Text, stope: Text }
+pub data LineKey { week: Week, contractor: ContractorKey, stope: Text }
 
 pub fn line_key(row: AcceptedRow) -> LineKey {
   LineKey { week: row.week, contractor: row.contractor, stope: row.stope }

@@ -1,9 +1,15 @@
 import ./attachment { Kilograms }
+import ./contractor { name_key }
 import ./week { Week }
 
 fn accepted(stope: Str, contractor: Str, kind: Kind, weight: Kilograms) -> AcceptedRow {
   week = Week.parse("2026-W10") else panic("that's a week")
-  AcceptedRow { stope, contractor, week, haul: Haul { kind, stope, date: none, weight } }
+  AcceptedRow {
+    stope,
+    contractor: name_key(contractor),
+    week,
+    haul: Haul { kind, stope, date: none, weight },
+  }
 }
 
 test "rows are totaled by stope, by contractor and by both" {
@@ -14,8 +20,8 @@ test "rows are totaled by stope, by contractor and by both" {
     accepted("A", "acme", :tonnage_sheet, 8),
   ])
   expect totals.by_stope["A"] == Total { sheets: 9, pickups: 4 }
-  expect totals.by_contractor["acme"] == Total { sheets: 9, pickups: 2 }
-  expect totals.by_stope_and_contractor[("A", "boyd")] == Total { pickups: 4 }
+  expect totals.by_contractor[name_key("acme")] == Total { sheets: 9, pickups: 2 }
+  expect totals.by_stope_and_contractor[("A", name_key("boyd"))] == Total { pickups: 4 }
   expect totals.overall == Total { sheets: 9, pickups: 6 }
 }
 
