@@ -2,7 +2,7 @@
 import extra/mbox
 import ./attachment { all_agree }
 import ./enclosures { SkippedFile }
-import ./ledger { Ledger, Resent, has_counted, key_of }
+import ./ledger { Ledger, Resent, has_counted }
 import ./mail { Refusal, Return }
 import ./period { Period }
 import ./register { Register }
@@ -34,10 +34,10 @@ pub type Intake {
   claim if @period is none { @for_other_weeks == 0 }
 
   // Only the period's returns are counted.
-  claim every key, _ in @ledger.counted { not is_outside(@period, key.1) }
+  claim every id, _ in @ledger.counted { not is_outside(@period, id.week) }
 
   // No ore, and no return, is kept under a name that's on the left of a `--same`.
-  claim every row in @ledger.accepted { not @spellings.has_on_left(row.contractor) }
+  claim every row in @ledger.accepted { not @spellings.has_on_left(row.return_id.contractor) }
   claim every named in @readable { not @spellings.has_on_left(named.contractor_key()) }
 
 pub fn Intake.new(
@@ -64,7 +64,7 @@ spec fn only_tallies(after: Intake, before: Intake) -> Bool {
 
 spec fn lists_as_resent(after: Intake, before: Intake, sent: Return) -> Bool {
   named = before.spellings.rename(sent.subject)
-  first = before.ledger.counted.get(key_of(named)) else return false
+  first = before.ledger.counted.get(named.return_id()) else return false
   resent = Resent {
     original: first.message,
     has_same_rows: all_agree(first.contents, sent.rows.map(row => row.content)),
@@ -121,7 +121,7 @@ pub fn Intake.add(edit self, take email: mbox.Message) {
   claim if mail.read_return(old email) returns sent {
     if is_outside(@period, sent.subject.week) {
       only_tallies(self, old self)
-    } else if (old @ledger).counted.has(key_of(@spellings.rename(sent.subject))) {
+    } else if (old @ledger).counted.has(@spellings.rename(sent.subject).return_id()) {
       lists_as_resent(self, old self, sent)
     } else {
       counts(self, old self, sent)

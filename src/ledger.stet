@@ -1,13 +1,11 @@
 // The returns that have been counted, and what became of each of their rows.
 import ./attachment { Content, Haul, Kind, Row, all_agree }
-import ./contractor { ContractorKey }
 import ./register { Register }
-import ./subject { Subject }
-import ./week { Week }
+import ./subject { ReturnId, Subject }
 import ./verdict { Rejection, judge, may_count }
 
 // `stope` is the name in the register.
-pub data AcceptedRow { stope: Text, contractor: ContractorKey, week: Week, haul: Haul }
+pub data AcceptedRow { stope: Text, return_id: ReturnId, haul: Haul }
 
 // `message` is a position in the mailbox, counted from 1.
 pub data RejectedRow { message: Int, subject: Subject, file: Text, number: Int, reason: Rejection }
@@ -25,15 +23,17 @@ pub data Resent { original: Int, has_same_rows: Bool }
 
 pub type Ledger {
   pub readonly register: Register,
-  pub readonly counted: Map<(ContractorKey, Week), CountedReturn> = Map(),
+  pub readonly counted: Map<ReturnId, CountedReturn> = Map(),
   pub readonly accepted: List<AcceptedRow> = [],
   pub readonly rejected: List<RejectedRow> = [],
 }
   // Every accepted row names its stope, and isn't from before the firing or from another week.
-  claim every row in @accepted { may_count(@register.stopes, row.stope, row.haul, row.week) }
+  claim every row in @accepted {
+    may_count(@register.stopes, row.stope, row.haul, row.return_id.week)
+  }
 
   // No contractor's week is added twice: the accepted rows are those of one return for each.
-  claim every key, first in @counted { key == key_of(first.subject) }
+  claim every id, first in @counted { id == first.subject.return_id() }
   claim @accepted == all_accepted(@register, @counted.values())
   claim @accepted.size + @rejected.size == @counted.values().sum(first => first.contents.size)
 
@@ -42,8 +42,6 @@ pub fn Ledger.new(take stopes: Register) -> Ledger {
 
   Ledger { register: stopes }
 }
-
-pub fn key_of(named: Subject) -> (ContractorKey, Week) { (named.contractor_key(), named.week) }
 
 // `after` has one more return. Its good rows are accepted, once each, and the others are rejected.
 pub spec fn has_counted(
@@ -73,15 +71,15 @@ pub spec fn has_counted(
 // Counts a return, unless it's a resent one.
 pub fn Ledger.add(edit self, message: Int, named: Subject, rows: [Row]) -> Resent? {
   // A return is resent exactly if its contractor and week were counted, and then it adds nothing.
-  claim (result is not none) == (old @counted).has(key_of(named))
+  claim (result is not none) == (old @counted).has(named.return_id())
   claim if result is not none { identical(self, old self) }
-  claim every key: (ContractorKey, Week) {
-    @counted.has(key) == ((old @counted).has(key) or key == key_of(named))
+  claim every id: ReturnId {
+    @counted.has(id) == ((old @counted).has(id) or id == named.return_id())
   }
 
   // It's reported against the return that was counted.
   claim if result is some(resent) {
-    first = @counted[key_of(named)]
+    first = @counted[named.return_id()]
     resent.original == first.message
       and resent.has_same_rows == all_agree(first.contents, contents_of(rows))
   }
@@ -89,17 +87,17 @@ pub fn Ledger.add(edit self, message: Int, named: Subject, rows: [Row]) -> Resen
   claim if result is none { has_counted(self, old self, message, named, rows) }
   claim identical(@register, old @register)
 
-  key = key_of(named)
+  id = named.return_id()
   contents = rows.map(row => row.content)
-  if @counted.get(key) is some(first) {
+  if @counted.get(id) is some(first) {
     has_same_rows = first.contents.size == contents.size
       and every at, content in contents { first.contents[at].agrees_with(content) }
     return Resent { original: first.message, has_same_rows }
   }
 
   (accepted, rejected) = judge_rows(@register, message, named, rows)
-  @counted[key] = CountedReturn { message, subject: named, contents, kinds: kinds_of(rows) }
-  prove @counted.values() == (old @counted).values() + [@counted[key]]
+  @counted[id] = CountedReturn { message, subject: named, contents, kinds: kinds_of(rows) }
+  prove @counted.values() == (old @counted).values() + [@counted[id]]
   prove all_accepted(@register, @counted.values())
     == all_accepted(@register, (old @counted).values()) + accepted
   @accepted.append(accepted)
@@ -127,7 +125,7 @@ spec fn accepted_from(stopes: Register, named: Subject, contents: [Content]) -> 
 
 spec fn if_accepted(stopes: Register, named: Subject, content: Content) -> AcceptedRow? {
   :accepted(stope, haul) = judge(stopes, named.week, content) else return none
-  AcceptedRow { stope, contractor: named.contractor_key(), week: named.week, haul }
+  AcceptedRow { stope, return_id: named.return_id(), haul }
 }
 
 spec fn if_rejected(stopes: Register, message: Int, named: Subject, row: Row) -> RejectedRow? {
@@ -144,14 +142,15 @@ fn judge_rows(
   claim result.0 == accepted_from(stopes, named, contents_of(rows))
   claim result.1 == rows.filter_map(row => if_rejected(stopes, message, named, row))
   claim result.0.size + result.1.size == rows.size
-  claim every row in result.0 { may_count(stopes.stopes, row.stope, row.haul, row.week) }
+  claim every row in result.0 {
+    may_count(stopes.stopes, row.stope, row.haul, row.return_id.week)
+  }
 
-  contractor = named.contractor_key()
+  return_id = named.return_id()
   var accepted = List<AcceptedRow>(), rejected = List<RejectedRow>()
   for row in rows {
     match judge(stopes, named.week, row.content) {
-      :accepted(stope, haul) =>
-        accepted.push(AcceptedRow { stope, contractor, week: named.week, haul })
+      :accepted(stope, haul) => accepted.push(AcceptedRow { stope, return_id, haul })
       :rejected(reason) => rejected.push(RejectedRow {
         message,
         subject: named,

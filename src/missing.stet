@@ -1,51 +1,39 @@
 // Works out who hasn't reported.
 import time
-import ./contractor { ContractorKey }
-import ./ledger { key_of }
 import ./period { Period }
-import ./subject { Subject }
+import ./subject { ReturnId, Subject }
 import ./week { Week }
 
 spec fn is_in_four_weeks_before(earlier: Week, week: Week) -> Bool {
   0 < time.epoch_day(week.last_day) - time.epoch_day(earlier.last_day) <= 28
 }
 
-spec fn is_expected(subjects: [Subject], contractor: ContractorKey, week: Week) -> Bool {
+spec fn is_expected(subjects: [Subject], id: ReturnId) -> Bool {
   any named in subjects {
-    named.contractor_key() == contractor and is_in_four_weeks_before(named.week, week)
+    named.contractor_key() == id.contractor and is_in_four_weeks_before(named.week, id.week)
   }
 }
 
 // The contractor has no return for that week of the period, but has one for any of the four before.
-pub spec fn misses(
-  subjects: [Subject],
-  period: Period,
-  contractor: ContractorKey,
-  week: Week,
-) -> Bool {
-  period.has(week)
-    and not subjects.any(named => key_of(named) == (contractor, week))
-    and is_expected(subjects, contractor, week)
+pub spec fn misses(subjects: [Subject], period: Period, id: ReturnId) -> Bool {
+  period.has(id.week)
+    and not subjects.any(named => named.return_id() == id)
+    and is_expected(subjects, id)
 }
 
 // `subjects` are of the returns that could be read, in any week.
-pub fn find(subjects: [Subject], period: Period) -> Set<(ContractorKey, Week)> {
-  claim every contractor: ContractorKey, week: Week {
-    result.has((contractor, week)) == misses(subjects, period, contractor, week)
-  }
+pub fn find(subjects: [Subject], period: Period) -> Set<ReturnId> {
+  claim every id: ReturnId { result.has(id) == misses(subjects, period, id) }
 
-  sent = Set.of(subjects.map(named => key_of(named)))
-  Set.of(expected_after(subjects).filter(key => period.has(key.1) and not sent.has(key)))
+  sent = Set.of(subjects.map(named => named.return_id()))
+  Set.of(expected_after(subjects).filter(id => period.has(id.week) and not sent.has(id)))
 }
 
-fn expected_after(subjects: [Subject]) -> List<(ContractorKey, Week)> {
-  claim every contractor: ContractorKey, week: Week {
-    result.has((contractor, week)) == is_expected(subjects, contractor, week)
-  }
+fn expected_after(subjects: [Subject]) -> List<ReturnId> {
+  claim every id: ReturnId { result.has(id) == is_expected(subjects, id) }
 
-  subjects.flat_map(
-    named => weeks_due_after(named.week).map(week => (named.contractor_key(), week))
-  )
+  subjects.flat_map(named => weeks_due_after(named.week)
+    .map(week => ReturnId { contractor: named.contractor_key(), week }))
 }
 
 fn weeks_due_after(week: Week) -> List<Week> {

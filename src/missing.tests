@@ -4,7 +4,7 @@ fn missed(weeks_sent: [Str], weeks: Str) -> List<Text> {
     Subject { contractor_name: "Acme", week: Week.parse(text) else panic("that's a week") }
   })
 
-  find(returns, period).map(((_, week)) => "{week}").sorted()
+  find(returns, period).map(id => "{id.week}").sorted()
 }
 
 test "a contractor is expected for four weeks after a return, and not before its first" {

@@ -5,7 +5,7 @@ import ./contractor { ContractorKey }
 import ./intake { Intake }
 import ./ledger { AcceptedRow, Ledger, RejectedRow }
 import ./missing
-import ./week { Week }
+import ./subject { ReturnId }
 import ./totals { LineKey, Total, weight_as }
 
 // `booked` is in kilograms.
@@ -19,8 +19,7 @@ pub data Booked {
   overall: i128,
 }
 
-// `missing` has the contractor's key and the week of each return that's missing.
-pub data MonthEnd { lines: List<Line>, booked: Booked, missing: Set<(ContractorKey, Week)> }
+pub data MonthEnd { lines: List<Line>, booked: Booked, missing: Set<ReturnId> }
 
 // This is none if the mailbox wasn't read for a period.
 pub fn MonthEnd.of(mailbox: Intake, tolerance: Tolerance) -> MonthEnd? {
@@ -33,9 +32,11 @@ pub fn MonthEnd.of(mailbox: Intake, tolerance: Tolerance) -> MonthEnd? {
 
   // A name that's on the left of a `--same` has no line, and is never missing.
   claim if result is some(month) {
-    (every line in month.lines { not mailbox.spellings.has_on_left(line.key.contractor) })
-      and every contractor: ContractorKey, week: Week {
-        if month.missing.has((contractor, week)) { not mailbox.spellings.has_on_left(contractor) }
+    (every line in month.lines {
+      not mailbox.spellings.has_on_left(line.key.return_id.contractor)
+    })
+      and every id: ReturnId {
+        if month.missing.has(id) { not mailbox.spellings.has_on_left(id.contractor) }
       }
   }
 
@@ -54,8 +55,7 @@ spec fn has_early_pickup(rejected: [RejectedRow], key: LineKey) -> Bool {
     row.reason is :before_firing(stope, _, _, haul)
       and haul.kind == :pickup_log
       and stope == key.stope
-      and row.subject.week == key.week
-      and row.subject.contractor_key() == key.contractor
+      and row.subject.return_id() == key.return_id
   }
 }
 
@@ -65,7 +65,7 @@ fn with_early_pickups(rejected: [RejectedRow]) -> Set<LineKey> {
   var keys = Set<LineKey>()
   for row in rejected {
     if row.reason is :before_firing(stope, _, _, haul) and haul.kind == :pickup_log {
-      keys.add(LineKey { week: row.subject.week, contractor: row.subject.contractor_key(), stope })
+      keys.add(LineKey { return_id: row.subject.return_id(), stope })
     }
   }
 
@@ -73,24 +73,15 @@ fn with_early_pickups(rejected: [RejectedRow]) -> Set<LineKey> {
 }
 
 spec fn is_on_line(row: AcceptedRow, key: LineKey) -> Bool {
-  row.week == key.week and row.contractor == key.contractor and row.stope == key.stope
+  row.return_id == key.return_id and row.stope == key.stope
 }
 
 spec fn line_weight(rows: [AcceptedRow], kind: Kind, key: LineKey) -> Int {
   rows.sum(row => if is_on_line(row, key) { weight_as(kind, row) } else { 0 })
 }
 
-spec fn sum_for_return(
-  lines: [Line],
-  contractor: ContractorKey,
-  week: Week,
-  figure: fn(Line) -> i128,
-) -> Int {
-  lines.sum(line => if line.key.contractor == contractor and line.key.week == week {
-    figure(line)
-  } else {
-    0
-  })
+spec fn sum_for_return(lines: [Line], id: ReturnId, figure: fn(Line) -> i128) -> Int {
+  lines.sum(line => if line.key.return_id == id { figure(line) } else { 0 })
 }
 
 fn lines_of(ledger: Ledger, tolerance: Tolerance) -> List<Line> {
@@ -109,17 +100,17 @@ fn lines_of(ledger: Ledger, tolerance: Tolerance) -> List<Line> {
   }
 
   claim every line in result {
-    kinds = ledger.counted[(line.key.contractor, line.key.week)].kinds
+    kinds = ledger.counted[line.key.return_id].kinds
     allowed = if has_early_pickup(ledger.rejected, line.key) { no_tolerance } else { tolerance }
     line.check == compare(line.total, kinds, allowed)
       and line.booked == line.check.booked(line.total)
   }
 
   // No ore is booked twice.
-  claim every contractor: ContractorKey, week: Week {
-    sum_for_return(result, contractor, week, line => line.booked) <= max(
-      sum_for_return(result, contractor, week, line => line.total.sheets),
-      sum_for_return(result, contractor, week, line => line.total.pickups),
+  claim every id: ReturnId {
+    sum_for_return(result, id, line => line.booked) <= max(
+      sum_for_return(result, id, line => line.total.sheets),
+      sum_for_return(result, id, line => line.total.pickups),
     )
   }
 
@@ -134,7 +125,7 @@ fn lines_of(ledger: Ledger, tolerance: Tolerance) -> List<Line> {
   totals.by_line(ledger.accepted).map((key, total) => {
     // The sheet may include ore from before the firing, which a tolerance would let through.
     allowed = if early.has(key) { no_tolerance } else { tolerance }
-    check = compare(total, ledger.counted[(key.contractor, key.week)].kinds, allowed)
+    check = compare(total, ledger.counted[key.return_id].kinds, allowed)
     Line { key, total, check, booked: check.booked(total) }
   })
 }
@@ -157,8 +148,12 @@ fn booked_by<K: Key + Copy>(lines: [Line], key_of: fn(LineKey) -> K) -> Map<K, i
 
 spec fn is_sum_of(booked: Booked, lines: [Line]) -> Bool {
   is_summed(booked.by_stope, lines, key => key.stope)
-    and is_summed(booked.by_contractor, lines, key => key.contractor)
-    and is_summed(booked.by_stope_and_contractor, lines, key => (key.stope, key.contractor))
+    and is_summed(booked.by_contractor, lines, key => key.return_id.contractor)
+    and is_summed(
+      booked.by_stope_and_contractor,
+      lines,
+      key => (key.stope, key.return_id.contractor),
+    )
     and booked.overall == lines.sum(line => line.booked)
 }
 
@@ -167,8 +162,11 @@ fn Booked.of(lines: [Line]) -> Booked {
 
   Booked {
     by_stope: booked_by(lines, key => copy key.stope),
-    by_contractor: booked_by(lines, key => copy key.contractor),
-    by_stope_and_contractor: booked_by(lines, key => (copy key.stope, copy key.contractor)),
+    by_contractor: booked_by(lines, key => copy key.return_id.contractor),
+    by_stope_and_contractor: booked_by(
+      lines,
+      key => (copy key.stope, copy key.return_id.contractor),
+    ),
     overall: lines.sum(line => line.booked),
   }
 }

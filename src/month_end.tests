@@ -59,7 +59,6 @@ test "a refused return neither fills a week nor makes one expected" {
     ],
     "2026-W10",
   )
-  expect month.missing.map(((contractor, week)) => "{contractor.folded} {week}")
-    == ["acme 2026-W10"]
+  expect month.missing.map(id => "{id.contractor.folded} {id.week}") == ["acme 2026-W10"]
   expect not month.is_settled()
 }

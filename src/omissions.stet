@@ -19,8 +19,9 @@ fn omissions(
 ) -> List<Text> {
   var lines = List<(Section, Text)>()
   if month_end is some(month) {
-    in_order = month.missing.keys().sorted_by(((key, week)) => (week.last_day, key.folded[..]))
-    for (key, week) in in_order { lines.push((:missing, "{names[key]}, {week}")) }
+    for id in month.missing.keys().sorted_by(id => report_order(id)) {
+      lines.push((:missing, "{names[id.contractor]}, {id.week}"))
+    }
   }
 
   for row in mailbox.ledger.rejected {

@@ -2,11 +2,12 @@
 part omissions
 
 import printf
+import time { Date }
 import unicode
 import ./contractor { ContractorKey }
 import ./csv_file { FileProblem }
 import ./mail { Refusal }
-import ./subject { Subject }
+import ./subject { ReturnId, Subject }
 import ./verdict { Rejection }
 import ./intake { Intake, ResentReturn, UnreadFile }
 import ./month_end { Booked, Line, MonthEnd }
@@ -79,9 +80,7 @@ fn comparison_table(lines: [Line], names: Map<ContractorKey, Text>) -> Text {
   var rows: List<List<Text>> = [
     ["Week", "Contractor", "Stope", "Check", "Sheets", "Pickups", "Difference", "Booked"],
   ]
-  in_order = lines.sorted_by(
-    line => (line.key.week.last_day, line.key.contractor.folded[..], line.key.stope[..])
-  )
+  in_order = lines.sorted_by(line => (report_order(line.key.return_id), line.key.stope[..]))
   for line in in_order {
     difference: Text = match line.check {
       :sheet_only | :log_only => "-"
@@ -89,8 +88,8 @@ fn comparison_table(lines: [Line], names: Map<ContractorKey, Text>) -> Text {
     }
 
     rows.push([
-      "{line.key.week}",
-      names[line.key.contractor],
+      "{line.key.return_id.week}",
+      names[line.key.return_id.contractor],
       line.key.stope,
       line.check.words,
       tonnes(line.total.sheets),
@@ -103,6 +102,9 @@ fn comparison_table(lines: [Line], names: Map<ContractorKey, Text>) -> Text {
   "Sheets against pickups\n"
     + unicode.format_table(rows, [:left, :left, :left, :left, :right, :right, :right, :right])
 }
+
+// Returns are listed by week, and then by contractor.
+fn report_order(id: ReturnId) -> (Date, Str) { (id.week.last_day, id.contractor.folded[..]) }
 
 fn last_heading(booked: read Booked?) -> Text {
   if booked is none { "Total" } else { "Booked" }

@@ -11,6 +11,13 @@ pub fn Subject.own_spelling(self) -> Text { @written_as else @contractor_name }
 
 pub fn Subject.contractor_key(self) -> ContractorKey { name_key(@contractor_name) }
 
+// Only one return counts for each of these.
+pub data ReturnId { contractor: ContractorKey, week: Week }
+
+pub fn Subject.return_id(self) -> ReturnId {
+  ReturnId { contractor: @contractor_key(), week: @week }
+}
+
 const marker = "survey return:"
 
 // What may come straight after a week. Anything else may be part of it, as in 2026-W10/11.

@@ -2,7 +2,7 @@
 import ./attachment { Haul, Kind }
 import ./contractor { ContractorKey }
 import ./ledger { AcceptedRow }
-import ./week { Week }
+import ./subject { ReturnId }
 
 // In kilograms. These are wide enough for any number of rows of any weight.
 pub data Total { sheets: i128 = 0, pickups: i128 = 0 }
@@ -64,8 +64,12 @@ fn total_by<K: Key + Copy>(rows: [AcceptedRow], key_of: fn(AcceptedRow) -> K) ->
 
 pub fn Totals.of(rows: [AcceptedRow]) -> Totals {
   claim is_grouped(result.by_stope, rows, row => row.stope)
-  claim is_grouped(result.by_contractor, rows, row => row.contractor)
-  claim is_grouped(result.by_stope_and_contractor, rows, row => (row.stope, row.contractor))
+  claim is_grouped(result.by_contractor, rows, row => row.return_id.contractor)
+  claim is_grouped(
+    result.by_stope_and_contractor,
+    rows,
+    row => (row.stope, row.return_id.contractor),
+  )
 
   // However they're grouped, the totals add up to the accepted rows.
   claim adds_up(result.by_stope, rows) and adds_up(result.by_contractor, rows)
@@ -77,17 +81,17 @@ pub fn Totals.of(rows: [AcceptedRow]) -> Totals {
   for row in rows { overall = overall.plus(row.haul) }
   Totals {
     by_stope: total_by(rows, row => copy row.stope),
-    by_contractor: total_by(rows, row => copy row.contractor),
-    by_stope_and_contractor: total_by(rows, row => (copy row.stope, copy row.contractor)),
+    by_contractor: total_by(rows, row => copy row.return_id.contractor),
+    by_stope_and_contractor: total_by(rows, row => (copy row.stope, copy row.return_id.contractor)),
     overall,
   }
 }
 
 // One return and one stope.
-pub data LineKey { week: Week, contractor: ContractorKey, stope: Text }
+pub data LineKey { return_id: ReturnId, stope: Text }
 
 pub fn line_key(row: AcceptedRow) -> LineKey {
-  LineKey { week: row.week, contractor: row.contractor, stope: row.stope }
+  LineKey { return_id: row.return_id, stope: row.stope }
 }
 
 pub fn by_line(rows: [AcceptedRow]) -> Map<LineKey, Total> {

@@ -4,12 +4,8 @@ import ./week { Week }
 
 fn accepted(stope: Str, contractor: Str, kind: Kind, weight: Kilograms) -> AcceptedRow {
   week = Week.parse("2026-W10") else panic("that's a week")
-  AcceptedRow {
-    stope,
-    contractor: name_key(contractor),
-    week,
-    haul: Haul { kind, stope, date: none, weight },
-  }
+  return_id = ReturnId { contractor: name_key(contractor), week }
+  AcceptedRow { stope, return_id, haul: Haul { kind, stope, date: none, weight } }
 }
 
 test "rows are totaled by stope, by contractor and by both" {
