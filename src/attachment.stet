@@ -35,6 +35,13 @@ pub spec fn all_agree(a: [Content], b: [Content]) -> Bool {
   a.size == b.size and every at in 0..a.size { a[at].agrees_with(b[at]) }
 }
 
+// Whether two lists of rows agree, one by one. `content_of` saves the caller from copying them.
+pub fn rows_agree<T>(a: [T], b: [T], content_of: fn(T) -> read Content) -> Bool {
+  claim result == all_agree(a.map(row => copy content_of(row)), b.map(row => copy content_of(row)))
+
+  a.size == b.size and every at, row in a { content_of(row).agrees_with(content_of(b[at])) }
+}
+
 // A name with both words is a pickup log's, so that its rows need dates.
 pub fn Kind.of_file(name: Str) -> Kind? {
   words = typed.squeeze(name)

@@ -1,5 +1,5 @@
 // Finds the files that were attached to a return more than once.
-import ./attachment { all_agree }
+import ./attachment { all_agree, rows_agree }
 import ./csv_file { Contents, File }
 
 pub spec fn is_copy(a: File, b: File) -> Bool { a.contents == b.contents or is_namesake(a, b) }
@@ -39,9 +39,5 @@ pub fn Originals.add(edit self, take file: File) -> Bool {
 fn has_namesake(files: [File], file: File) -> Bool {
   claim result == any kept in files { is_namesake(kept, file) }
 
-  files.any(kept => {
-    kept.name == file.name
-      and kept.rows.size == file.rows.size
-      and every at, row in kept.rows { row.content.agrees_with(file.rows[at].content) }
-  })
+  files.any(kept => kept.name == file.name and rows_agree(kept.rows, file.rows, row => row.content))
 }

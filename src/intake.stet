@@ -137,8 +137,11 @@ pub fn Intake.add(edit self, take email: mbox.Message) {
   @messages += 1
   message = @messages
   subject_line = mail.subject_line(email)
-  names_other_week =
-    @period is some(period) and mail.subject_of(email) is some(named) and not period.has(named.week)
+
+  // With no period, this saves parsing the message twice.
+  names_other_week = @period is not none
+    and mail.subject_of(email) is some(named)
+    and is_outside(@period, named.week)
   found = mail.read_return(email) catch reason {
     if names_other_week {
       @for_other_weeks += 1

@@ -1,5 +1,5 @@
 // The returns that have been counted, and what became of each of their rows.
-import ./attachment { Content, Haul, Kind, Row, all_agree }
+import ./attachment { Content, Haul, Kind, Row, all_agree, rows_agree }
 import ./register { Register }
 import ./subject { ReturnId, Subject }
 import ./verdict { Rejection, judge, may_count }
@@ -90,8 +90,7 @@ pub fn Ledger.add(edit self, message: Int, named: Subject, rows: [Row]) -> Resen
   id = named.return_id()
   contents = rows.map(row => row.content)
   if @counted.get(id) is some(first) {
-    has_same_rows = first.contents.size == contents.size
-      and every at, content in contents { first.contents[at].agrees_with(content) }
+    has_same_rows = rows_agree(first.contents, contents, content => content)
     return Resent { original: first.message, has_same_rows }
   }
 
