@@ -38,7 +38,7 @@ pub fn split(message: mbox.Message) -> List<mbox.Message> {
 // left, so each sees more text than the rule before it did.
 fn lines_that_begin_messages(bytes: [u8]) -> List<FromLine> {
   var lines = find_from_lines(bytes)
-  if lines.is_empty() { return lines }
+  if lines.all(line => line.form == :dated) { return lines }
 
   // A later boundary shows that the message went on past the line.
   lines = drop_inside_multiparts(bytes, lines)
@@ -56,13 +56,12 @@ fn lines_that_begin_messages(bytes: [u8]) -> List<FromLine> {
 }
 
 fn find_from_lines(bytes: [u8]) -> List<FromLine> {
-  lines = bytes.split('\n').list()
   var found = List<FromLine>(), line_start = 0
-  for at, line in lines {
+  for line in bytes.split('\n') {
     end = line_start + line.size + 1
     if from_line_in(line) is some((offset, form))
-        and lines.get(at + 1) is some(next)
-        and is_field(next) {
+        and end <= bytes.size
+        and is_field(bytes[end..].cut('\n').0) {
       found.push(FromLine { start: line_start + offset, end, form })
     }
 
