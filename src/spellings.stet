@@ -29,13 +29,14 @@ pub fn Clash.message(self) -> LogLine {
 }
 
 // `joined` takes the key of each name on a left to the key of its right. `shown` takes the key of
-// each name on a right to its first spelling there.
+// each name on a right to its first spelling there. The claims here say that `name_key` returns,
+// since Intake's proofs need that of a name that its code never takes the key of.
 pub type Spellings {
   joined: Map<ContractorKey, ContractorKey> = Map(),
   shown: Map<ContractorKey, Text> = Map(),
 }
   claim every left, right in @joined { @shown.has(right) and not @shown.has(left) }
-  claim every key, name in @shown { name_key(name) == key }
+  claim every key, name in @shown { name_key(name) returns _ and name_key(name) == key }
 
 pub spec fn Spellings.has_on_left(self, key: ContractorKey) -> Bool { @joined.has(key) }
 spec fn Spellings.names(self, key: ContractorKey) -> Bool { @joined.has(key) or @shown.has(key) }
@@ -108,7 +109,7 @@ fn first_spellings(given: [Same]) -> Map<ContractorKey, Text> {
     result.has(key) == given.any(same => name_key(same.right) == key)
   }
 
-  claim every key, name in result { name_key(name) == key }
+  claim every key, name in result { name_key(name) returns _ and name_key(name) == key }
 
   var shown = Map<ContractorKey, Text>()
   for at, same in given {
@@ -123,7 +124,7 @@ fn first_spellings(given: [Same]) -> Map<ContractorKey, Text> {
 // The name on the right, or none if no `--same` has this name on either side.
 pub fn Spellings.name_for(self, name: Str) -> Text? {
   claim if result is some(shown) {
-    @names(name_key(shown)) and not @has_on_left(name_key(shown))
+    name_key(shown) returns _ and @names(name_key(shown)) and not @has_on_left(name_key(shown))
   }
 
   claim (result is none) == not @names(name_key(name))
@@ -135,7 +136,7 @@ pub fn Spellings.name_for(self, name: Str) -> Text? {
 pub fn Spellings.rename(self, named: Subject) -> Subject {
   claim result.contractor_name == (@name_for(named.contractor_name) else named.contractor_name)
   claim result.week == named.week and result.own_spelling() == named.own_spelling()
-  claim not @has_on_left(result.contractor_key())
+  claim result.contractor_key() returns _ and not @has_on_left(result.contractor_key())
 
   // A contractor that no `--same` names neither loses a return nor gains one.
   claim if not @names(named.contractor_key()) or not @names(result.contractor_key()) {
