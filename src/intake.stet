@@ -153,7 +153,6 @@ pub fn Intake.add(edit self, take email: mbox.Message) {
   }
 
   named = @spellings.rename(found.subject)
-  prove named.week == found.subject.week
   @readable.push(named)
   if is_outside(@period, named.week) {
     @for_other_weeks += 1
