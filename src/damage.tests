@@ -1,13 +1,14 @@
-// Cuts mail short and changes its bytes, to see what that adds to the totals.
+// Hand-made damage comes first. The generated tests then cut mail short and change its bytes, to
+// see what that adds to the totals.
 import codec
 import sim
 import extra/mbox
-import ./intake { intake_of }
-import ./testing/letters { Letter, stope_register }
 import ./enclosures { SkippedFile }
+import ./intake { intake_of }
 import ./mail { log, read_parts, read_text, sheet, stopes, title }
-import ./testing/model
 import ./report { render }
+import ./testing/letters { Letter, stope_register }
+import ./testing/model
 import ./testing/samples { file, message, picture }
 
 test "a message that was cut short is refused" {

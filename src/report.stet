@@ -6,12 +6,12 @@ import time { Date }
 import unicode
 import ./contractor { ContractorKey }
 import ./csv_file { FileProblem }
-import ./mail { Refusal }
-import ./subject { ReturnId, Subject }
-import ./verdict { Rejection }
 import ./intake { Intake, ResentReturn, UnreadFile }
+import ./mail { Refusal }
 import ./month_end { Booked, Line, MonthEnd }
+import ./subject { ReturnId, Subject }
 import ./totals { Total, Totals }
+import ./verdict { Rejection }
 
 pub fn render(mailbox: Intake, month_end: read MonthEnd? = none) -> Text {
   totals = Totals.of(mailbox.ledger.accepted)

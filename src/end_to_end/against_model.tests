@@ -1,7 +1,7 @@
 // Runs the command on generated mail, and compares its report with a plain model's.
 import server/scenarios { CommandResult }
-import ../testing/letters
 import ../main { run_main }
+import ../testing/letters
 import ../testing/model
 
 fn run_main_with_letters(

@@ -1,8 +1,8 @@
 // What mail programs leave in a mailbox: their own data, deleted mail, and saves that stopped.
 import server/scenarios { CommandResult }
+import ../main { acme, boyd, run_main }
 import ../testing/letters
 import ../testing/model
-import ../main { acme, boyd, run_main }
 import ../testing/samples { folder_data, from_line, mailbox, message, sheet_of }
 
 test "a mail program's own data is passed over only at the start" with scenarios {
