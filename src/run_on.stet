@@ -56,16 +56,14 @@ fn lines_that_begin_messages(bytes: [u8]) -> List<FromLine> {
 }
 
 fn find_from_lines(bytes: [u8]) -> List<FromLine> {
-  var found = List<FromLine>(), line_start = 0
-  for line in bytes.split('\n') {
+  var found = List<FromLine>(), end = 0
+  while bytes[end..].find_bytes("From ") is some(skipped) {
+    line_start = bytes[..end + skipped].find_last('\n').map(at => at + 1) else 0
+    (line, some(rest)) = bytes[line_start..].cut('\n') else break
     end = line_start + line.size + 1
-    if from_line_in(line) is some((offset, form))
-        and end <= bytes.size
-        and is_field(bytes[end..].cut('\n').0) {
+    if from_line_in(line) is some((offset, form)) and is_field(rest.cut('\n').0) {
       found.push(FromLine { start: line_start + offset, end, form })
     }
-
-    line_start = end
   }
 
   found
