@@ -32,8 +32,16 @@ pub fn find(subjects: [Subject], period: Period) -> Set<ReturnId> {
 fn expected_after(subjects: [Subject]) -> List<ReturnId> {
   claim every id: ReturnId { result.has(id) == is_expected(subjects, id) }
 
-  subjects.flat_map(named => weeks_due_after(named.week)
-    .map(week => ReturnId { contractor: named.contractor_key(), week }))
+  subjects.flat_map(named => returns_due_after(named.return_id()))
+}
+
+fn returns_due_after(sent: ReturnId) -> List<ReturnId> {
+  claim every id: ReturnId {
+    result.has(id)
+      == (id.contractor == sent.contractor and is_in_four_weeks_before(sent.week, id.week))
+  }
+
+  weeks_due_after(sent.week).map(week => ReturnId { contractor: sent.contractor, week })
 }
 
 fn weeks_due_after(week: Week) -> List<Week> {
